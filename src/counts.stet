@@ -1,0 +1,113 @@
+// Counts, as teachers write them: "&1 &2", "1e&a", "3 trip let 4".
+import scan
+
+// This is more than a WAV file can hold at the fastest tempo.
+pub const max_counts = 1_000_000
+
+// A numbered count. Beat 1 begins a phrase, and the two before it hold pickups such as "&0".
+pub type Beat = Int where -1 <= it <= max_counts
+pub type Parts = Int where 1 <= it <= 1000
+
+// The moment that's `part / parts` of the way through a beat. Fractions are never added together,
+// only moved by whole beats, so no error can build up.
+pub data Count { beat: Beat, part: Int = 0, parts: Parts = 1 } where 0 <= part < parts
+
+// The counts of one line, with the first and last beats that it numbers.
+pub data Counted { counts: List<Count>, first: Beat, last: Beat }
+
+pub data BadCount { word: Text }
+
+table Syllable | part: Int | parts: Parts | spelling: Str {
+  e            | 1         | 4            | "e"
+  half         | 1         | 2            | "&"
+  a            | 3         | 4            | "a"
+  trip         | 1         | 3            | "trip"
+  let          | 2         | 3            | "let"
+}
+
+const digits = ascii_set("0123456789")
+
+pub fn Count.is_before(self, other: Count) -> Bool {
+  claim result
+    == ((@beat * @parts + @part) * other.parts < (other.beat * other.parts + other.part) * @parts)
+
+  if @beat != other.beat { return @beat < other.beat }
+  @part * other.parts < other.part * @parts
+}
+
+// Returns none if that's past the last count that a routine can have.
+pub fn Count.later_by(self, beats: Size) -> Count? {
+  claim (result is none) == (@beat + beats > max_counts)
+  claim if result is some(moved) {
+    moved.beat == @beat + beats and moved.part == @part and moved.parts == @parts
+  }
+
+  Count { ..self, beat: try Beat.of(@beat + beats) }
+}
+
+// Returns what's said after the beat's number, which is nothing on the beat itself.
+pub fn Count.syllable(self) -> Text {
+  if @part == 0 { return "" }
+  named = Syllable.all.first_where(each => each.part == @part and each.parts == @parts)
+  if named is some(syllable) { syllable.spelling } else { "({@part}/{@parts})" }
+}
+
+// Reads a syllable or a fraction such as "(2/5)", as a moment in the given beat.
+fn read_offbeat(edit input: scan.Scanner, beat: Beat) -> Count? {
+  for syllable in Syllable.all {
+    if input.eat(syllable.spelling) {
+      return Count { beat, part: syllable.part, parts: syllable.parts }
+    }
+  }
+
+  if not input.eat("(") { return none }
+  part = try input.eat_while(digits).to_int()
+  if not input.eat("/") { return none }
+  parts = try Parts.of(try input.eat_while(digits).to_int())
+  if not input.eat(")") or not (0 < part < parts) { return none }
+  common = part.gcd(parts)
+  Count { beat, part: part / common, parts: parts / common }
+}
+
+// Reads a run of counts with no spaces in it. Syllables lead into the word's first number, and
+// follow any other. In a word with no number, they follow the beat `current`.
+fn read_word(word: Str, current: Beat) -> List<Count>? {
+  var beat = current
+  var ahead = scan.new(word), input = scan.new(word), counts = List<Count>()
+  while not ahead.is_at_end() {
+    if ahead.eat_while(digits).to_int() is some(number) {
+      beat = try Beat.of(number - 1)
+      break
+    }
+
+    _ = try read_offbeat(edit ahead, beat)
+  }
+
+  while not input.is_at_end() {
+    number = input.eat_while(digits)
+    if number.is_empty() {
+      counts.push(try read_offbeat(edit input, beat))
+    } else {
+      beat = try Beat.of(try number.to_int())
+      counts.push(Count { beat })
+    }
+  }
+
+  counts
+}
+
+// Reads the counts of a line that comes after the beat `current`.
+pub fn parse(text: Str, current: Beat) -> Counted {
+  var counts = List<Count>(), first: Beat? = none, last = current
+  for word in text.words() {
+    for count in read_word(word, last) else fail BadCount { word } {
+      counts.push(count)
+      if count.part == 0 {
+        first = first else count.beat
+        last = count.beat
+      }
+    }
+  }
+
+  Counted { counts, first: first else last, last }
+}
