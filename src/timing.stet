@@ -1,0 +1,67 @@
+// When a count sounds: swing, tempo and the audio frame that it falls on.
+import ./counts { Count }
+
+pub const frame_rate = 44_100
+
+pub type Tempo = Int where 1 <= it <= 1000  // beats a minute
+pub type Share = Int where 1 <= it <= 100
+
+// How a beat is shared between the time before its "&" and the time after. 1:1 is straight.
+pub data Swing { before: Share = 1, after: Share = 1 }
+
+// How far through its beat a count is heard.
+pub data Offset { part: Int, parts: Int } where 0 <= part < parts <= 200_000
+
+pub data Timing { tempo: Tempo = 120, swing: Swing = Swing {} }
+
+// Only counts that come from halving the beat swing. Triplets and the like are already uneven.
+fn swings(count: Count) -> Bool { 512 % count.parts == 0 }
+
+// Stretches the first half of the beat, and squeezes the second half to fit.
+pub fn Swing.offset(self, count: Count) -> Offset {
+  // The beat itself stays put, and so does everything when there's no swing.
+  claim (result.part == 0) == (count.part == 0)
+  claim if @before == @after { result.part * count.parts == count.part * result.parts }
+
+  // The "&" divides the beat in just the ratio that was asked for.
+  claim if count.part == 1 and count.parts == 2 {
+    result.part * @after == (result.parts - result.part) * @before
+  }
+
+  // Triplets are left alone.
+  claim if count.parts == 3 { result.part == count.part and result.parts == 3 }
+
+  if not swings(count) { return Offset { part: count.part, parts: count.parts } }
+  parts = count.parts * (@before + @after)
+  past_half = 2 * count.part - count.parts
+  if past_half <= 0 { return Offset { part: 2 * count.part * @before, parts } }
+  Offset { part: count.parts * @before + past_half * @after, parts }
+}
+
+// Returns whether one count is still heard before another, once both have been swung.
+pub fn Swing.is_heard_before(self, early: Count, late: Count) -> Bool {
+  if early.beat != late.beat { return early.beat < late.beat }
+  first = @offset(early)
+  second = @offset(late)
+  first.part * second.parts < second.part * first.parts
+}
+
+// Whether `frame` is within half a frame of the moment that's `beats + offset` beats in.
+pub spec fn is_nearest(frame: Int, beats: Int, offset: Offset, tempo: Int) -> Bool {
+  unit = tempo * offset.parts
+  exact = (beats * offset.parts + offset.part) * 60 * 44_100
+  -unit <= 2 * (frame * unit - exact) <= unit
+}
+
+// Returns the frame of a count, in a recording that begins on the beat `start`. Each is worked out
+// from the start and rounded once, which is why a routine can't drift.
+pub fn Timing.frame(self, count: Count, start: Int) -> Int {
+  require -100 <= start <= count.beat
+  claim result >= 0
+  claim is_nearest(result, count.beat - start, @swing.offset(count), @tempo)
+
+  offset = @swing.offset(count)
+  unit = @tempo * offset.parts
+  exact = ((count.beat - start) * offset.parts + offset.part) * 60 * frame_rate
+  (2 * exact + unit) / (2 * unit)
+}

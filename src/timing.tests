@@ -1,0 +1,37 @@
+fn frames(text: Str, timing: Timing) -> List<Int> {
+  counts.parse(text, 0).counts.map(count => timing.frame(count, 1))
+}
+
+test "straight counts divide the beat evenly" {
+  expect frames("1e&a2triplet3", Timing { tempo: 60 })
+    == [0, 11_025, 22_050, 33_075, 44_100, 58_800, 73_500, 88_200]
+}
+
+test "swing moves e, & and a, but not the beat or its triplets" {
+  expect frames("1e&a2triplet3", Timing { tempo: 60, swing: Swing { before: 2, after: 1 } })
+    == [0, 14_700, 29_400, 36_750, 44_100, 58_800, 73_500, 88_200]
+}
+
+test "a tempo whose beat isn't a whole number of frames doesn't drift" {
+  // 137 beats are exactly a minute, though one is 19,313.87 frames.
+  expect frames("2 138 13701", Timing { tempo: 137 }) == [19_314, 2_646_000, 264_600_000]
+}
+
+test "the last count at the slowest tempo doesn't overflow" {
+  timing = Timing { tempo: 1, swing: Swing { before: 100, after: 100 } }
+  expect timing.frame(Count { beat: 1_000_000, part: 511, parts: 512 }, -100) == 2_646_267_240_832
+}
+
+test "swing keeps halved counts in order" (swing: Swing) {
+  for part in 0..15 {
+    early = Count { beat: 1, part, parts: 16 }
+    expect swing.is_heard_before(early, Count { ..early, part: part + 1 })
+  }
+}
+
+test "swing can carry an & past a triplet" {
+  half = Count { beat: 1, part: 1, parts: 2 }
+  two_thirds = Count { beat: 1, part: 2, parts: 3 }
+  expect Swing { before: 3, after: 2 }.is_heard_before(half, two_thirds)
+  expect not Swing { before: 2, after: 1 }.is_heard_before(half, two_thirds)
+}
