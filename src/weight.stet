@@ -1,0 +1,142 @@
+// Follows the dancer's weight through a routine, and finds the strikes that can't be made.
+import ./strikes { Foot, Move, Strike }
+
+pub type Weight = on(Foot) | both | air
+
+pub table Fault | reason: Str {
+  not_free      | "it bears all the weight"
+  no_weight     | "the weight is on the other foot"
+  airborne      | "both feet are in the air"
+  no_landing    | "nothing lands it within a count"
+}
+
+// A strike that has a fault isn't danced, so it leaves the weight where it was.
+pub data Judged { strike: Strike, fault: Fault?, weight_after: Weight }
+
+pub fn Weight.refusal(self, foot: Foot, move: Move) -> Fault? {
+  match move.kind.motion {
+    :sweep | :tap => if self == :on(foot) { :not_free } else { none }
+    :drop | :spring => match self {
+      :on(standing) => if standing == foot { none } else { :no_weight }
+      :both => none
+      :air => :airborne
+    }
+  }
+}
+
+// Returns where the weight is after a strike that wasn't refused.
+pub fn Weight.after(self, foot: Foot, move: Move) -> Weight {
+  match move.transfer {
+    :whole => :on(foot)
+    :half => if self == :air { :on(foot) } else { :both }
+    :nothing => match move.kind.motion {
+      :spring => :air
+      :drop => self
+      // To lift one of two standing feet, the dancer shifts onto the other.
+      :sweep | :tap => if self == :both { :on(foot.other()) } else { self }
+    }
+  }
+}
+
+fn is_landing(move: Move) -> Bool { move.kind.motion == :tap and move.transfer != :nothing }
+
+// Returns whether the first landing after the strike at `takeoff` is no more than a count later.
+fn lands_in_time(routine: [Strike], takeoff: Int) -> Bool {
+  require 0 <= takeoff < routine.size
+
+  deadline = routine[takeoff].count.later_by(1)
+  for strike in routine[takeoff + 1..] {
+    if deadline is some(latest) and latest.is_before(strike.count) { return false }
+    if is_landing(strike.move) { return true }
+  }
+
+  false
+}
+
+fn judge(weight: Weight, strike: Strike, lands: Bool) -> Judged {
+  fault: Fault? = weight.refusal(strike.foot, strike.move)
+    else if lands { none } else { :no_landing }
+  weight_after = if fault is none { weight.after(strike.foot, strike.move) } else { weight }
+  Judged { strike, fault, weight_after }
+}
+
+// The dancer begins on both feet.
+pub fn follow(routine: [Strike]) -> List<Judged> {
+  claim result.size == routine.size
+  claim every i in 0..routine.size { result[i].strike == routine[i] }
+  claim is_followed(result)
+
+  var judged = List<Judged>(), weight = Weight.both
+  for at, strike in routine {
+    invariant judged.size == at and weight == weight_before(judged, at)
+    invariant every i in 0..at { judged[i].strike == routine[i] }
+    invariant is_followed(judged)
+
+    next = judge(weight, strike, not strike.move.is_takeoff() or lands_in_time(routine, at))
+    weight = next.weight_after
+    judged.push(next)
+  }
+
+  judged
+}
+
+spec fn weight_before(judged: [Judged], at: Int) -> Weight {
+  if 0 < at <= judged.size { judged[at - 1].weight_after } else { :both }
+}
+
+spec fn is_followed(judged: [Judged]) -> Bool {
+  every i in 0..judged.size { is_judged_from(weight_before(judged, i), judged[i]) }
+}
+
+spec fn is_judged_from(weight: Weight, judged: Judged) -> Bool {
+  strike = judged.strike
+  refusal = weight.refusal(strike.foot, strike.move)
+  match judged.fault {
+    none => refusal is none and judged.weight_after == weight.after(strike.foot, strike.move)
+    some(fault) => judged.weight_after == weight
+      and (refusal == fault or (fault == :no_landing and strike.move.is_takeoff()))
+  }
+}
+
+// The rest of this file states the spec's rule in terms of the strikes alone, so that it doesn't
+// rest on `refusal` and `after` being right.
+
+spec fn is_brush(strike: Strike) -> Bool { strike.move.kind is :brush | :spank | :scuff }
+
+spec fn takes_all_weight(judged: Judged, foot: Foot) -> Bool {
+  judged.fault is none and judged.strike.foot == foot and judged.strike.move.transfer == :whole
+}
+
+// A foot is freed by a hop into the air, or by a transfer onto the other foot.
+spec fn frees(judged: Judged, foot: Foot) -> Bool {
+  move = judged.strike.move
+  judged.fault is none
+    and if move.transfer == :nothing { move.kind == :hop } else { judged.strike.foot != foot }
+}
+
+proof fn weight_stays(judged: [Judged], foot: Foot, took: Int, at: Int) {
+  require is_followed(judged), 0 <= took < at <= judged.size, takes_all_weight(judged[took], foot)
+  require every i in took + 1..at { not frees(judged[i], foot) }
+  claim judged[at - 1].weight_after == :on(foot)
+
+  if at > took + 1 { weight_stays(judged, foot, took, at - 1) }
+}
+
+pub proof fn a_standing_foot_never_brushes(routine: [Strike], took: Int, at: Int) {
+  require 0 <= took < at < routine.size, is_brush(routine[at])
+  require takes_all_weight(follow(routine)[took], routine[at].foot)
+  require every i in took + 1..at { not frees(follow(routine)[i], routine[at].foot) }
+  claim follow(routine)[at].fault == :not_free
+
+  weight_stays(follow(routine), routine[at].foot, took, at)
+}
+
+// This rules out meeting the rule above by refusing every brush.
+pub proof fn the_free_foot_may_brush(routine: [Strike], took: Int, at: Int) {
+  require 0 <= took < at < routine.size, is_brush(routine[at])
+  require takes_all_weight(follow(routine)[took], routine[at].foot.other())
+  require every i in took + 1..at { not frees(follow(routine)[i], routine[at].foot.other()) }
+  claim follow(routine)[at].fault is none
+
+  weight_stays(follow(routine), routine[at].foot.other(), took, at)
+}
