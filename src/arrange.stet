@@ -1,0 +1,134 @@
+// Lays steps and phrases out on counts, expanding their repeats.
+import ./counts { Beat, Count, Counted, max_counts }
+import ./steps { Footing, Mistake, Step, max_strikes }
+import ./strikes { Foot, Phrase, Source, Strike }
+
+pub type Times = Int where 1 <= it <= max_counts
+
+// A step with no foot has its foot inferred.
+pub type Item = step(name: Text, parts: Step, foot: Foot?) | rest
+
+// A phrase that's being put together. The routine itself is one with no name.
+pub type Arrangement {
+  pub readonly name: Text,
+  pub readonly phrase: Phrase = Phrase {},
+  footing: Footing = Footing {},
+}
+
+pub fn Arrangement.new(name: Str) -> Arrangement { Arrangement { name } }
+
+fn too_long() -> Mistake {
+  Mistake { message: "this goes past {max_counts.with_commas()} counts" }
+}
+
+fn spelling(count: Count) -> Text { "{count.beat}{count.syllable()}" }
+
+// A rest takes a count. A hop's takeoff doesn't, since teachers only count what's heard.
+fn Item.counts_needed(self) -> Int {
+  match self {
+    :step(_, parts, _) => parts.count(part => not part.move.is_takeoff())
+    :rest => 1
+  }
+}
+
+// Two feet can strike together, but only on one line, so that an overlap is never an accident.
+fn Arrangement.check_follows(self, count: Count) {
+  if @phrase.strikes.last() is some(last) and not last.count.is_before(count) {
+    fail Mistake {
+      message: "this starts on {spelling(count)}, but there's already a strike on {spelling(last.count)}",
+    }
+  }
+}
+
+fn Arrangement.push(edit self, take strike: Strike) {
+  if @phrase.strikes.size >= max_strikes { fail steps.too_many_strikes() }
+  if not strike.move.is_takeoff() {
+    for earlier in reverse @phrase.strikes {
+      if earlier.count != strike.count { break }
+      if earlier.foot == strike.foot and not earlier.move.is_takeoff() {
+        fail Mistake {
+          message: "the {strike.foot.name} foot has two sounds on {spelling(strike.count)}",
+        }
+      }
+    }
+  }
+
+  @footing.advance(strike.foot, strike.move)
+  @phrase.strikes.push(strike)
+}
+
+// Gives each sound the next of the counts, of which there are just enough.
+fn Arrangement.place(edit self, items: [Item], slots: [Count], line: Int) {
+  var next = 0
+  for item in items {
+    :step(name, parts, foot) = item else {
+      next += 1
+      continue
+    }
+
+    own = foot else @footing.choose(parts)
+    for at, part in parts {
+      count = slots.get(next) else fail Mistake {
+        message: "a hop needs a sound after it on its line, or a '!' to land it",
+      }
+
+      source = Source { line, step: if at == 0 { name } else { "" } }
+      @push(Strike { count, foot: part.foot(own), move: part.move, source })
+      if not part.move.is_takeoff() { next += 1 }
+    }
+  }
+}
+
+// Adds a line of steps. Each repeat moves on by as many beats as the line numbers.
+pub fn Arrangement.add_steps(edit self, counted: Counted, items: [Item], times: Times, line: Int) {
+  needed = items.sum(item => item.counts_needed())
+  [first, ..] = counted.counts else fail Mistake { message: "expected counts before the ':'" }
+  if needed != counted.counts.size {
+    given = counted.counts.size.with_noun("count")
+    fail Mistake { message: "this line has {given}, but its steps take {needed}" }
+  }
+
+  var previous = first
+  for count in counted.counts {
+    if count.is_before(previous) {
+      fail Mistake { message: "the counts go back from {spelling(previous)} to {spelling(count)}" }
+    }
+
+    previous = count
+  }
+
+  span = counted.last - counted.first + 1
+  for repeat in 0..times {
+    shift = repeat * span
+    slots = counted.counts.map(count => count.later_by(shift) else fail too_long())
+    @check_follows(slots[0])
+    @place(items, slots, line)
+    @phrase.beats = max(@phrase.beats, Beat.of(counted.last + shift) else fail too_long())
+  }
+}
+
+// Adds a phrase, with its count 1 on the next beat. It keeps its own feet.
+pub fn Arrangement.add_phrase(edit self, phrase: Phrase, times: Times) {
+  for _ in 0..times {
+    shift = @phrase.beats
+    @phrase.beats = Beat.of(shift + phrase.beats) else fail too_long()
+    for at, strike in phrase.strikes {
+      count = strike.count.later_by(shift) else fail too_long()
+      if at == 0 { @check_follows(count) }
+      @push(Strike { ..strike, count })
+    }
+  }
+}
+
+// Returns the phrase, with its name on each strike that doesn't come from an inner one.
+pub fn Arrangement.finish(take self) -> Phrase {
+  var phrase = take @phrase
+  for at, edit strike in phrase.strikes {
+    if strike.source.phrase.is_empty() {
+      strike.source.phrase = @name
+      strike.source.begins_phrase = at == 0
+    }
+  }
+
+  phrase
+}
