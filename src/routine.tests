@@ -1,0 +1,79 @@
+const prelude =
+  "step flap = brush ball!\nstep shuffle = brush spank\nphrase two\n&1 &2: flap flap\n"
+
+fn danced(lines: Str) -> Text {
+  parse(prelude + lines).dance.strikes
+    .map(strike => "{strike.count.beat}{strike.count.syllable()}{strike.foot.letter}")
+    .join(" ")
+}
+
+fn refusal(text: Str) -> Text {
+  _ = parse(text) catch e { return "{e.line}: {e.message}" }
+  "accepted"
+}
+
+test "settings are read, around comments, blank lines and a byte-order mark" {
+  read = parse(
+    "\u{feff}title No. #2: Waltz\r\n\n# slow\ntempo 90 # bpm\nswing 3:2\ncounts 6\nroutine\n1: toe"
+  )
+  expect read.title == "No. #2: Waltz" and read.bar_size == 6
+  expect read.timing == Timing { tempo: 90, swing: Swing { before: 3, after: 2 } }
+}
+
+test "a routine mixes phrases, mirrors, repeats and steps" {
+  expect danced("routine\ntwo x2") == "0&R 1R 1&L 2L 2&R 3R 3&L 4L"
+  expect danced("routine\nmirror two\n&3: shuffle x2") == "0&L 1L 1&R 2R 2&L 3L 3&L 4L"
+  expect danced("routine\n&1 &2: L flap L shuffle") == "0&L 1L 1&L 2L"
+}
+
+test "mirroring twice restores a phrase, directly or through another phrase" {
+  plain = parse("{prelude}routine\ntwo")
+  expect parse("{prelude}routine\nmirror mirror two") == plain
+  expect parse("{prelude}phrase back\nmirror two\nroutine\nmirror back") == plain
+}
+
+test "a swing that would change the order of strikes is refused" {
+  expect refusal("swing 2:1\nroutine\n1&let: toe toe toe")
+    == "3: with this swing, 'let' no longer comes after '&'"
+  expect refusal("swing 3:2\nroutine\n1&let: toe toe toe") == "accepted"
+}
+
+test "each mistake names its line" {
+  cases = [
+    ("", "1: expected a 'routine' line, and steps after it"),
+    ("phrase a\n1: toe", "2: expected a 'routine' line, and steps after it"),
+    ("routine\n1: rest", "2: expected a 'routine' line, and steps after it"),
+    ("tempo 0", "1: expected a tempo from 1 to 1000"),
+    ("tempo 90\ntempo 90", "2: 'tempo' has been set already"),
+    ("swing 2", "1: expected two numbers from 1 to 100, as in 'swing 2:1'"),
+    ("counts 17", "1: expected a number of counts from 1 to 16"),
+    ("step flap brush", "1: expected a step, as in 'step flap = brush ball!'"),
+    ("phrase tempo", "1: a phrase can't be called 'tempo'"),
+    ("phrase a\nphrase a", "2: there's already a phrase called 'a'"),
+    ("phrase a\na", "2: 'a' isn't a phrase that's defined above"),
+    ("routine\nphrase a", "2: the 'routine' line has to come once, after the phrases"),
+    ("1: toe", "1: counts have to come after a 'phrase' or 'routine' line"),
+    ("routine\n1z: toe", "2: can't read the counts '1z'"),
+    ("routine\n: toe", "2: expected counts before the ':'"),
+    ("routine\n1: flap", "2: 'flap' isn't a basic strike, or a step that's defined above"),
+    ("routine\n1: toe R", "2: expected a step after R"),
+    ("routine\n1: L rest", "2: expected a step after L"),
+    ("routine\n1: toe x0", "2: expected a repeat from x1 to x1000000"),
+    ("routine\n1: toe x99999999999999999999", "2: expected a repeat from x1 to x1000000"),
+  ]
+
+  for (text, expected) in cases { expect refusal(text) == expected }
+  expect refusal("routine\n{each("1 toe", "mirror", "a mirror", "x2")}")
+    .starts_with("2: expected counts and steps")
+}
+
+test "damaged text is read or refused, and never panics" (edits: List<(u8, Ascii?)>) {
+  var text =
+    copy "swing 2:1\n{prelude}routine\nmirror two x2\n&5 a6(1/5): L flap hop toe ball+ rest".bytes
+  for (position, new_byte) in edits.first_items(4) {
+    at = Int(position) % text.size
+    if new_byte is some(byte) { text[at] = byte } else { _ = text.remove(at) }
+  }
+
+  _ = refusal(text.utf8_lossy())
+}
