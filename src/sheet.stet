@@ -1,0 +1,89 @@
+// The count sheet, as text.
+import printf
+import unicode
+import ./counts { Count }
+import ./routine { BarSize, Routine }
+import ./strikes { Strike }
+import ./weight { Judged, Weight }
+
+// Bars are numbered from 1, so a pickup to the routine is in bar 0.
+pub fn bar_of(beat: Int, size: BarSize) -> Int { (beat - 1).floor_div(size) + 1 }
+
+// Returns the number that the dancer says on a beat.
+pub fn number_of(beat: Int, size: BarSize) -> Int { (beat - 1).floor_mod(size) + 1 }
+
+fn spoken(count: Count, size: BarSize) -> Text { "{number_of(count.beat, size)}{count.syllable()}" }
+
+pub fn subtitle(routine: Routine) -> Text {
+  swing = routine.timing.swing
+  feel = if swing.before == swing.after { "straight" } else { "swing {swing.before}:{swing.after}" }
+  "{routine.dance.beats.with_noun("count")} at {routine.timing.tempo} a minute, {feel}"
+}
+
+// Returns the name of the phrase that begins or resumes at a strike, if one does.
+pub fn heading(dance: [Judged], at: Int) -> Text? {
+  strike = dance[at].strike
+  name = strike.source.phrase
+  if name.is_empty() { return none }
+  if at > 0 and not strike.source.begins_phrase and dance[at - 1].strike.source.phrase == name {
+    return none
+  }
+
+  if strike.is_mirrored { "mirror {name}" } else { name }
+}
+
+// Says why a strike can't be made, or returns none if it can.
+pub fn complaint(judged: Judged) -> Text? {
+  claim (result is none) == (judged.fault is none)
+
+  fault = try judged.fault
+  Strike { foot, move, source, .. } = judged.strike
+  "the {foot.name} foot can't {move.kind.word}: {fault.reason} (line {source.line})"
+}
+
+pub fn count_faults(dance: [Judged]) -> Int { dance.count(judged => judged.fault is not none) }
+
+pub fn verdict(dance: [Judged]) -> Text {
+  faults = count_faults(dance)
+  if faults == 0 {
+    "Every strike can be danced."
+  } else {
+    "{faults.with_noun("impossible strike")}."
+  }
+}
+
+fn weight_word(weight: Weight) -> Str {
+  match weight {
+    :on(foot) => foot.letter
+    :both => "both"
+    :air => "air"
+  }
+}
+
+pub fn text(routine: Routine, dance: [Judged]) -> Text {
+  var rows: List<List<Text>> = [["bar", "count", "phrase", "step", "foot", "strike", "weight", ""]]
+  var last_bar: Int? = none
+  for at, judged in dance {
+    strike = judged.strike
+    bar = bar_of(strike.count.beat, routine.bar_size)
+    rows.push([
+      if last_bar == bar { "" } else { "{bar}" },
+      spoken(strike.count, routine.bar_size),
+      heading(dance, at) else "",
+      strike.source.step,
+      strike.foot.letter,
+      strike.move.spelling(),
+      weight_word(judged.weight_after),
+      if complaint(judged) is some(why) { "<< IMPOSSIBLE: {why}" } else { "" },
+    ])
+    last_bar = bar
+  }
+
+  title = if routine.title.is_empty() {
+    ""
+  } else {
+    printf.replace_control_chars(routine.title) + "\n"
+  }
+
+  "{title}{subtitle(routine)}\n\n{unicode.format_table(rows, [:right])}\n{verdict(dance)}\n"
+}
