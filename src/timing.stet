@@ -53,15 +53,26 @@ pub spec fn is_nearest(frame: Int, beats: Int, offset: Offset, tempo: Int) -> Bo
   -unit <= 2 * (frame * unit - exact) <= unit
 }
 
-// Returns the frame of a count, in a recording that begins on the beat `start`. Each is worked out
-// from the start and rounded once, which is why a routine can't drift.
+// Each frame is worked out from the start and rounded once, which is why a routine can't drift.
+fn Timing.frame_after(self, beats: Int, offset: Offset) -> Int {
+  require beats >= 0
+  claim is_nearest(result, beats, offset, @tempo)
+
+  unit = @tempo * offset.parts
+  exact = (beats * offset.parts + offset.part) * 60 * frame_rate
+  (2 * exact + unit) / (2 * unit)
+}
+
+// Returns the frame that's a whole number of beats into a recording.
+pub fn Timing.beat_frame(self, beats: Int) -> Int {
+  @frame_after(beats, Offset { part: 0, parts: 1 })
+}
+
+// Returns the frame of a count, in a recording that begins on the beat `start`.
 pub fn Timing.frame(self, count: Count, start: Int) -> Int {
   require -100 <= start <= count.beat
   claim result >= 0
   claim is_nearest(result, count.beat - start, @swing.offset(count), @tempo)
 
-  offset = @swing.offset(count)
-  unit = @tempo * offset.parts
-  exact = ((count.beat - start) * offset.parts + offset.part) * 60 * frame_rate
-  (2 * exact + unit) / (2 * unit)
+  @frame_after(count.beat - start, @swing.offset(count))
 }

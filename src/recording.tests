@@ -1,0 +1,60 @@
+fn record(read: Routine) -> List<u8> {
+  var bytes = List<u8>()
+  Recording.of(read, weight.follow(read.dance.strikes)).write(piece => bytes.extend(piece))
+  bytes
+}
+
+// Channel 0 is the left one.
+fn samples(bytes: [u8], channel: Int) -> List<u16> {
+  List.filled_by(
+    (bytes.size - 44) / 4,
+    at => bytes.le16(44 + 4 * at + 2 * channel) else panic("whole"),
+  )
+}
+
+// Returns each frame where sound follows a stretch of silence.
+fn onsets(bytes: [u8], channel: Int) -> List<Int> {
+  var found = List<Int>(), quiet = 1000
+  for at, sample in samples(bytes, channel) {
+    if sample != 0 and quiet >= 1000 { found.push(at) }
+    quiet = if sample == 0 { quiet + 1 } else { 0 }
+  }
+
+  found
+}
+
+test "each foot is heard on its own side, on its swung count" {
+  bytes = record(routine.parse("tempo 60\nswing 2:1\nroutine\n&1: brush ball! x2"))
+  expect onsets(bytes, 1) == [29_400, 44_100]
+  expect onsets(bytes, 0) == [73_500, 88_200]
+  expect bytes.size == 44 + 4 * 3 * 44_100 and bytes.le32(40) == u32(4 * 3 * 44_100)
+}
+
+test "an impossible strike and a takeoff are silent" {
+  bytes = record(routine.parse("tempo 60\nroutine\n1 2 3 4: ball! R brush hop rest R ball!"))
+  expect onsets(bytes, 1) == [0, 132_300]
+  expect samples(bytes, 0).all(sample => sample == 0)
+}
+
+test "a routine with nothing to hear is silence" {
+  bytes = record(routine.parse("routine\n1: hop rest"))
+  expect bytes.size == 44 + 4 * 22_050 and bytes[44..].all(byte => byte == 0)
+}
+
+test "a sound that crosses a block or the last count is whole" {
+  on_beat = samples(record(routine.parse("tempo 1000\nroutine\n1: stamp")), 1)
+  late = samples(record(routine.parse("tempo 1000\nroutine\n1&: rest stamp")), 1)
+  expect on_beat.size == sounds.length and late[1323..] == on_beat
+}
+
+test "the mirror image swaps the channels exactly" {
+  plain = routine.parse("routine\n&a1 2: brush spank ball! heel-drop x3\n7 7: hop ball+ ball+")
+  bytes = record(plain)
+  mirrored = record(Routine { ..plain, dance: plain.dance.mirrored() })
+  expect samples(bytes, 0) == samples(mirrored, 1) and samples(bytes, 1) == samples(mirrored, 0)
+  expect samples(bytes, 0) != samples(bytes, 1)
+}
+
+test "a routine that a WAV can't hold is refused" {
+  expect record(routine.parse("tempo 1\nroutine\n406: toe")) fails TooLong {}
+}
