@@ -2,6 +2,7 @@
 import cli
 import io
 import system
+import ./recording { Recording }
 import ./routine { Routine }
 import ./sheet
 import ./timing { Tempo }
@@ -11,11 +12,14 @@ import ./weight
 // out.
 data Options {
   file: cli.File,
-  tempo: Tempo?,  // beats a minute, in place of the routine's own
-  mirror: Bool,   // dance the whole routine on the other side
+  wav: cli.File?,  // save the sound here
+  tempo: Tempo?,   // beats a minute, in place of the routine's own
+  mirror: Bool,    // dance the whole routine on the other side
 }
 
-Options is cli.Cli { file as "ROUTINE", tempo as "--tempo BPM" }
+Options is cli.Cli {
+  file as "ROUTINE", wav as "--wav FILE", tempo as "--tempo BPM"
+}
 
 // The ways that a run can fail. Each one holds the message for the user.
 type Failure = bad_input(Text) | write_failed(Text)
@@ -28,10 +32,30 @@ fn load(options: Options) -> Routine {
   loaded
 }
 
+fn save(input: Path, output: Path, fill: fn(fn([u8]) fails io.Error) fails io.Error) {
+  // The routine's own file is never written over.
+  claim before io.save_with(path, _, _) { io.is_same_file(input, path) returned false }
+
+  is_input = io.is_same_file(input, output) catch e { fail Failure.write_failed("{e}") }
+  if is_input {
+    fail Failure.bad_input("an output would overwrite the routine")
+  }
+
+  io.save_with(output, add => fill(add)) catch e { fail Failure.write_failed("{e}") }
+}
+
 // Returns the number of impossible strikes.
 fn run(options: Options) -> Int {
   loaded = load(options)
   dance = weight.follow(loaded.dance.strikes)
+  if options.wav is some(file) {
+    sound = Recording.of(loaded, dance) catch _ {
+      fail Failure.bad_input("at this tempo, the routine is too long for a WAV file")
+    }
+
+    save(options.file.path(), file.path(), add => sound.write(add))
+  }
+
   io.with_stdout(add => add(sheet.text(loaded, dance))) catch e {
     fail Failure.write_failed("the count sheet is incomplete: {e.text()}")
   }

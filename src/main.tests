@@ -1,5 +1,8 @@
 // These tests run the real main on a simulated machine.
-import server/scenarios { CommandResult, run_command, start_command }
+import server/scenarios {
+  CommandResult, check_all_or_nothing, read_file, read_file_bytes, run_command, start_command,
+  write_file,
+}
 
 const good = """
   title Flaps
@@ -84,6 +87,43 @@ test "bad input exits with 2" with scenarios {
     }
 
     expect run_command("good --tempo 0").exit_code == 2
+  })
+}
+
+test "the WAV is saved, even if some strikes are impossible" with scenarios {
+  with_tool(() => {
+    expect run_command("bad --wav out.wav --tempo 180").exit_code == 1
+    bytes = read_file_bytes("out.wav") else panic("it was saved")
+    expect bytes.starts_with("RIFF") and bytes.size == 44 + 4 * 44_100
+  })
+}
+
+test "the routine is never overwritten" with scenarios {
+  with_tool(() => {
+    expect run_command("good --wav ./good")
+      == CommandResult { exit_code: 2, stderr: "tapsteps: an output would overwrite the routine\n" }
+    expect read_file("good") == good
+  })
+}
+
+test "a WAV that can't be made or saved is reported" with scenarios {
+  with_tool(() => {
+    write_file("long", "tempo 1\nroutine\n500: toe")
+    expect run_command("long --wav out.wav") == CommandResult {
+      exit_code: 2,
+      stderr: "tapsteps: at this tempo, the routine is too long for a WAV file\n",
+    }
+
+    expect read_file_bytes("out.wav") is none
+    expect run_command("good --wav missing/out.wav").exit_code == 3
+  })
+}
+
+test "whatever fails, the WAV is the old one or the new one" with scenarios {
+  with_tool(() => {
+    write_file("short", "tempo 1000\nroutine\n1: toe")
+    write_file("out.wav", "old")
+    check_all_or_nothing("short --wav out.wav")
   })
 }
 

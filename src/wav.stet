@@ -14,8 +14,8 @@ pub fn header(frames: Frames) -> List<u8> {
   bytes.put_le32(data_size + 36)
   bytes.extend("WAVEfmt ")
   bytes.put_le32(16)  // the size of the fields up to "data"
-  bytes.put_le16(1)  // plain samples
-  bytes.put_le16(2)  // channels
+  bytes.put_le16(1)   // plain samples
+  bytes.put_le16(2)   // channels
   bytes.put_le32(frame_rate)
   bytes.put_le32(frame_rate * bytes_per_frame)
   bytes.put_le16(bytes_per_frame)
