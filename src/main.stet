@@ -2,6 +2,7 @@
 import cli
 import io
 import system
+import ./picture
 import ./recording { Recording }
 import ./routine { Routine }
 import ./sheet
@@ -13,12 +14,13 @@ import ./weight
 data Options {
   file: cli.File,
   wav: cli.File?,  // save the sound here
+  svg: cli.File?,  // save the count sheet here, as a picture
   tempo: Tempo?,   // beats a minute, in place of the routine's own
   mirror: Bool,    // dance the whole routine on the other side
 }
 
 Options is cli.Cli {
-  file as "ROUTINE", wav as "--wav FILE", tempo as "--tempo BPM"
+  file as "ROUTINE", wav as "--wav FILE", svg as "--svg FILE", tempo as "--tempo BPM"
 }
 
 // The ways that a run can fail. Each one holds the message for the user.
@@ -30,6 +32,11 @@ fn load(options: Options) -> Routine {
   if options.tempo is some(tempo) { loaded.timing.tempo = tempo }
   if options.mirror { loaded.dance = loaded.dance.mirrored() }
   loaded
+}
+
+fn check_differs(kept: Path, output: Path, what: Str) {
+  is_same = io.is_same_file(kept, output) catch e { fail Failure.write_failed("{e}") }
+  if is_same { fail Failure.bad_input("an output would overwrite {what}") }
 }
 
 fn save(input: Path, output: Path, fill: fn(fn([u8]) fails io.Error) fails io.Error) {
@@ -54,6 +61,12 @@ fn run(options: Options) -> Int {
     }
 
     save(options.file.path(), file.path(), add => sound.write(add))
+  }
+
+  if options.svg is some(file) {
+    // This is asked once the WAV exists, since two names for a missing file can't be compared.
+    if options.wav is some(wav) { check_differs(wav.path(), file.path(), "the WAV") }
+    save(options.file.path(), file.path(), add => picture.write(loaded, dance, add))
   }
 
   io.with_stdout(add => add(sheet.text(loaded, dance))) catch e {

@@ -98,9 +98,19 @@ test "the WAV is saved, even if some strikes are impossible" with scenarios {
   })
 }
 
-test "the routine is never overwritten" with scenarios {
+test "the picture is saved, but not over the WAV" with scenarios {
   with_tool(() => {
-    expect run_command("good --wav ./good")
+    expect run_command("good --svg out.svg --wav out.wav").exit_code == 0
+    expect read_file("out.svg") is some(svg) and svg.contains(">Flaps</text>")
+    expect run_command("good --svg both --wav ./both")
+      == CommandResult { exit_code: 2, stderr: "tapsteps: an output would overwrite the WAV\n" }
+  })
+}
+
+test "the routine is never overwritten" with scenarios {
+  option = each("--wav", "--svg")
+  with_tool(() => {
+    expect run_command("good {option} ./good")
       == CommandResult { exit_code: 2, stderr: "tapsteps: an output would overwrite the routine\n" }
     expect read_file("good") == good
   })

@@ -12,7 +12,9 @@ pub fn bar_of(beat: Int, size: BarSize) -> Int { (beat - 1).floor_div(size) + 1 
 // Returns the number that the dancer says on a beat.
 pub fn number_of(beat: Int, size: BarSize) -> Int { (beat - 1).floor_mod(size) + 1 }
 
-fn spoken(count: Count, size: BarSize) -> Text { "{number_of(count.beat, size)}{count.syllable()}" }
+pub fn spoken(count: Count, size: BarSize) -> Text {
+  "{number_of(count.beat, size)}{count.syllable()}"
+}
 
 pub fn subtitle(routine: Routine) -> Text {
   swing = routine.timing.swing

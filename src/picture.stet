@@ -1,0 +1,172 @@
+// The count sheet, as an SVG picture. Each bar is a row, with a lane for each foot.
+import markup
+import printf
+import ./routine { Routine }
+import ./sheet
+import ./strikes { Foot, Kind }
+import ./weight { Judged, Weight }
+
+const beat_width = 140
+const margin = 70
+const header_height = 130
+const bar_height = 180
+const note_height = 20
+
+const style: Html = embed "picture-style.html"
+
+table initials(kind: Kind) -> Str {
+  :brush     => "br"
+  :spank     => "sp"
+  :scuff     => "sc"
+  :toe       => "T"
+  :ball      => "B"
+  :heel      => "H"
+  :stamp     => "St"
+  :heel_drop => "Hd"
+  :toe_drop  => "Td"
+  :hop       => "ho"
+}
+
+// The distance from the top of a bar to the middle of a foot's lane.
+fn lane(foot: Foot) -> Int {
+  if foot == :left { 92 } else { 134 }
+}
+
+// Strikes are placed where they're heard, so swing shows.
+fn position(routine: Routine, judged: Judged) -> Int {
+  count = judged.strike.count
+  offset = routine.timing.swing.offset(count)
+  beats = sheet.number_of(count.beat, routine.bar_size) - 1
+  margin + beats * beat_width + beat_width * offset.part / offset.parts
+}
+
+fn label(class: Str, x: Int, y: Int, words: Str) -> Html {
+  "<text class='{class}' x='{x}' y='{y}'>{printf.replace_control_chars(words)}</text>"
+}
+
+// Shades the lane of each foot that has weight on it, half as thickly if they share it.
+fn weight_bands(weight: Weight, from: Int, to: Int) -> List<Html> {
+  var bands = List<Html>()
+  for foot in Foot.all {
+    if to == from or (weight != :on(foot) and weight != :both) { continue }
+    height = if weight == :both { 14 } else { 30 }
+    y = lane(foot) - height / 2
+    bands.push(
+      "<rect class='{foot.letter}' x='{from}' y='{y}' width='{to - from}' height='{height}'/>"
+    )
+  }
+
+  bands
+}
+
+fn symbol(judged: Judged, x: Int) -> Html {
+  move = judged.strike.move
+  foot = judged.strike.foot
+  color = if judged.fault is none { foot.letter } else { "bad" }
+  fill = if move.transfer == :nothing { "" } else { " takes" }
+  shape: Html = if move.is_takeoff() {
+    "<path d='M-7 -14l7 -7l7 7'/>"
+  } else {
+    "<circle r='11'/><text y='3.5'>{initials(move.kind)}</text>"
+  }
+
+  cross: Html = if judged.fault is none { "" } else { "<path d='M-4 14l8 8m0 -8l-8 8'/>" }
+  "<g class='strike {color}{fill}' transform='translate({x} {lane(foot)})'>{shape}{cross}</g>"
+}
+
+// Draws the bar that holds `dance[from..to]`.
+fn draw_bar(routine: Routine, dance: [Judged], bar: Int, from: Int, to: Int) -> List<Html> {
+  end = margin + routine.bar_size * beat_width
+  var grid = List<Html>(), marks = List<Html>()
+  grid.push(label("quiet", 14, 62, "bar {bar}"))
+  for foot in Foot.all {
+    grid.push(label("phrase", 26, lane(foot) + 4, foot.letter))
+    grid.push("<line x1='{margin}' x2='{end}' y1='{lane(foot)}' y2='{lane(foot)}'/>")
+  }
+
+  for beat in 0..routine.bar_size {
+    x = margin + beat * beat_width
+    grid.push(label("beat", x, 62, "{beat + 1}"))
+    grid.push("<line x1='{x}' x2='{x}' y1='70' y2='156'/>")
+  }
+
+  var weight = if from == 0 { Weight.both } else { dance[from - 1].weight_after }
+  var band_start = margin, name_end = 0
+  for at in from..to {
+    judged = dance[at]
+    strike = judged.strike
+    x = position(routine, judged)
+    if judged.weight_after != weight {
+      grid.append(weight_bands(weight, band_start, x))
+      weight = judged.weight_after
+      band_start = x
+    }
+
+    if sheet.heading(dance, at) is some(name) { marks.push(label("phrase", x - 10, 10, name)) }
+    if not strike.source.step.is_empty() {
+      // A name that would run into the one before it goes a line higher.
+      is_crowded = x < name_end
+      marks.push(label("step", x - 10, if is_crowded { 26 } else { 40 }, strike.source.step))
+      if not is_crowded { name_end = x + 7 * strike.source.step.char_count() }
+    }
+
+    is_new_count = at == from or dance[at - 1].strike.count != strike.count
+    if is_new_count and strike.count.part != 0 {
+      marks.push(label("count", x, 62, strike.count.syllable()))
+    }
+
+    marks.push(symbol(judged, x))
+  }
+
+  grid + weight_bands(weight, band_start, end) + marks
+}
+
+fn draw_header(routine: Routine, dance: [Judged]) -> List<Html> {
+  key = Kind.all.map(kind => "{initials(kind)} {kind.word}").join(" · ")
+  [
+    label("title", 14, 36, if routine.title.is_empty() { "Count sheet" } else { routine.title }),
+    label("summary", 14, 58, "{sheet.subtitle(routine)}. {sheet.verdict(dance)}"),
+    label("quiet", 14, 82, key),
+    label(
+      "quiet",
+      14,
+      100,
+      "A filled strike takes weight, a shaded foot bears it, ^ leaves the floor, and × can't be danced.",
+    ),
+  ]
+}
+
+pub fn write<E>(routine: Routine, dance: [Judged], add: fn([u8]) fails E) {
+  size = routine.bar_size
+  first_bar = sheet.bar_of(routine.dance.first_beat(), size)
+  last_bar = sheet.bar_of(routine.dance.beats, size)
+  notes_top = header_height + (last_bar - first_bar + 1) * bar_height
+  width = max(2 * margin + size * beat_width, 720)
+  height = notes_top + sheet.count_faults(dance) * note_height + 10
+  add(
+    "<svg xmlns='http://www.w3.org/2000/svg' width='{width}' height='{height}' viewBox='0 0 {width} {height}'>\n"
+  )
+  top: Html =
+    "{style}<rect width='100%' height='100%' fill='#fffdf8'/>{draw_header(routine, dance)}\n"
+  add(top.text())
+
+  var from = 0
+  for bar in first_bar..=last_bar {
+    to = dance.partition_point(judged => sheet.bar_of(judged.strike.count.beat, size) <= bar)
+    y = header_height + (bar - first_bar) * bar_height
+    row: Html = "<g transform='translate(0 {y})'>{draw_bar(routine, dance, bar, from, to)}</g>\n"
+    add(row.text())
+    from = to
+  }
+
+  var y = notes_top
+  for judged in dance {
+    why = sheet.complaint(judged) else continue
+    count = judged.strike.count
+    place = "Bar {sheet.bar_of(count.beat, size)}, count {sheet.spoken(count, size)}"
+    add(label("bad", 14, y + 10, "× {place}: {why}").text())
+    y += note_height
+  }
+
+  add("</svg>\n")
+}
