@@ -144,3 +144,20 @@ test "a reader that goes away ends the tool with 141" with scenarios {
     expect process.wait_for_exit(1m) == 141
   })
 }
+
+const examples = embed "../examples/"
+
+test "the examples can be danced on both sides, apart from the one with mistakes" with scenarios {
+  (name, bytes) = examples[each(0..3)]
+  side = each("", "--mirror")
+  with_tool(() => {
+    write_file("example", bytes)
+    verdict = if name == "mistakes.tap" {
+      "5 impossible strikes."
+    } else {
+      "Every strike can be danced."
+    }
+
+    expect run_command("example {side}").stdout.lines().last() == verdict
+  })
+}
