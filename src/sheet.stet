@@ -3,7 +3,7 @@ import printf
 import unicode
 import ./counts { Count }
 import ./routine { BarSize, Routine }
-import ./strikes { Strike }
+import ./strikes { Kind, Strike }
 import ./weight { Judged, Weight }
 
 // Bars are numbered from 1, so a pickup to the routine is in bar 0.
@@ -34,13 +34,26 @@ pub fn heading(dance: [Judged], at: Int) -> Text? {
   if strike.is_mirrored { "mirror {name}" } else { name }
 }
 
+table verb(kind: Kind) -> Str {
+  :brush     => "brush"
+  :spank     => "spank"
+  :scuff     => "scuff"
+  :toe       => "tap its toe"
+  :ball      => "step"
+  :heel      => "dig its heel"
+  :stamp     => "stamp"
+  :heel_drop => "drop its heel"
+  :toe_drop  => "drop its toe"
+  :hop       => "hop"
+}
+
 // Says why a strike can't be made, or returns none if it can.
 pub fn complaint(judged: Judged) -> Text? {
   claim (result is none) == (judged.fault is none)
 
   fault = try judged.fault
   Strike { foot, move, source, .. } = judged.strike
-  "the {foot.name} foot can't {move.kind.word}: {fault.reason} (line {source.line})"
+  "the {foot.name} foot can't {verb(move.kind)}: {fault.reason} (line {source.line})"
 }
 
 pub fn count_faults(dance: [Judged]) -> Int { dance.count(judged => judged.fault is not none) }
