@@ -1,4 +1,5 @@
 // Follows the dancer's weight through a routine, and finds the strikes that can't be made.
+import ./counts { Count }
 import ./strikes { Foot, Move, Strike }
 
 pub type Weight = on(Foot) | both | air
@@ -40,17 +41,18 @@ pub fn Weight.after(self, foot: Foot, move: Move) -> Weight {
 
 fn is_landing(move: Move) -> Bool { move.kind.motion == :tap and move.transfer != :nothing }
 
-// Returns whether the first landing after the strike at `takeoff` is no more than a count later.
-fn lands_in_time(routine: [Strike], takeoff: Int) -> Bool {
-  require 0 <= takeoff < routine.size
+// Returns, for each strike, whether a later one that could land a hop comes within a count of it.
+fn timely_landings(routine: [Strike]) -> List<Bool> {
+  var timely = List.filled(routine.size, false), next_landing: Count? = none
+  for at, strike in reverse routine {
+    if next_landing is some(landing) {
+      timely[at] = not (strike.count.later_by(1) is some(latest) and latest.is_before(landing))
+    }
 
-  deadline = routine[takeoff].count.later_by(1)
-  for strike in routine[takeoff + 1..] {
-    if deadline is some(latest) and latest.is_before(strike.count) { return false }
-    if is_landing(strike.move) { return true }
+    if is_landing(strike.move) { next_landing = strike.count }
   }
 
-  false
+  timely
 }
 
 fn judge(weight: Weight, strike: Strike, lands: Bool) -> Judged {
@@ -66,13 +68,14 @@ pub fn follow(routine: [Strike]) -> List<Judged> {
   claim every i in 0..routine.size { result[i].strike == routine[i] }
   claim is_followed(result)
 
+  timely = timely_landings(routine)
   var judged = List<Judged>(), weight = Weight.both
   for at, strike in routine {
     invariant judged.size == at and weight == weight_before(judged, at)
     invariant every i in 0..at { judged[i].strike == routine[i] }
     invariant is_followed(judged)
 
-    next = judge(weight, strike, not strike.move.is_takeoff() or lands_in_time(routine, at))
+    next = judge(weight, strike, not strike.move.is_takeoff() or timely[at])
     weight = next.weight_after
     judged.push(next)
   }

@@ -1,4 +1,3 @@
-import ./counts { Count }
 import ./strikes { Kind, Phrase, Transfer, can_transfer }
 
 // Reads strikes such as "R ball!, L brush", and puts one on each half count.

@@ -1,0 +1,23 @@
+#!/bin/sh
+# Runs the built program on routines at the limit of a million strikes.
+set -e
+
+printf 'tempo 1000\nstep p = heel spank ball! heel-drop\nroutine\n1e&a: p x250000\n' > full
+"$PROGRAM" full --svg full.svg > out
+[ "$(tail -n 1 out)" = 'Every strike can be danced.' ]
+[ "$(grep -o '<circle' full.svg | wc -l)" -eq 1000000 ]
+
+echo '250001: toe' >> full
+code=0
+"$PROGRAM" full 2> err || code=$?
+[ "$code" = 2 ]
+grep -qF 'line 5: this makes more than 1,000,000 strikes' err
+
+# Half a million hops that never land, all on one count, once took minutes.
+echo 'step s0 = hop' > hops
+for n in $(seq 19); do echo "step s$n = s$((n - 1)) s$((n - 1))"; done >> hops
+printf 'routine\n1: s19 toe\n' >> hops
+code=0
+timeout 60 "$PROGRAM" hops > out 2> err || code=$?
+[ "$code" = 1 ]
+[ "$(tail -n 1 out)" = '524,288 impossible strikes.' ]
