@@ -15,3 +15,14 @@ The spec leaves these open. Each says what the program does today.
 4. Mirroring a phrase swaps its feet and nothing else, and mirroring it twice restores it exactly.
 5. I hear my left foot only on the left, and my right foot only on the right.
 6. My routine's file is never overwritten.
+
+## Other rules
+- The dancer starts on both feet. Lifting one of two standing feet shifts all the weight to the other.
+- From both feet, the foot that took weight less recently counts as the free one.
+- Strikes on the same count are judged in their written order, and have to be on one line. One foot can't make two sounds at once.
+- A line or a phrase has to start after the strike before it, so a pickup that overlaps is refused.
+- A swing that would carry an "e", "&" or "a" onto or past a neighboring triplet is refused.
+- The WAV is 16-bit at 44,100 frames a second. It starts on count 1, or on a pickup's beat, and runs to the end of the last count or the last sound. The sheet puts a pickup in bar 0.
+- A tempo is a whole number from 1 to 1,000, each side of a swing is from 1 to 100, a bar has up to 16 counts, and a beat has up to 1,000 parts.
+- A step, a phrase or a routine has at most a million strikes and a million counts. A WAV holds about 6 hours and 45 minutes, and a longer one is refused.
+- If `--wav` and `--svg` name one file, the WAV is saved and the picture is refused.
