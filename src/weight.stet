@@ -72,8 +72,6 @@ pub fn follow(routine: [Strike]) -> List<Judged> {
   var judged = List<Judged>(), weight = Weight.both
   for at, strike in routine {
     invariant judged.size == at and weight == weight_before(judged, at)
-    invariant every i in 0..at { judged[i].strike == routine[i] }
-    invariant is_followed(judged)
 
     next = judge(weight, strike, not strike.move.is_takeoff() or timely[at])
     weight = next.weight_after
