@@ -19,6 +19,11 @@ fn is_heard(judged: Judged) -> Bool {
   claim if judged.fault is not none { not result }
   claim if judged.fault is none and judged.strike.move.kind != :hop { result }
 
+  // `hop!` is heard as it lands, and a plain `hop` only leaves the floor.
+  claim if judged.fault is none and judged.strike.move.kind == :hop {
+    result == (judged.strike.move.transfer == :whole)
+  }
+
   judged.fault is none and not judged.strike.move.is_takeoff()
 }
 

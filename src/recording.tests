@@ -1,3 +1,5 @@
+import ./strikes { Kind, Transfer, can_transfer }
+
 fn record(read: Routine) -> List<u8> {
   var bytes = List<u8>()
   Recording.of(read, weight.follow(read.dance.strikes)).write(piece => bytes.extend(piece))
@@ -28,6 +30,16 @@ test "each foot is heard on its own side, on its swung count" {
   expect onsets(bytes, 1) == [29_400, 44_100]
   expect onsets(bytes, 0) == [73_500, 88_200]
   expect bytes.size == 44 + 4 * 3 * 44_100 and bytes.le32(40) == u32(4 * 3 * 44_100)
+}
+
+test "every basic strike that can be danced is heard, apart from a takeoff" {
+  kind = each(Kind.all)
+  transfer = each(Transfer.all)
+  if not can_transfer(kind.motion, transfer) { return }
+  word = "{kind.word}{transfer.mark}"
+  if word == "hop" { return }
+  bytes = record(routine.parse("tempo 1000\nroutine\n1: R {word}"))
+  expect onsets(bytes, 1) == [0] and onsets(bytes, 0) == []
 }
 
 test "an impossible strike and a takeoff are silent" {
