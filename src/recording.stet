@@ -60,6 +60,12 @@ pub fn Recording.of(routine: Routine, dance: [Judged]) -> Recording {
 type Channel { levels: List<F64> = List.filled(2 * sounds.length, 0.0) }
 
 fn Channel.play(edit self, sound: [F64], at: Int) {
+  // The sound is added to whatever is still ringing, and nothing outside it changes.
+  claim @levels.size == (old @levels).size
+  claim every i, level in old @levels {
+    identical(@levels[i], if at <= i < at + sound.size { level + sound[i - at] } else { level })
+  }
+
   edit levels = @levels[at..at + sound.size]
   for i, level in sound { levels[i] += level }
 }

@@ -59,6 +59,43 @@ test "a sound that crosses a block or the last count is whole" {
   expect on_beat.size == sounds.length and late[1323..] == on_beat
 }
 
+// Adds every sound into one list that's as long as the recording, with no blocks.
+fn plain_mix(recording: Recording, foot: Foot) -> List<F64> {
+  var levels = List.filled(recording.frames, 0.0)
+  for at, hit in recording.hits {
+    if hit.foot != foot { continue }
+    for i, level in sounds.of_move(hit.move, at % variations) { levels[hit.frame + i] += level }
+  }
+
+  levels
+}
+
+fn is_mixed_plainly(recording: Recording) -> Bool {
+  var bytes = List<u8>()
+  recording.write(piece => bytes.extend(piece))
+  bytes[44..] == wav.encode(plain_mix(recording, :left), plain_mix(recording, :right))
+}
+
+test "one foot's sounds ring on under its next ones" {
+  read = routine.parse("tempo 180\nroutine\n1e&a: heel spank ball! heel-drop x3")
+  expect is_mixed_plainly(Recording.of(read, weight.follow(read.dance.strikes)))
+}
+
+// A hit comes some thirds of a block after the one before it, or a frame more.
+type Thirds = Int where 0 <= it <= 7
+data DrawnHit { thirds: Thirds, is_late: Bool, foot: Foot, move: Move }
+type DrawnHits = List<DrawnHit> where it.size <= 5
+
+test "mixing in blocks gives what mixing all at once does" (drawn: DrawnHits, starts_early: Bool) {
+  var hits = List<Hit>(), frame = if starts_early { sounds.length - 1 } else { 0 }
+  for hit in drawn {
+    frame += hit.thirds * sounds.length / 3 + if hit.is_late { 1 } else { 0 }
+    hits.push(Hit { frame, foot: hit.foot, move: hit.move })
+  }
+
+  expect is_mixed_plainly(Recording { hits, frames: frame + sounds.length })
+}
+
 test "the mirror image swaps the channels exactly" {
   plain = routine.parse("routine\n&a1 2: brush spank ball! heel-drop x3\n7 7: hop ball+ ball+")
   bytes = record(plain)
