@@ -76,10 +76,32 @@ fn Channel.next_block(edit self) {
 }
 
 pub fn Recording.write<E>(self, add: fn([u8]) fails E) {
+  // Every frame is encoded once, with the left foot's sounds on the left and the right's on the
+  // right. Each sound is whole, and starts on its hit's frame.
+  claim if succeeds { wav.encode.calls.size == @frames.ceil_div(sounds.length) }
+  claim before wav.encode(left_levels, right_levels) {
+    from = wav.encode.calls.size * sounds.length
+    if is_in_order(@hits) {
+      left_levels.size == min(sounds.length, @frames - from)
+        and holds_mix(left_levels, @hits, :left, from)
+        and holds_mix(right_levels, @hits, :right, from)
+    }
+  }
+
   add(wav.header(@frames))
   var bank = Map<(Move, Int), Sound>(), left = Channel {}, right = Channel {}, next = 0
   for block in 0..@frames by sounds.length {
+    invariant block == wav.encode.calls.size * sounds.length
+    invariant every key, sound in bank { identical(sound, sounds.of_move(key.0, key.1)) }
+    invariant next <= @hits.size and every i in 0..next { @hits[i].frame < block }
+    invariant left.holds(@hits[..next], :left, block) and right.holds(@hits[..next], :right, block)
+
     while @hits.get(next) is some(hit) and hit.frame < block + sounds.length {
+      invariant every key, sound in bank { identical(sound, sounds.of_move(key.0, key.1)) }
+      invariant next <= @hits.size and every i in 0..next { @hits[i].frame < block + sounds.length }
+      invariant left.holds(@hits[..next], :left, block)
+      invariant right.holds(@hits[..next], :right, block)
+
       variation = next % variations
       sound =
         bank.get_or_insert_by((hit.move, variation), () => sounds.of_move(hit.move, variation))
@@ -88,9 +110,75 @@ pub fn Recording.write<E>(self, add: fn([u8]) fails E) {
       next += 1
     }
 
+    proof block_is_complete(@hits, next, block)
     size = min(sounds.length, @frames - block)
     add(wav.encode(left.levels[..size], right.levels[..size]))
     left.next_block()
     right.next_block()
+  }
+}
+
+// The rest of this file says what the mix should be, without blocks.
+
+spec fn is_in_order(hits: [Hit]) -> Bool {
+  every i in 0..hits.size {
+    every j in i..hits.size { hits[i].frame <= hits[j].frame }
+  }
+}
+
+// The sum of one foot's sounds that are ringing on a frame.
+spec fn level_at(hits: [Hit], foot: Foot, frame: Int) -> F64 {
+  last = hits.last() else return 0.0
+  earlier = level_at(hits[..hits.size - 1], foot, frame)
+  if last.foot != foot or not (last.frame <= frame < last.frame + sounds.length) { return earlier }
+  earlier + sounds.of_move(last.move, (hits.size - 1) % variations)[frame - last.frame]
+}
+
+spec fn holds_mix(levels: [F64], hits: [Hit], foot: Foot, from: Int) -> Bool {
+  every i in 0..levels.size { identical(levels[i], level_at(hits, foot, from + i)) }
+}
+
+spec fn Channel.holds(self, hits: [Hit], foot: Foot, from: Int) -> Bool {
+  @levels.size == 2 * sounds.length and holds_mix(@levels, hits, foot, from)
+}
+
+proof fn silent_after(hits: [Hit], foot: Foot, frame: Int) {
+  require every hit in hits { hit.frame + sounds.length <= frame }
+  claim identical(level_at(hits, foot, frame), 0.0)
+
+  if hits.size > 0 { silent_after(hits[..hits.size - 1], foot, frame) }
+}
+
+proof fn silent_before(hits: [Hit], played: Int, foot: Foot, frame: Int) {
+  require 0 <= played <= hits.size, every i in played..hits.size { frame < hits[i].frame }
+  claim identical(level_at(hits, foot, frame), level_at(hits[..played], foot, frame))
+
+  if played < hits.size { silent_before(hits[..hits.size - 1], played, foot, frame) }
+}
+
+// Once the hits that start in a block have been played, no later one can add to it, and none of
+// them rings past the next block.
+proof fn block_is_complete(hits: [Hit], played: Int, block: Int) {
+  spec end = block + sounds.length
+
+  require 0 <= played <= hits.size, every i in 0..played { hits[i].frame < end }
+  require played == hits.size or hits[played].frame >= end
+
+  claim every foot: Foot {
+    every frame in block..end {
+      if is_in_order(hits) {
+        identical(level_at(hits, foot, frame), level_at(hits[..played], foot, frame))
+      }
+    }
+  } by {
+    silent_before(hits, played, foot, frame)
+  }
+
+  claim every foot: Foot {
+    every frame in end + sounds.length..end + 2 * sounds.length {
+      identical(level_at(hits[..played], foot, frame), 0.0)
+    }
+  } by {
+    silent_after(hits[..played], foot, frame)
   }
 }

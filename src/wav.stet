@@ -27,12 +27,20 @@ pub fn header(frames: Frames) -> List<u8> {
 
 // Sounds that pile up are squeezed smoothly into range, where cutting them off would crackle.
 fn sample(level: F64) -> u16 {
+  claim if level == 0.0 { result == 0 }
+
   limited = level / (1.0 + level * level).sqrt()
   u16.wrap((limited * 32_767.0).to_int(-32_767, 32_767) else panic("levels are finite"))
 }
 
 pub fn encode(left: [F64], right: [F64]) -> List<u8> {
   require left.size == right.size
+
+  // Each frame is its left sample, and then its right one.
+  claim result.size == 4 * left.size
+  claim every i in 0..left.size {
+    result.le16(4 * i) == sample(left[i]) and result.le16(4 * i + 2) == sample(right[i])
+  }
 
   var bytes = List<u8>()
   bytes.reserve(left.size * bytes_per_frame)
