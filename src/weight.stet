@@ -43,8 +43,15 @@ fn is_landing(move: Move) -> Bool { move.kind.motion == :tap and move.transfer !
 
 // Returns, for each strike, whether a later one that could land a hop comes within a count of it.
 fn timely_landings(routine: [Strike]) -> List<Bool> {
+  claim result.size == routine.size
+  claim every i in 0..routine.size { result[i] == lands_in_time(routine, i) }
+
   var timely = List.filled(routine.size, false), next_landing: Count? = none
   for at, strike in reverse routine {
+    invariant timely.size == routine.size
+    invariant next_landing == routine.get(landing_from(routine, at))?.count
+    invariant every i in 0..routine.size { timely[i] == (i >= at and lands_in_time(routine, i)) }
+
     if next_landing is some(landing) {
       timely[at] = not (strike.count.later_by(1) is some(latest) and latest.is_before(landing))
     }
@@ -67,6 +74,15 @@ pub fn follow(routine: [Strike]) -> List<Judged> {
   claim result.size == routine.size
   claim every i in 0..routine.size { result[i].strike == routine[i] }
   claim is_followed(result)
+
+  // A hop that the weight allows is refused just when it doesn't land in time.
+  claim every i in 0..routine.size {
+    strike = routine[i]
+    (result[i].fault == :no_landing)
+      == (strike.move.is_takeoff()
+        and weight_before(result, i).refusal(strike.foot, strike.move) is none
+        and not lands_in_time(routine, i))
+  }
 
   timely = timely_landings(routine)
   var judged = List<Judged>(), weight = Weight.both
@@ -99,8 +115,37 @@ spec fn is_judged_from(weight: Weight, judged: Judged) -> Bool {
   }
 }
 
-// The rest of this file states the spec's rule in terms of the strikes alone, so that it doesn't
-// rest on `refusal` and `after` being right.
+// The rest of this file states the rules in terms of the strikes alone, so that they don't rest on
+// `refusal`, `after` and `is_landing` being right.
+
+spec fn steps_down(move: Move) -> Bool {
+  move.kind is :toe | :ball | :heel | :stamp and move.transfer != :nothing
+}
+
+// Returns the position of the first strike from `from` on that steps down, or else the list's size.
+spec fn landing_from(routine: [Strike], from: Int) -> Int {
+  decreases routine.size - from
+  claim if from <= routine.size { from <= result <= routine.size }
+  claim if 0 <= from and result < routine.size { steps_down(routine[result].move) }
+  claim if 0 <= from {
+    every i in from..result { not steps_down(routine[i].move) }
+  }
+
+  if not (0 <= from < routine.size) { return routine.size }
+  if steps_down(routine[from].move) { from } else { landing_from(routine, from + 1) }
+}
+
+// Whether `late - early <= 1`, in exact fractions of a beat.
+spec fn is_within_a_count(early: Count, late: Count) -> Bool {
+  (late.beat * late.parts + late.part) * early.parts
+    <= ((early.beat + 1) * early.parts + early.part) * late.parts
+}
+
+spec fn lands_in_time(routine: [Strike], hop: Int) -> Bool {
+  landing = landing_from(routine, hop + 1)
+  0 <= hop < landing < routine.size
+    and is_within_a_count(routine[hop].count, routine[landing].count)
+}
 
 spec fn is_brush(strike: Strike) -> Bool { strike.move.kind is :brush | :spank | :scuff }
 

@@ -1,4 +1,4 @@
-import ./strikes { Kind, Phrase, Transfer, can_transfer }
+import ./strikes { Kind, Phrase, Transfer }
 
 // Reads strikes such as "R ball!, L brush", and puts one on each half count.
 fn written(text: Str) -> List<Strike> {
@@ -22,6 +22,22 @@ fn written(text: Str) -> List<Strike> {
 }
 
 fn half_count(index: Int) -> Count { Count { beat: index / 2, part: index % 2, parts: 2 } }
+
+// Halves, thirds, quarters, fifths and sixths of a beat are all whole numbers of ticks.
+const ticks_per_beat = 60
+
+fn count_at(tick: Int) -> Count {
+  common = (tick % ticks_per_beat).gcd(ticks_per_beat)
+  Count {
+    beat: tick / ticks_per_beat,
+    part: tick % ticks_per_beat / common,
+    parts: ticks_per_beat / common,
+  }
+}
+
+fn tick_of(count: Count) -> Int {
+  count.beat * ticks_per_beat + count.part * ticks_per_beat / count.parts
+}
 
 fn faults(text: Str) -> Text {
   follow(written(text)).map(judged => judged.fault?.name else "ok").join(" ")
@@ -47,6 +63,26 @@ test "a hop that doesn't land within a count frees nothing" {
     == "ok no_landing not_free not_free not_free"
 }
 
+test "a hop has to land by the same fraction of the next count" {
+  for hop_tick in 0..ticks_per_beat {
+    for gap in 0..=2 * ticks_per_beat {
+      var routine = written("R ball!, R hop, R spank, R ball!")
+      routine[1].count = count_at(hop_tick)
+      routine[2].count = count_at(hop_tick)
+      routine[3].count = count_at(hop_tick + gap)
+      marks = follow(routine).map(judged => judged.fault?.name else "ok").join(" ")
+      expect marks
+        == if gap <= ticks_per_beat { "ok ok ok ok" } else { "ok no_landing not_free not_free" }
+    }
+  }
+}
+
+test "a hop on the last count of all can land on it" {
+  var routine = written("R hop, R ball!")
+  for edit strike in routine { strike.count.beat = counts.max_counts }
+  expect follow(routine).all(judged => judged.fault is none)
+}
+
 test "only a foot with weight on it can hop or drop its heel" {
   expect faults("R ball!, L hop!, L heel-drop, R heel-drop") == "ok no_weight no_weight ok"
   expect faults("R ball!, L ball+, R heel-drop, L heel-drop") == "ok ok ok ok"
@@ -60,9 +96,12 @@ fn model_marks(routine: [Strike]) -> List<Bool> {
     Strike { foot, move, .. } = strike
     pushes = move.kind is :hop | :heel_drop | :toe_drop
     leaves = move.kind == :hop and move.transfer == :nothing
-    lands = routine[at + 1..].first_items(2).any(
-      later => later.move.kind is :toe | :ball | :heel | :stamp and later.move.transfer != :nothing
-    )
+    lands = routine[at + 1..].any(later => {
+      later.move.kind is :toe | :ball | :heel | :stamp
+        and later.move.transfer != :nothing
+        and tick_of(later.count) - tick_of(strike.count) <= ticks_per_beat
+    })
+
     can = if pushes { down.has(foot) } else { down.keys() != [foot] }
     marks.push(not can or (leaves and not lands))
     if marks[at] { continue }
@@ -74,23 +113,39 @@ fn model_marks(routine: [Strike]) -> List<Bool> {
   marks
 }
 
-fn on_half_counts(moves: [(Foot, Kind, Transfer)]) -> List<Strike> {
-  var routine = List<Strike>()
-  for (foot, kind, transfer) in moves {
-    if not can_transfer(kind.motion, transfer) { continue }
-    routine.push(Strike { count: half_count(routine.size), foot, move: Move { kind, transfer } })
+// The time from one strike to the next.
+table Gap  | ticks: Int {
+  together | 0
+  tick     | 1
+  fifth    | 12
+  quarter  | 15
+  third    | 20
+  half     | 30
+  count    | 60
+  rest     | 120
+}
+
+// A move of none is a takeoff, so that they're drawn often.
+data Drawn { gap: Gap, foot: Foot, move: Move? }
+
+fn on_counts(drawn: [Drawn]) -> List<Strike> {
+  var routine = List<Strike>(), tick = 0
+  for next in drawn {
+    tick += next.gap.ticks
+    move = next.move else Move { kind: :hop }
+    routine.push(Strike { count: count_at(tick), foot: next.foot, move })
   }
 
   routine
 }
 
-test "the marks match a model of the feet on the floor" (moves: List<(Foot, Kind, Transfer)>) {
-  routine = on_half_counts(moves)
+test "the marks match a model of the feet on the floor" (drawn: List<Drawn>) {
+  routine = on_counts(drawn)
   expect follow(routine).map(judged => judged.fault is not none) == model_marks(routine)
 }
 
-test "a routine's mirror image has the same faults" (moves: List<(Foot, Kind, Transfer)>) {
-  phrase = Phrase { strikes: on_half_counts(moves) }
+test "a routine's mirror image has the same faults" (drawn: List<Drawn>) {
+  phrase = Phrase { strikes: on_counts(drawn) }
   expect follow(phrase.strikes).map(judged => judged.fault)
     == follow(phrase.mirrored().strikes).map(judged => judged.fault)
 }
