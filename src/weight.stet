@@ -148,9 +148,35 @@ spec fn lands_in_time(routine: [Strike], hop: Int) -> Bool {
 }
 
 spec fn is_brush(strike: Strike) -> Bool { strike.move.kind is :brush | :spank | :scuff }
+spec fn pushes_on_floor(move: Move) -> Bool { move.kind is :hop | :heel_drop | :toe_drop }
+spec fn leaves_floor(move: Move) -> Bool { move.kind == :hop and move.transfer == :nothing }
 
-spec fn takes_all_weight(judged: Judged, foot: Foot) -> Bool {
-  judged.fault is none and judged.strike.foot == foot and judged.strike.move.transfer == :whole
+// Whether a foot has any weight on it just before the strike `at`. Both do at first.
+spec fn has_weight(dance: [Judged], at: Int, foot: Foot) -> Bool {
+  if not (0 < at <= dance.size) { return true }
+  had = has_weight(dance, at - 1, foot)
+  Judged { strike, fault, .. } = dance[at - 1]
+  if fault is not none { return had }
+  if leaves_floor(strike.move) { return false }
+  if strike.foot != foot { return had and strike.move.transfer != :whole }
+  strike.move.transfer != :nothing or pushes_on_floor(strike.move)
+}
+
+spec fn bears_all(dance: [Judged], at: Int, foot: Foot) -> Bool {
+  has_weight(dance, at, foot) and not has_weight(dance, at, foot.other())
+}
+
+// The three ways that a foot comes to bear all the weight: it takes it with a `!`, it lands a hop
+// with a `+`, or the other foot lifts from a stance on both.
+spec fn comes_to_bear_all(dance: [Judged], at: Int, foot: Foot) -> Bool {
+  Judged { strike, fault, .. } = dance[at]
+  is_in_air = not has_weight(dance, at, :left) and not has_weight(dance, at, :right)
+  is_on_both = has_weight(dance, at, :left) and has_weight(dance, at, :right)
+  fault is none and match strike.move.transfer {
+    :whole => strike.foot == foot
+    :half => strike.foot == foot and is_in_air
+    :nothing => strike.foot != foot and is_on_both and not pushes_on_floor(strike.move)
+  }
 }
 
 // A foot is freed by a hop into the air, or by a transfer onto the other foot.
@@ -160,17 +186,28 @@ spec fn frees(judged: Judged, foot: Foot) -> Bool {
     and if move.transfer == :nothing { move.kind == :hop } else { judged.strike.foot != foot }
 }
 
-proof fn weight_stays(judged: [Judged], foot: Foot, took: Int, at: Int) {
-  require is_followed(judged), 0 <= took < at <= judged.size, takes_all_weight(judged[took], foot)
-  require every i in took + 1..at { not frees(judged[i], foot) }
-  claim judged[at - 1].weight_after == :on(foot)
+proof fn weight_is_tracked(dance: [Judged], at: Int) {
+  require is_followed(dance), 0 <= at <= dance.size
+  claim every foot: Foot {
+    has_weight(dance, at, foot)
+      == (weight_before(dance, at) == :both or weight_before(dance, at) == :on(foot))
+  }
 
-  if at > took + 1 { weight_stays(judged, foot, took, at - 1) }
+  if at > 0 { weight_is_tracked(dance, at - 1) }
+}
+
+proof fn weight_stays(dance: [Judged], foot: Foot, took: Int, at: Int) {
+  require is_followed(dance), 0 <= took < at <= dance.size, comes_to_bear_all(dance, took, foot)
+  require every i in took + 1..at { not frees(dance[i], foot) }
+  claim dance[at - 1].weight_after == :on(foot)
+
+  weight_is_tracked(dance, took)
+  if at > took + 1 { weight_stays(dance, foot, took, at - 1) }
 }
 
 pub proof fn a_standing_foot_never_brushes(routine: [Strike], took: Int, at: Int) {
   require 0 <= took < at < routine.size, is_brush(routine[at])
-  require takes_all_weight(follow(routine)[took], routine[at].foot)
+  require comes_to_bear_all(follow(routine), took, routine[at].foot)
   require every i in took + 1..at { not frees(follow(routine)[i], routine[at].foot) }
   claim follow(routine)[at].fault == :not_free
 
@@ -180,9 +217,61 @@ pub proof fn a_standing_foot_never_brushes(routine: [Strike], took: Int, at: Int
 // This rules out meeting the rule above by refusing every brush.
 pub proof fn the_free_foot_may_brush(routine: [Strike], took: Int, at: Int) {
   require 0 <= took < at < routine.size, is_brush(routine[at])
-  require takes_all_weight(follow(routine)[took], routine[at].foot.other())
+  require comes_to_bear_all(follow(routine), took, routine[at].foot.other())
   require every i in took + 1..at { not frees(follow(routine)[i], routine[at].foot.other()) }
   claim follow(routine)[at].fault is none
 
   weight_stays(follow(routine), routine[at].foot.other(), took, at)
+}
+
+// So the two rules above miss no standing foot.
+pub proof fn there_is_no_fourth_way(routine: [Strike], at: Int, foot: Foot) {
+  require 0 <= at < routine.size
+  require not bears_all(follow(routine), at, foot), bears_all(follow(routine), at + 1, foot)
+  claim comes_to_bear_all(follow(routine), at, foot)
+
+  weight_is_tracked(follow(routine), at)
+}
+
+// README.md's table of strikes: a hop or a drop needs weight on its foot, any other strike needs a
+// free foot, and a hop into the air has to land in time.
+pub proof fn just_the_impossible_are_refused(routine: [Strike], at: Int) {
+  require 0 <= at < routine.size
+
+  spec dance = follow(routine)
+  spec strike = routine[at]
+  claim (dance[at].fault is none)
+    == if pushes_on_floor(strike.move) {
+      has_weight(dance, at, strike.foot)
+        and (not leaves_floor(strike.move) or lands_in_time(routine, at))
+    } else {
+      not bears_all(dance, at, strike.foot)
+    }
+
+  weight_is_tracked(dance, at)
+}
+
+proof fn stays_in_air(routine: [Strike], hop: Int, at: Int) {
+  require 0 <= hop < at <= landing_from(routine, hop + 1), hop < routine.size
+  require follow(routine)[hop].weight_after == :air
+  claim follow(routine)[at - 1].weight_after == :air
+
+  if at > hop + 1 { stays_in_air(routine, hop, at - 1) }
+}
+
+// The harm that a hop could do is to free both feet for good, so that anything goes.
+pub proof fn nobody_hangs_in_the_air(routine: [Strike], hop: Int) {
+  require 0 <= hop < routine.size
+
+  spec dance = follow(routine)
+
+  require weight_before(dance, hop) != :air, dance[hop].weight_after == :air
+
+  claim any at in hop + 1..routine.size {
+    dance[at].fault is none
+      and dance[at].weight_after == :on(routine[at].foot)
+      and is_within_a_count(routine[hop].count, routine[at].count)
+  }
+
+  stays_in_air(routine, hop, landing_from(routine, hop + 1))
 }

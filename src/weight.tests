@@ -52,6 +52,11 @@ test "a transfer frees the standing foot, and a touch doesn't" {
   expect faults("R ball!, L ball+, R brush, L brush") == "ok ok ok not_free"
 }
 
+test "a foot also stands alone once the other lifts, or once it lands a hop with a +" {
+  expect faults("L toe, R brush, L brush") == "ok not_free ok"
+  expect faults("R ball!, R hop, L ball+, L brush, R brush") == "ok ok ok not_free ok"
+}
+
 test "a hop frees the standing foot until it lands" {
   expect faults("R ball!, R hop, R spank, R ball!, R spank") == "ok ok ok ok not_free"
   expect faults("R ball!, R hop!, R spank") == "ok ok not_free"
