@@ -15,7 +15,15 @@ pub data Offset { part: Int, parts: Int } where 0 <= part < parts <= 200_000
 pub data Timing { tempo: Tempo = 120, swing: Swing = Swing {} }
 
 // Only counts that come from halving the beat swing. Triplets and the like are already uneven.
-fn swings(count: Count) -> Bool { 512 % count.parts == 0 }
+fn swings(count: Count) -> Bool {
+  claim result == is_halved(count)
+
+  512 % count.parts == 0
+}
+
+spec fn is_halved(count: Count) -> Bool {
+  count.parts is 1 | 2 | 4 | 8 | 16 | 32 | 64 | 128 | 256 | 512
+}
 
 // Stretches the first half of the beat, and squeezes the second half to fit.
 pub fn Swing.offset(self, count: Count) -> Offset {
@@ -28,8 +36,29 @@ pub fn Swing.offset(self, count: Count) -> Offset {
     result.part * @after == (result.parts - result.part) * @before
   }
 
-  // Triplets are left alone.
-  claim if count.parts == 3 { result.part == count.part and result.parts == 3 }
+  // The "e" is halfway from the beat to the "&", and the "a" is halfway from there to the next
+  // beat.
+  spec whole = @before + @after
+  claim if count.part == 1 and count.parts == 4 {
+    result.part * 2 * whole == result.parts * @before
+  }
+
+  claim if count.part == 3 and count.parts == 4 {
+    (result.parts - result.part) * 2 * whole == result.parts * @after
+  }
+
+  // Eighths and finer halves likewise keep their place within their own half of the beat.
+  claim if is_halved(count) {
+    if 2 * count.part <= count.parts {
+      result.part * whole * count.parts == 2 * count.part * @before * result.parts
+    } else {
+      (result.parts - result.part) * whole * count.parts
+        == 2 * (count.parts - count.part) * @after * result.parts
+    }
+  }
+
+  // Triplets, fifths, sixths and all the rest are left alone.
+  claim if not is_halved(count) { result.part == count.part and result.parts == count.parts }
 
   if not swings(count) { return Offset { part: count.part, parts: count.parts } }
   parts = count.parts * (@before + @after)

@@ -12,6 +12,15 @@ test "swing moves e, & and a, but not the beat or its triplets" {
     == [0, 14_700, 29_400, 36_750, 44_100, 58_800, 73_500, 88_200]
 }
 
+test "swing moves eighths, but not fifths or sixths" {
+  timing = Timing { tempo: 60, swing: Swing { before: 2, after: 1 } }
+  expect frames("1(1/8)(5/8)(7/8)", timing) == [0, 7350, 33_075, 40_425]
+  expect frames("1(1/6)(1/5)(4/5)(5/6)", timing) == [0, 7350, 8820, 35_280, 36_750]
+
+  // A fraction swings by its value, however it's written.
+  expect frames("1(3/12)(3/6)(6/8)", timing) == frames("1e&a", timing)
+}
+
 test "a tempo whose beat isn't a whole number of frames doesn't drift" {
   // 137 beats are exactly a minute, though one is 19,313.87 frames.
   expect frames("2 138 13701", Timing { tempo: 137 }) == [19_314, 2_646_000, 264_600_000]
