@@ -122,6 +122,13 @@ pub fn Arrangement.add_phrase(edit self, phrase: Phrase, times: Times) {
 
 // Returns the phrase, with its name on each strike that doesn't come from an inner one.
 pub fn Arrangement.finish(take self) -> Phrase {
+  // Nothing that's danced changes.
+  spec laid = (old @phrase).strikes
+  claim result.beats == (old @phrase).beats and result.strikes.size == laid.size
+  claim every i in 0..laid.size {
+    result.strikes[i] == Strike { ..laid[i], source: result.strikes[i].source }
+  }
+
   var phrase = take @phrase
   for at, edit strike in phrase.strikes {
     if strike.source.phrase.is_empty() {

@@ -27,6 +27,10 @@ Options is cli.Cli {
 type Failure = bad_input(Text) | write_failed(Text)
 
 fn load(options: Options) -> Routine {
+  claim if succeeds {
+    routine.is_heard_in_order(result.dance.strikes, result.timing.swing)
+  }
+
   text = io.read_text(options.file.path()) catch e { fail Failure.bad_input("{e}") }
   var loaded = routine.parse(text) catch e { fail Failure.bad_input("line {e.line}: {e.message}") }
   if options.tempo is some(tempo) { loaded.timing.tempo = tempo }

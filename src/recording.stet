@@ -2,7 +2,7 @@
 import ./routine { Routine }
 import ./sounds { Sound }
 import ./strikes { Foot, Move }
-import ./timing { Timing, is_nearest }
+import ./timing { Swing, Timing, frames_keep_order, is_nearest, order_is_transitive }
 import ./wav
 import ./weight { Judged }
 
@@ -12,6 +12,7 @@ data Hit { frame: Int, foot: Foot, move: Move }
 
 // The hits are in the order that they're heard.
 pub type Recording { hits: List<Hit>, frames: wav.Frames }
+  claim is_in_order(@hits)
 
 pub data TooLong {}
 
@@ -39,6 +40,19 @@ fn schedule(dance: [Judged], timing: Timing, start: Int) -> List<Hit> {
       and is_nearest(result[i].frame, strike.count.beat - start, offset, timing.tempo)
   }
 
+  claim if keeps_order(dance, timing.swing) { is_in_order(result) }
+
+  proof if keeps_order(dance, timing.swing) { heard_in_order(dance, timing.swing) }
+  prove every i in 0..heard.size {
+    every j in i..heard.size {
+      if keeps_order(dance, timing.swing) and -100 <= start <= heard[i].strike.count.beat {
+        timing.frame(heard[i].strike.count, start) <= timing.frame(heard[j].strike.count, start)
+      }
+    }
+  } by {
+    frames_keep_order(timing, heard[i].strike.count, heard[j].strike.count, start)
+  }
+
   dance.filter(judged => is_heard(judged)).map(judged => {
     strike = judged.strike
     Hit { frame: timing.frame(strike.count, start), foot: strike.foot, move: strike.move }
@@ -48,6 +62,16 @@ fn schedule(dance: [Judged], timing: Timing, start: Int) -> List<Hit> {
 // A recording begins on count 1, or on the beat of a pickup. It lasts to the end of the last
 // count, so that it can be looped, or longer if a sound is still ringing then.
 pub fn Recording.of(routine: Routine, dance: [Judged]) -> Recording {
+  proved require keeps_order(dance, routine.timing.swing)
+
+  // It holds the whole schedule, and is long enough for every count and every sound.
+  spec first = routine.dance.first_beat()
+  claim if succeeds {
+    result.hits == schedule(dance, routine.timing, first)
+      and result.frames >= routine.timing.beat_frame(routine.dance.beats + 1 - first)
+      and every hit in result.hits { hit.frame + sounds.length <= result.frames }
+  }
+
   start = routine.dance.first_beat()
   hits = schedule(dance, routine.timing, start)
   var frames = routine.timing.beat_frame(routine.dance.beats + 1 - start)
@@ -81,11 +105,9 @@ pub fn Recording.write<E>(self, add: fn([u8]) fails E) {
   claim if succeeds { wav.encode.calls.size == @frames.ceil_div(sounds.length) }
   claim before wav.encode(left_levels, right_levels) {
     from = wav.encode.calls.size * sounds.length
-    if is_in_order(@hits) {
-      left_levels.size == min(sounds.length, @frames - from)
-        and holds_mix(left_levels, @hits, :left, from)
-        and holds_mix(right_levels, @hits, :right, from)
-    }
+    left_levels.size == min(sounds.length, @frames - from)
+      and holds_mix(left_levels, @hits, :left, from)
+      and holds_mix(right_levels, @hits, :right, from)
   }
 
   add(wav.header(@frames))
@@ -162,13 +184,11 @@ proof fn block_is_complete(hits: [Hit], played: Int, block: Int) {
   spec end = block + sounds.length
 
   require 0 <= played <= hits.size, every i in 0..played { hits[i].frame < end }
-  require played == hits.size or hits[played].frame >= end
+  require is_in_order(hits), played == hits.size or hits[played].frame >= end
 
   claim every foot: Foot {
     every frame in block..end {
-      if is_in_order(hits) {
-        identical(level_at(hits, foot, frame), level_at(hits[..played], foot, frame))
-      }
+      identical(level_at(hits, foot, frame), level_at(hits[..played], foot, frame))
     }
   } by {
     silent_before(hits, played, foot, frame)
@@ -180,5 +200,45 @@ proof fn block_is_complete(hits: [Hit], played: Int, block: Int) {
     }
   } by {
     silent_after(hits[..played], foot, frame)
+  }
+}
+
+spec fn keeps_order(dance: [Judged], swing: Swing) -> Bool {
+  every at in 1..dance.size {
+    swing.keeps_order(dance[at - 1].strike.count, dance[at].strike.count)
+  }
+}
+
+proof fn any_two_keep_order(dance: [Judged], swing: Swing, i: Int, j: Int) {
+  require keeps_order(dance, swing), 0 <= i <= j < dance.size
+  claim swing.keeps_order(dance[i].strike.count, dance[j].strike.count)
+
+  if i < j {
+    any_two_keep_order(dance, swing, i, j - 1)
+    order_is_transitive(
+      swing,
+      dance[i].strike.count,
+      dance[j - 1].strike.count,
+      dance[j].strike.count,
+    )
+  }
+}
+
+proof fn heard_in_order(dance: [Judged], swing: Swing) {
+  require keeps_order(dance, swing)
+
+  spec heard = dance.filter(judged => is_heard(judged))
+  claim every i in 0..heard.size {
+    every j in i..heard.size {
+      swing.keeps_order(heard[i].strike.count, heard[j].strike.count)
+    }
+  }
+
+  prove every i in 0..dance.size {
+    every j in i..dance.size {
+      swing.keeps_order(dance[i].strike.count, dance[j].strike.count)
+    }
+  } by {
+    any_two_keep_order(dance, swing, i, j)
   }
 }

@@ -166,8 +166,14 @@ fn Reader.read_line(edit self, text: Str, line: Int) {
   }
 }
 
+pub spec fn is_heard_in_order(dance: [Strike], swing: Swing) -> Bool {
+  every at in 1..dance.size { swing.keeps_order(dance[at - 1].count, dance[at].count) }
+}
+
 // The weight is followed in the written order, so that has to be the order that's heard.
 fn check_swing(dance: [Strike], swing: Swing) {
+  claim succeeds == is_heard_in_order(dance, swing)
+
   for at in 1..dance.size {
     early = dance[at - 1].count
     late = dance[at].count
@@ -181,6 +187,8 @@ fn check_swing(dance: [Strike], swing: Swing) {
 }
 
 pub fn parse(text: Str) -> Routine {
+  claim if succeeds { is_heard_in_order(result.dance.strikes, result.timing.swing) }
+
   var reader = Reader {}
   lines = text.trim_prefix("\u{feff}").lines()
   for index, line in lines {

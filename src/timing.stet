@@ -69,10 +69,28 @@ pub fn Swing.offset(self, count: Count) -> Offset {
 
 // Returns whether one count is still heard before another, once both have been swung.
 pub fn Swing.is_heard_before(self, early: Count, late: Count) -> Bool {
+  claim result == is_earlier(early.beat, @offset(early), late.beat, @offset(late))
+
   if early.beat != late.beat { return early.beat < late.beat }
   first = @offset(early)
   second = @offset(late)
   first.part * second.parts < second.part * first.parts
+}
+
+// Whether one moment comes before another, in exact fractions of a beat.
+pub spec fn is_earlier(beat: Int, offset: Offset, later_beat: Int, later: Offset) -> Bool {
+  (beat * offset.parts + offset.part) * later.parts
+    < (later_beat * later.parts + later.part) * offset.parts
+}
+
+// Whether a strike on `late` may be written after one on `early`.
+pub spec fn Swing.keeps_order(self, early: Count, late: Count) -> Bool {
+  early == late or @is_heard_before(early, late)
+}
+
+pub proof fn order_is_transitive(swing: Swing, a: Count, b: Count, c: Count) {
+  require swing.keeps_order(a, b), swing.keeps_order(b, c)
+  claim swing.keeps_order(a, c)
 }
 
 // Whether `frame` is within half a frame of the moment that's `beats + offset` beats in.
@@ -104,4 +122,58 @@ pub fn Timing.frame(self, count: Count, start: Int) -> Int {
   claim is_nearest(result, count.beat - start, @swing.offset(count), @tempo)
 
   @frame_after(count.beat - start, @swing.offset(count))
+}
+
+// `first` is the fraction a/b rounded, and `second` is c/d rounded.
+proof fn rounding_keeps_order(first: Int, a: Int, b: Int, second: Int, c: Int, d: Int) {
+  require b > 0, d > 0, a * d < c * b, 2 * (first * b - a) <= b, -d <= 2 * (second * d - c)
+  claim first <= second
+
+  prove (2 * first - 1) * b * d <= 2 * a * d
+  prove 2 * c * b <= (2 * second + 1) * b * d
+  prove (2 * first - 1) * (b * d) < (2 * second + 1) * (b * d)
+}
+
+proof fn nearest_keeps_order(
+  first: Int,
+  beats: Int,
+  early: Offset,
+  second: Int,
+  later_beats: Int,
+  late: Offset,
+  tempo: Int,
+) {
+  require tempo > 0, is_earlier(beats, early, later_beats, late)
+  require is_nearest(first, beats, early, tempo), is_nearest(second, later_beats, late, tempo)
+  claim first <= second
+
+  spec a = beats * early.parts + early.part
+  spec c = later_beats * late.parts + late.part
+  prove a * late.parts * tempo < c * early.parts * tempo
+  rounding_keeps_order(
+    first,
+    a * 60 * 44_100,
+    tempo * early.parts,
+    second,
+    c * 60 * 44_100,
+    tempo * late.parts,
+  )
+}
+
+// Rounding to frames never swaps two strikes.
+pub proof fn frames_keep_order(timing: Timing, early: Count, late: Count, start: Int) {
+  require -100 <= start <= early.beat, timing.swing.keeps_order(early, late)
+  claim timing.frame(early, start) <= timing.frame(late, start)
+
+  if early != late {
+    nearest_keeps_order(
+      timing.frame(early, start),
+      early.beat - start,
+      timing.swing.offset(early),
+      timing.frame(late, start),
+      late.beat - start,
+      timing.swing.offset(late),
+      timing.tempo,
+    )
+  }
 }
