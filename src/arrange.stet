@@ -1,7 +1,7 @@
 // Lays steps and phrases out on counts, expanding their repeats.
 import ./counts { Beat, Count, Counted, max_counts }
 import ./steps { Footing, Mistake, Step, max_strikes }
-import ./strikes { Foot, Phrase, Source, Strike }
+import ./strikes { Foot, Move, Phrase, Source, Strike }
 
 pub type Times = Int where 1 <= it <= max_counts
 
@@ -41,6 +41,9 @@ fn Arrangement.check_follows(self, count: Count) {
 }
 
 fn Arrangement.push(edit self, take strike: Strike) {
+  claim @phrase.beats == (old @phrase).beats
+  claim if succeeds { @laid() == (old self).laid() + [moved(old strike, 0)] }
+
   if @phrase.strikes.size >= max_strikes { fail steps.too_many_strikes() }
   if not strike.move.is_takeoff() {
     for earlier in reverse @phrase.strikes {
@@ -109,10 +112,24 @@ pub fn Arrangement.add_steps(edit self, counted: Counted, items: [Item], times: 
 
 // Adds a phrase, with its count 1 on the next beat. It keeps its own feet.
 pub fn Arrangement.add_phrase(edit self, phrase: Phrase, times: Times) {
-  for _ in 0..times {
+  // Each repeat begins where the one before it ends, and a pickup goes before that.
+  spec start = (old @phrase).beats
+  claim if succeeds {
+    @phrase.beats == start + times * phrase.beats
+      and @laid() == (old self).laid() + repeated(phrase, start, times)
+  }
+
+  for repeat in 0..times {
+    invariant @phrase.beats == start + repeat * phrase.beats
+    invariant @laid() == (old self).laid() + repeated(phrase, start, repeat)
+
+    spec before = @laid()
     shift = @phrase.beats
     @phrase.beats = Beat.of(shift + phrase.beats) else fail too_long()
     for at, strike in phrase.strikes {
+      invariant @phrase.beats == shift + phrase.beats
+      invariant @laid() == before + phrase.strikes[..at].map(each => moved(each, shift))
+
       count = strike.count.later_by(shift) else fail too_long()
       if at == 0 { @check_follows(count) }
       @push(Strike { ..strike, count })
@@ -138,4 +155,26 @@ pub fn Arrangement.finish(take self) -> Phrase {
   }
 
   phrase
+}
+
+// The rest of this file says where the strikes should go.
+
+// All of a strike that's danced.
+spec data Laid { beat: Int, part: Int, parts: Int, foot: Foot, move: Move }
+
+spec fn laid_on(count: Count, shift: Int, foot: Foot, move: Move) -> Laid {
+  Laid { beat: count.beat + shift, part: count.part, parts: count.parts, foot, move }
+}
+
+spec fn moved(strike: Strike, shift: Int) -> Laid {
+  laid_on(strike.count, shift, strike.foot, strike.move)
+}
+
+spec fn Arrangement.laid(self) -> [Laid] { @phrase.strikes.map(strike => moved(strike, 0)) }
+
+// A phrase that's danced some times over, after the beat `start`.
+spec fn repeated(phrase: Phrase, start: Int, times: Int) -> [Laid] {
+  if times <= 0 { return [] }
+  shift = start + (times - 1) * phrase.beats
+  repeated(phrase, start, times - 1) + phrase.strikes.map(strike => moved(strike, shift))
 }
