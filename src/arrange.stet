@@ -1,6 +1,6 @@
 // Lays steps and phrases out on counts, expanding their repeats.
 import ./counts { Beat, Count, Counted, max_counts }
-import ./steps { Footing, Mistake, Step, max_strikes }
+import ./steps { Footing, Mistake, Part, Step, max_strikes }
 import ./strikes { Foot, Move, Phrase, Source, Strike }
 
 pub type Times = Int where 1 <= it <= max_counts
@@ -14,6 +14,7 @@ pub type Arrangement {
   pub readonly phrase: Phrase = Phrase {},
   footing: Footing = Footing {},
 }
+  claim @footing == footing_after(@laid())
 
 pub fn Arrangement.new(name: Str) -> Arrangement { Arrangement { name } }
 
@@ -25,6 +26,8 @@ fn spelling(count: Count) -> Text { "{count.beat}{count.syllable()}" }
 
 // A rest takes a count. A hop's takeoff doesn't, since teachers only count what's heard.
 fn Item.counts_needed(self) -> Int {
+  claim result == counts_taken(self)
+
   match self {
     :step(_, parts, _) => parts.count(part => not part.move.is_takeoff())
     :rest => 1
@@ -62,15 +65,31 @@ fn Arrangement.push(edit self, take strike: Strike) {
 
 // Gives each sound the next of the counts, of which there are just enough.
 fn Arrangement.place(edit self, items: [Item], slots: [Count], line: Int) {
+  claim @phrase.beats == (old @phrase).beats
+  claim if succeeds {
+    @laid() == with_items((old self).laid(), items, slots.map(count => slot(count, 0)))
+  }
+
+  spec line_slots = slots.map(count => slot(count, 0))
   var next = 0
-  for item in items {
+  for index, item in items {
+    invariant @phrase.beats == (old @phrase).beats
+    invariant next == items[..index].sum(each => counts_taken(each))
+    invariant @laid() == with_items((old self).laid(), items[..index], line_slots)
+
     :step(name, parts, foot) = item else {
       next += 1
       continue
     }
 
     own = foot else @footing.choose(parts)
+    spec before = @laid()
+    spec first = next
     for at, part in parts {
+      invariant @phrase.beats == (old @phrase).beats
+      invariant next == first + sounds_in(parts[..at])
+      invariant @laid() == before + step_laid(parts[..at], own, line_slots, first)
+
       count = slots.get(next) else fail Mistake {
         message: "a hop needs a sound after it on its line, or a '!' to land it",
       }
@@ -84,6 +103,16 @@ fn Arrangement.place(edit self, items: [Item], slots: [Count], line: Int) {
 
 // Adds a line of steps. Each repeat moves on by as many beats as the line numbers.
 pub fn Arrangement.add_steps(edit self, counted: Counted, items: [Item], times: Times, line: Int) {
+  claim if succeeds {
+    counted.counts.size == items.sum(item => counts_taken(item))
+      and @laid() == with_repeats((old self).laid(), items, counted, times)
+  }
+
+  // The phrase lasts through the last count that it numbers.
+  claim if succeeds and counted.first <= counted.last {
+    @phrase.beats == max((old @phrase).beats, counted.first - 1 + times * span_of(counted))
+  }
+
   needed = items.sum(item => item.counts_needed())
   [first, ..] = counted.counts else fail Mistake { message: "expected counts before the ':'" }
   if needed != counted.counts.size {
@@ -102,8 +131,19 @@ pub fn Arrangement.add_steps(edit self, counted: Counted, items: [Item], times: 
 
   span = counted.last - counted.first + 1
   for repeat in 0..times {
+    invariant @laid() == with_repeats((old self).laid(), items, counted, repeat)
+    invariant if counted.first <= counted.last {
+      @phrase.beats
+        == if repeat == 0 {
+          (old @phrase).beats
+        } else {
+          max((old @phrase).beats, counted.first - 1 + repeat * span)
+        }
+    }
+
     shift = repeat * span
     slots = counted.counts.map(count => count.later_by(shift) else fail too_long())
+    prove slots.map(count => slot(count, 0)) == counted.counts.map(count => slot(count, shift))
     @check_follows(slots[0])
     @place(items, slots, line)
     @phrase.beats = max(@phrase.beats, Beat.of(counted.last + shift) else fail too_long())
@@ -159,15 +199,16 @@ pub fn Arrangement.finish(take self) -> Phrase {
 
 // The rest of this file says where the strikes should go.
 
-// All of a strike that's danced.
-spec data Laid { beat: Int, part: Int, parts: Int, foot: Foot, move: Move }
+// A count with no limit on its beat, and all of a strike that's danced.
+spec data Slot { beat: Int, part: Int, parts: Int }
+spec data Laid { slot: Slot, foot: Foot, move: Move }
 
-spec fn laid_on(count: Count, shift: Int, foot: Foot, move: Move) -> Laid {
-  Laid { beat: count.beat + shift, part: count.part, parts: count.parts, foot, move }
+spec fn slot(count: Count, shift: Int) -> Slot {
+  Slot { beat: count.beat + shift, part: count.part, parts: count.parts }
 }
 
 spec fn moved(strike: Strike, shift: Int) -> Laid {
-  laid_on(strike.count, shift, strike.foot, strike.move)
+  Laid { slot: slot(strike.count, shift), foot: strike.foot, move: strike.move }
 }
 
 spec fn Arrangement.laid(self) -> [Laid] { @phrase.strikes.map(strike => moved(strike, 0)) }
@@ -177,4 +218,47 @@ spec fn repeated(phrase: Phrase, start: Int, times: Int) -> [Laid] {
   if times <= 0 { return [] }
   shift = start + (times - 1) * phrase.beats
   repeated(phrase, start, times - 1) + phrase.strikes.map(strike => moved(strike, shift))
+}
+
+spec fn sounds_in(parts: [Part]) -> Int {
+  parts.count(part => part.move.kind != :hop or part.move.transfer != :nothing)
+}
+
+spec fn counts_taken(item: Item) -> Int {
+  if item is :step(_, parts, _) { sounds_in(parts) } else { 1 }
+}
+
+spec fn footing_after(done: [Laid]) -> Footing {
+  last = done.last() else return Footing {}
+  var footing = footing_after(done[..done.size - 1])
+  footing.advance(last.foot, last.move)
+  footing
+}
+
+// Each strike of a step skips one slot for every sound before it.
+spec fn step_laid(parts: [Part], own: Foot, slots: [Slot], first: Int) -> [Laid] {
+  last = parts.last() else return []
+  earlier = parts[..parts.size - 1]
+  count = slots.get(first + sounds_in(earlier)) else return []
+  foot = if last.is_other { own.other() } else { own }
+  step_laid(earlier, own, slots, first) + [Laid { slot: count, foot, move: last.move }]
+}
+
+// A step's foot is the one that was written, or else it's chosen after all the strikes before it.
+spec fn with_items(done: [Laid], items: [Item], slots: [Slot]) -> [Laid] {
+  last = items.last() else return done
+  earlier = items[..items.size - 1]
+  before = with_items(done, earlier, slots)
+  :step(_, parts, written) = last else return before
+  own = written else footing_after(before).choose(parts)
+  before + step_laid(parts, own, slots, earlier.sum(item => counts_taken(item)))
+}
+
+spec fn span_of(counted: Counted) -> Int { counted.last - counted.first + 1 }
+
+spec fn with_repeats(done: [Laid], items: [Item], counted: Counted, times: Int) -> [Laid] {
+  if times <= 0 { return done }
+  shift = (times - 1) * span_of(counted)
+  slots = counted.counts.map(count => slot(count, shift))
+  with_items(with_repeats(done, items, counted, times - 1), items, slots)
 }
