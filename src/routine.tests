@@ -1,3 +1,5 @@
+import ./drawn { DrawnRoutine, Note, Score, ticks_per_beat }
+
 const prelude =
   "step flap = brush ball!\nstep shuffle = brush spank\nphrase two\n&1 &2: flap flap\n"
 
@@ -24,6 +26,25 @@ test "a routine mixes phrases, mirrors, repeats and steps" {
   expect danced("routine\ntwo x2") == "0&R 1R 1&L 2L 2&R 3R 3&L 4L"
   expect danced("routine\nmirror two\n&3: shuffle x2") == "0&L 1L 1&R 2R 2&L 3L 3&L 4L"
   expect danced("routine\n&1 &2: L flap L shuffle") == "0&L 1L 1&L 2L"
+}
+
+fn score_of(dance: Phrase) -> Score {
+  notes = dance.strikes.map(strike => {
+    count = strike.count
+    tick = count.beat * ticks_per_beat + count.part * ticks_per_beat / count.parts
+    Note { tick, is_left: strike.foot == :left, word: strike.move.spelling() }
+  })
+
+  Score { beats: dance.beats, notes }
+}
+
+test "repeats, pickups and phrases within phrases match a model" (routine: DrawnRoutine) {
+  written = routine.written() else return
+  expect score_of(parse(written.text).dance) == written.score
+  for text in written.refused {
+    // The extra line shows that it isn't refused just for ending too soon.
+    expect refusal(text + "# the end").starts_with("{text.lines().size}: ")
+  }
 }
 
 test "mirroring twice restores a phrase, directly or through another phrase" {

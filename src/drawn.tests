@@ -1,0 +1,206 @@
+// Writes out generated routines, and works out from README.md's rules what each should mean. It
+// uses none of the program's code, and keeps time in ticks.
+
+// Halves, thirds, quarters, fifths and sixths of a beat are all whole numbers of ticks.
+pub const ticks_per_beat = 60
+
+table Offbeats | spelling: Str  | ticks: [Int] {
+  plain        | ""             | []
+  half         | "&"            | [30]
+  late         | "a"            | [45]
+  quarters     | "e&a"          | [15, 30, 45]
+  thirds       | "triplet"      | [20, 40]
+  uneven       | "(2/5)(10/12)" | [24, 50]
+}
+
+const definitions = """
+  swing 3:2
+  step flap = brush ball!
+  step change = ball! other ball!
+  step pullback = hop spank ball!
+  step jump = hop ball+ other ball+
+  step hop-flap = other hop! flap
+
+  """
+
+// A `~` marks a strike by the step's other foot.
+table Name | word: Str   | strikes: Str {
+  brush    | "brush"     | "brush"
+  toe      | "toe"       | "toe"
+  step     | "ball!"     | "ball!"
+  share    | "stamp+"    | "stamp+"
+  drop     | "heel-drop" | "heel-drop"
+  takeoff  | "hop"       | "hop"
+  flap     | "flap"      | "brush ball!"
+  change   | "change"    | "ball! ~ball!"
+  pullback | "pullback"  | "hop spank ball!"
+  jump     | "jump"      | "hop ball+ ~ball+"
+  hop_flap | "hop-flap"  | "~hop! brush ball!"
+  rest     | "rest"      | ""
+}
+
+type Side = inferred | left | right
+type Few = Int where 0 <= it <= 2
+
+// A word of counts. Its number is the next one, the one after that, or the last one again.
+table Advance | beats: Int {
+  next        | 1
+  skip        | 2
+  again       | 0
+}
+
+data Word { advance: Advance, offbeats: Offbeats, leads: Bool }
+type Words = List<Word> where 1 <= it.size <= 3
+
+type Line =
+  | steps(words: Words, names: List<(Name, Side)>, repeats: Few)
+  | phrase(back: Few, mirrors: Few, repeats: Few)
+
+type Lines = List<Line> where it.size <= 4
+
+// Each phrase, and then the routine, can use the phrases before it.
+pub data DrawnRoutine { inner: Lines, outer: Lines, routine: Lines }
+
+// A strike, whose tick is counted from the beat 0.
+pub data Note { tick: Int, is_left: Bool, word: Text }
+pub data Score { beats: Int = 0, notes: List<Note> = [] }
+
+// `text` leaves out each line that can't be added. `refused` has a text that ends with each.
+pub data Written { text: Text, score: Score, refused: List<Text> }
+
+fn pushes(word: Str) -> Bool { word.starts_with("hop") or word.contains("drop") }
+
+// Whether the left foot is the one that stands alone, or else that last did or last took weight.
+fn Score.stands_on_left(self) -> Bool {
+  var down = Set.of([true, false]), is_left = true
+  for note in @notes {
+    can = if pushes(note.word) { down.has(note.is_left) } else { down.keys() != [note.is_left] }
+    if not can { continue }
+    if not pushes(note.word) { down.retain(foot => foot != note.is_left) }
+    if note.word == "hop" or note.word.has('!') { down = Set<Bool>() }
+    if note.word.has('!') or note.word.has('+') {
+      _ = down.add(note.is_left)
+      is_left = note.is_left
+    }
+
+    if down.keys() is [only] { is_left = only }
+  }
+
+  is_left
+}
+
+type Refused {}
+
+fn Score.start_on(self, tick: Int) {
+  if @notes.any(note => note.tick >= tick) { fail Refused {} }
+}
+
+fn sounds_of(name: Name) -> Int {
+  if name == :rest { 1 } else { name.strikes.words().filter(word => word != "hop").size }
+}
+
+fn Score.add_step(edit self, name: Name, side: Side, ticks: [Int]) {
+  words = name.strikes.words().list()
+  [first, ..] = words else return
+  starts_left = @stands_on_left() == pushes(first.trim_prefix("~"))
+  own = if side == :inferred { starts_left != first.has('~') } else { side == :left }
+  var used = 0
+  for word in words {
+    note = Note { tick: ticks[used], is_left: own != word.has('~'), word: word.trim_prefix("~") }
+    if word != "hop" {
+      used += 1
+      if @notes.any(each => each.word != "hop" and each == Note { ..note, word: each.word }) {
+        fail Refused {}
+      }
+    }
+
+    @notes.push(note)
+  }
+}
+
+// Adds the line's text to `text`, even if it's refused.
+fn Score.add_steps(edit self, words: [Word], names: [(Name, Side)], times: Int, edit text: Text) {
+  var ticks = List<Int>(), numbers = List<Int>()
+  for word in words {
+    number = (numbers.last() else @beats) + word.advance.beats
+    spelling = word.offbeats.spelling
+    text.add(if word.leads { "{spelling}{number} " } else { "{number}{spelling} " })
+    beat = if word.leads { number - 1 } else { number }
+    offbeats = word.offbeats.ticks.map(tick => beat * ticks_per_beat + tick)
+    ticks.append((offbeats + [number * ticks_per_beat]).sorted())
+    numbers.push(number)
+  }
+
+  // The steps that fit are kept, and rests fill the other counts.
+  var kept = List<(Name, Side, Int)>(), used = 0
+  text.add(":")
+  for (name, side) in names + List.filled(ticks.size, (Name.rest, Side.inferred)) {
+    if used + max(sounds_of(name), 1) > ticks.size { continue }
+    if name != :rest and side != :inferred {
+      text.add(if side == :left { " L" } else { " R" })
+    }
+
+    text.add(" {name.word}")
+    kept.push((name, side, used))
+    used += sounds_of(name)
+  }
+
+  if not ticks.is_sorted() { fail Refused {} }
+  var last = numbers[numbers.size - 1]
+  length = last - numbers[0] + 1
+  for _ in 0..times {
+    @start_on(ticks[0])
+    for (name, side, at) in kept { @add_step(name, side, ticks[at..]) }
+    @beats = last
+    last += length
+    for edit tick in ticks { tick += length * ticks_per_beat }
+  }
+}
+
+fn Score.add_phrase(edit self, phrase: Score, is_mirrored: Bool) {
+  for at, note in phrase.notes {
+    tick = note.tick + @beats * ticks_per_beat
+    if at == 0 { @start_on(tick) }
+    @notes.push(Note { ..note, tick, is_left: note.is_left != is_mirrored })
+  }
+
+  @beats += phrase.beats
+}
+
+fn Score.add_line(edit self, line: Line, phrases: [Score], edit text: Text) {
+  match line {
+    :steps(words, names, repeats) => @add_steps(words, names, repeats + 1, edit text)
+    :phrase(back, mirrors, repeats) => {
+      index = phrases.size - 1 - back % phrases.size
+      text.add("{"mirror ".repeat(mirrors)}p{index}")
+      for _ in 0..=repeats { @add_phrase(phrases[index], mirrors == 1) }
+    }
+  }
+}
+
+// Returns none if the routine has no strikes.
+pub fn DrawnRoutine.written(self) -> Written? {
+  var text = copy definitions, phrases = List<Score>(), refused = List<Text>()
+  for index, lines in [@inner, @outer, @routine] {
+    text.add(if index == 2 { "routine\n" } else { "phrase p{index}\n" })
+    var score = Score {}
+    for line in lines {
+      if line is :phrase(_, _, _) and phrases.is_empty() { continue }
+      (:steps(_, _, repeats) | :phrase(_, _, repeats)) = line
+      ending = if repeats == 0 { "\n" } else { " x{repeats + 1}\n" }
+      var next = copy score, code = ""
+      next.add_line(line, phrases, edit code) catch _ {
+        refused.push(text + code + ending)
+        continue
+      }
+
+      text.add(code + ending)
+      score = next
+    }
+
+    phrases.push(score)
+  }
+
+  if phrases[2].notes.is_empty() { return none }
+  Written { text, score: phrases[2], refused }
+}
