@@ -56,9 +56,15 @@ pub fn complaint(judged: Judged) -> Text? {
   "the {foot.name} foot can't {verb(move.kind)}: {fault.reason} (line {source.line})"
 }
 
-pub fn count_faults(dance: [Judged]) -> Int { dance.count(judged => judged.fault is not none) }
+pub fn count_faults(dance: [Judged]) -> Int {
+  claim (result == 0) == every judged in dance { judged.fault is none }
+
+  dance.count(judged => judged.fault is not none)
+}
 
 pub fn verdict(dance: [Judged]) -> Text {
+  claim (result == "Every strike can be danced.") == every judged in dance { judged.fault is none }
+
   faults = count_faults(dance)
   if faults == 0 {
     "Every strike can be danced."
@@ -75,10 +81,25 @@ fn weight_word(weight: Weight) -> Str {
   }
 }
 
+// Whether a row of the table shows a strike, with a mark just if it's impossible.
+spec fn shows(row: [Text], judged: Judged) -> Bool {
+  row is [_, _, _, _, foot, _, _, mark]
+    and foot == judged.strike.foot.letter
+    and if judged.fault is none { mark == "" } else { mark.starts_with("<< IMPOSSIBLE") }
+}
+
 pub fn text(routine: Routine, dance: [Judged]) -> Text {
+  // Below its heading, the table has one row for each strike.
+  claim unicode.format_table.calls.size == 1
+  claim before unicode.format_table(cells, _) {
+    cells.size == dance.size + 1 and every i in 0..dance.size { shows(cells[i + 1], dance[i]) }
+  }
+
   var rows: List<List<Text>> = [["bar", "count", "phrase", "step", "foot", "strike", "weight", ""]]
   var last_bar: Int? = none
   for at, judged in dance {
+    invariant rows.size == at + 1 and every i in 0..at { shows(rows[i + 1], dance[i]) }
+
     strike = judged.strike
     bar = bar_of(strike.count.beat, routine.bar_size)
     rows.push([
