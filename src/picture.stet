@@ -148,14 +148,14 @@ pub fn write<E>(routine: Routine, dance: [Judged], add: fn([u8]) fails E) {
   )
   top: Html =
     "{style}<rect width='100%' height='100%' fill='#fffdf8'/>{draw_header(routine, dance)}\n"
-  add(top.text())
+  add(top.xml())
 
   var from = 0
   for bar in first_bar..=last_bar {
     to = dance.partition_point(judged => sheet.bar_of(judged.strike.count.beat, size) <= bar)
     y = header_height + (bar - first_bar) * bar_height
     row: Html = "<g transform='translate(0 {y})'>{draw_bar(routine, dance, bar, from, to)}</g>\n"
-    add(row.text())
+    add(row.xml())
     from = to
   }
 
@@ -164,7 +164,7 @@ pub fn write<E>(routine: Routine, dance: [Judged], add: fn([u8]) fails E) {
     why = sheet.complaint(judged) else continue
     count = judged.strike.count
     place = "Bar {sheet.bar_of(count.beat, size)}, count {sheet.spoken(count, size)}"
-    add(label("bad", 14, y + 10, "× {place}: {why}").text())
+    add(label("bad", 14, y + 10, "× {place}: {why}").xml())
     y += note_height
   }
 

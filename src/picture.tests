@@ -32,3 +32,9 @@ test "names can't add markup" {
   svg = drawn("title <script>\nstep <b> = toe\nphrase <i>\n1: <b>\nroutine\n<i>")
   expect not svg.contains(each("<script", "<b>", "<i>"))
 }
+
+test "a character that XML forbids doesn't spoil the picture" {
+  odd = each("\u{fffe}", "\u{ffff}", "\u{1}")
+  svg = drawn("title a{odd}\nstep b{odd} = toe\nphrase c{odd}\n1: b{odd}\nroutine\nc{odd}")
+  expect not svg.contains(odd) and svg.count("\u{fffd}") == 3
+}
