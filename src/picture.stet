@@ -60,6 +60,8 @@ fn weight_bands(weight: Weight, from: Int, to: Int) -> List<Html> {
 }
 
 fn symbol(judged: Judged, x: Int) -> Html {
+  claim result.text().starts_with("<g class='strike bad") == (judged.fault is not none)
+
   move = judged.strike.move
   foot = judged.strike.foot
   color = if judged.fault is none { foot.letter } else { "bad" }

@@ -1,4 +1,5 @@
-import ./routine
+import ./drawn as generated { DrawnRoutine, ticks_per_beat }
+import ./routine { BarSize }
 import ./weight
 
 fn drawn(text: Str) -> Text {
@@ -20,6 +21,49 @@ test "an impossible strike is marked and explained" {
   svg = drawn("routine\n1 &10: ball! R brush toe")
   expect svg.count("class='strike bad") == 1
   expect svg.contains("Bar 2, count 1&amp;: the right foot")
+}
+
+// Where a tick of a beat is heard, with the 3:2 swing that generated routines have.
+table swung(tick: Int) -> Int {
+  15   => 18
+  30   => 36
+  45   => 48
+  else => tick
+}
+
+test "the picture marks just the impossible strikes" (drawn_routine: DrawnRoutine, size: BarSize) {
+  written = drawn_routine.written() else return
+  text = "counts {size}\n{written.text}"
+  dance = weight.follow(routine.parse(text).dance.strikes)
+  svg = drawn(text)
+
+  // Each strike's source, after the bar that it's drawn in.
+  var symbols = List<(Int, Str)>()
+  for row in svg.split_text(">bar ").list()[1..] {
+    bar = row.cut('<').0.to_int() else panic("a bar has a number")
+    for symbol in row.split_text("<g class='strike ").list()[1..] {
+      symbols.push((bar, symbol.cut_text("</g>").0))
+    }
+  }
+
+  expect symbols.size == dance.size
+  var notes = List<Text>()
+  for at, note in written.score.notes {
+    (bar, symbol) = symbols[at]
+    beats = note.tick.floor_div(ticks_per_beat) - 1 - (bar - 1) * size
+    x = 70 + 140 * beats + 140 * swung(note.tick.floor_mod(ticks_per_beat)) / ticks_per_beat
+    expect 0 <= beats < size
+    expect symbol.contains("translate({x} {if note.is_left { 92 } else { 134 }})")
+
+    is_impossible = dance[at].fault is not none
+    expect symbol.starts_with(if is_impossible { "bad" } else if note.is_left { "L" } else { "R" })
+    expect symbol.contains("l8 8m0 -8l-8 8") == is_impossible
+    if is_impossible { notes.push("{bar}, count {beats + 1}") }
+  }
+
+  shown = svg.split_text(">× Bar ").list()
+  expect shown.size == notes.size + 1
+  for at, note in notes { expect shown[at + 1].starts_with(note) }
 }
 
 test "every bar is drawn, from a pickup to a closing rest" {
