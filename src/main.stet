@@ -9,6 +9,10 @@ import ./sheet
 import ./timing { Tempo }
 import ./weight
 
+// Only `run` saves anything, and no file is changed in any other way.
+claim never uses files except [io.read_text, io.is_same_file, io.save_with]
+claim never uses io.save_with except [run]
+
 // Prints the count sheet of a tap routine, and marks the strikes that the dancer's weight rules
 // out.
 data Options {
@@ -57,6 +61,16 @@ fn save(input: Path, output: Path, fill: fn(fn([u8]) fails io.Error) fails io.Er
 
 // Returns the number of impossible strikes.
 fn run(options: Options) -> Int {
+  // The file that's compared with each output is the routine's own.
+  claim before io.save_with(path, _, _) {
+    io.is_same_file(options.file.path(), path) returned false
+  }
+
+  // The sound and both sheets are made from the whole routine, as it was judged.
+  claim before Recording.of(shown, judged) { judged == weight.follow(shown.dance.strikes) }
+  claim before picture.write(shown, judged, _) { judged == weight.follow(shown.dance.strikes) }
+  claim before sheet.text(shown, judged) { judged == weight.follow(shown.dance.strikes) }
+
   loaded = load(options)
   dance = weight.follow(loaded.dance.strikes)
   if options.wav is some(file) {

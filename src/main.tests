@@ -107,6 +107,20 @@ test "the picture is saved, but not over the WAV" with scenarios {
   })
 }
 
+test "--mirror and --tempo give the files that the routine would, if it said so itself"
+    with scenarios {
+  with_tool(() => {
+    phrase = "phrase p\n1 &2: ball! R brush heel\nroutine\n"
+    write_file("asked", "tempo 100\n{phrase}p")
+    write_file("written", "tempo 400\n{phrase}mirror p")
+    asked = run_command("asked --mirror --tempo 400 --wav a.wav --svg a.svg")
+    expect asked.exit_code == 1
+    expect asked.stdout == run_command("written --wav w.wav --svg w.svg").stdout
+    expect read_file_bytes("a.wav") is some(wav) and read_file_bytes("w.wav") == wav
+    expect read_file("a.svg") is some(svg) and read_file("w.svg") == svg
+  })
+}
+
 test "the routine is never overwritten" with scenarios {
   option = each("--wav", "--svg")
   with_tool(() => {

@@ -27,6 +27,20 @@ printf 'routine\n1 2: R ball! R brush\n' > bad
 expect_exit 1 "$PROGRAM" bad
 expect_text out "IMPOSSIBLE: the right foot can't brush"
 
+# The routine is kept, whichever of its names is read and whichever is the output.
+cp good original
+ln -s good symbolic
+ln good hard
+for option in --wav --svg; do
+  for link in symbolic hard; do
+    expect_exit 2 "$PROGRAM" good "$option" "$link"
+    expect_text err 'an output would overwrite the routine'
+    expect_exit 2 "$PROGRAM" "$link" "$option" good
+    expect_text err 'an output would overwrite the routine'
+    cmp good original
+  done
+done
+
 expect_exit 2 "$PROGRAM" missing
 expect_text err 'no such file or folder'
 
