@@ -42,11 +42,13 @@ table Name | word: Str   | strikes: Str {
 type Side = inferred | left | right
 type Few = Int where 0 <= it <= 2
 
-// A word of counts. Its number is the next one, the one after that, or the last one again.
+// A word of counts. Its number is the next one, the one after that, or the last one again. An
+// unspoken word is a lone "&".
 table Advance | beats: Int {
   next        | 1
   skip        | 2
   again       | 0
+  unspoken    | 0
 }
 
 data Word { advance: Advance, offbeats: Offbeats, leads: Bool }
@@ -123,6 +125,12 @@ fn Score.add_steps(edit self, words: [Word], names: [(Name, Side)], times: Int, 
   var ticks = List<Int>(), numbers = List<Int>()
   for word in words {
     number = (numbers.last() else @beats) + word.advance.beats
+    if word.advance == :unspoken {
+      text.add("& ")
+      ticks.push(number * ticks_per_beat + 30)
+      continue
+    }
+
     spelling = word.offbeats.spelling
     text.add(if word.leads { "{spelling}{number} " } else { "{number}{spelling} " })
     beat = if word.leads { number - 1 } else { number }
@@ -131,10 +139,10 @@ fn Score.add_steps(edit self, words: [Word], names: [(Name, Side)], times: Int, 
     numbers.push(number)
   }
 
-  // The steps that fit are kept, and rests fill the other counts.
+  // The steps are kept, up to twice over, as long as they fit, and rests fill the other counts.
   var kept = List<(Name, Side, Int)>(), used = 0
   text.add(":")
-  for (name, side) in names + List.filled(ticks.size, (Name.rest, Side.inferred)) {
+  for (name, side) in names + names + List.filled(ticks.size, (Name.rest, Side.inferred)) {
     if used + max(sounds_of(name), 1) > ticks.size { continue }
     if name != :rest and side != :inferred {
       text.add(if side == :left { " L" } else { " R" })
@@ -146,8 +154,8 @@ fn Score.add_steps(edit self, words: [Word], names: [(Name, Side)], times: Int, 
   }
 
   if not ticks.is_sorted() { fail Refused {} }
-  var last = numbers[numbers.size - 1]
-  length = last - numbers[0] + 1
+  var last = numbers.last() else @beats
+  length = last - (numbers.first() else last) + 1
   for _ in 0..times {
     @start_on(ticks[0])
     for (name, side, at) in kept { @add_step(name, side, ticks[at..]) }

@@ -28,6 +28,10 @@ test "a routine mixes phrases, mirrors, repeats and steps" {
   expect danced("routine\n&1 &2: L flap L shuffle") == "0&L 1L 1&L 2L"
 }
 
+test "a line with no number follows the last count, even of a phrase" {
+  expect danced("routine\ntwo\n&a: shuffle\n4: rest\n&: toe") == "0&R 1R 1&L 2L 2&R 2aR 4&R"
+}
+
 fn score_of(dance: Phrase) -> Score {
   notes = dance.strikes.map(strike => {
     count = strike.count

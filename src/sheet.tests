@@ -15,6 +15,13 @@ test "each fault is explained in plain words" {
     == ["the left foot can't hop: nothing lands it within a count (line 2)"]
 }
 
+test "every kind of fault is counted" {
+  read = routine.parse("routine\n1 2 3 4&5: ball! R brush L hop! hop toe-drop ball! hop rest")
+  dance = weight.follow(read.dance.strikes)
+  expect dance.filter_map(each => each.fault) == [:not_free, :no_weight, :airborne, :no_landing]
+  expect verdict(dance) == "4 impossible strikes."
+}
+
 test "a title can't send control characters to the terminal" {
   read = routine.parse("title a\u{1b}[2J\nroutine\n1: toe")
   expect not text(read, weight.follow(read.dance.strikes)).contains("\u{1b}")

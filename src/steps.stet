@@ -107,12 +107,21 @@ pub fn Footing.choose(self, step: Step) -> Foot {
     }
   }
 
+  // If both feet or neither could, it's the last one down that hops or drops, and the other that
+  // makes any other strike.
+  claim if @weight is :both | :air {
+    (step[0].foot(result) == @last_down) == (step[0].move.kind is :hop | :heel_drop | :toe_drop)
+  }
+
   standing = if @weight is :on(foot) { foot } else { @last_down }
   first = if step[0].move.kind.motion is :drop | :spring { standing } else { standing.other() }
   step[0].foot(first)
 }
 
 pub fn Footing.advance(edit self, foot: Foot, move: Move) {
+  // A strike that the weight rules out has no say in the feet that come after it.
+  claim if (old @weight).refusal(foot, move) is not none { self == old self }
+
   if @weight.refusal(foot, move) is not none { return }
   @weight = @weight.after(foot, move)
   if move.transfer != :nothing { @last_down = foot }

@@ -41,6 +41,20 @@ test "from both feet, the one that came down first moves next" {
   expect feet("ball! ball! ball+ shuffle") == "R L R LL"
 }
 
+test "in the air, the foot that stood alone still counts as the standing one" {
+  var footing = Footing {}
+  footing.advance(:left, Move { kind: :toe })
+  footing.advance(:right, Move { kind: :hop })
+  expect footing.choose(vocabulary().find("flap")) == :left
+}
+
+test "an impossible strike doesn't change the feet after it" {
+  var footing = Footing {}
+  footing.advance(:right, Move { kind: :ball, transfer: :whole })
+  footing.advance(:left, Move { kind: :hop, transfer: :whole })
+  expect footing.choose(vocabulary().find("flap")) == :left
+}
+
 test "other turns a whole step around" {
   expect vocabulary().find("change-back").map(part => part.is_other) == [true, false]
 }
