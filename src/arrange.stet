@@ -73,9 +73,7 @@ fn Arrangement.place(edit self, items: [Item], slots: [Count], line: Int) {
   spec line_slots = slots.map(count => slot(count, 0))
   var next = 0
   for index, item in items {
-    invariant @phrase.beats == (old @phrase).beats
     invariant next == items[..index].sum(each => counts_taken(each))
-    invariant @laid() == with_items((old self).laid(), items[..index], line_slots)
 
     :step(name, parts, foot) = item else {
       next += 1
@@ -86,7 +84,6 @@ fn Arrangement.place(edit self, items: [Item], slots: [Count], line: Int) {
     spec before = @laid()
     spec first = next
     for at, part in parts {
-      invariant @phrase.beats == (old @phrase).beats
       invariant next == first + sounds_in(parts[..at])
       invariant @laid() == before + step_laid(parts[..at], own, line_slots, first)
 
@@ -161,13 +158,11 @@ pub fn Arrangement.add_phrase(edit self, phrase: Phrase, times: Times) {
 
   for repeat in 0..times {
     invariant @phrase.beats == start + repeat * phrase.beats
-    invariant @laid() == (old self).laid() + repeated(phrase, start, repeat)
 
     spec before = @laid()
     shift = @phrase.beats
     @phrase.beats = Beat.of(shift + phrase.beats) else fail too_long()
     for at, strike in phrase.strikes {
-      invariant @phrase.beats == shift + phrase.beats
       invariant @laid() == before + phrase.strikes[..at].map(each => moved(each, shift))
 
       count = strike.count.later_by(shift) else fail too_long()

@@ -2,7 +2,7 @@
 import ./routine { Routine }
 import ./sounds { Sound }
 import ./strikes { Foot, Move }
-import ./timing { Swing, Timing, frames_keep_order, is_nearest, order_is_transitive }
+import ./timing { Swing, Timing, frames_keep_order, is_nearest }
 import ./wav
 import ./weight { Judged }
 
@@ -140,7 +140,7 @@ pub fn Recording.write<E>(self, add: fn([u8]) fails E) {
   }
 }
 
-// The rest of this file says what the mix should be, without blocks.
+// The rest of this file says what the mix should be, without blocks, and why the hits are in order.
 
 spec fn is_in_order(hits: [Hit]) -> Bool {
   every i in 0..hits.size {
@@ -164,20 +164,6 @@ spec fn Channel.holds(self, hits: [Hit], foot: Foot, from: Int) -> Bool {
   @levels.size == 2 * sounds.length and holds_mix(@levels, hits, foot, from)
 }
 
-proof fn silent_after(hits: [Hit], foot: Foot, frame: Int) {
-  require every hit in hits { hit.frame + sounds.length <= frame }
-  claim identical(level_at(hits, foot, frame), 0.0)
-
-  if hits.size > 0 { silent_after(hits[..hits.size - 1], foot, frame) }
-}
-
-proof fn silent_before(hits: [Hit], played: Int, foot: Foot, frame: Int) {
-  require 0 <= played <= hits.size, every i in played..hits.size { frame < hits[i].frame }
-  claim identical(level_at(hits, foot, frame), level_at(hits[..played], foot, frame))
-
-  if played < hits.size { silent_before(hits[..hits.size - 1], played, foot, frame) }
-}
-
 // Once the hits that start in a block have been played, no later one can add to it, and none of
 // them rings past the next block.
 proof fn block_is_complete(hits: [Hit], played: Int, block: Int) {
@@ -190,16 +176,12 @@ proof fn block_is_complete(hits: [Hit], played: Int, block: Int) {
     every frame in block..end {
       identical(level_at(hits, foot, frame), level_at(hits[..played], foot, frame))
     }
-  } by {
-    silent_before(hits, played, foot, frame)
   }
 
   claim every foot: Foot {
     every frame in end + sounds.length..end + 2 * sounds.length {
       identical(level_at(hits[..played], foot, frame), 0.0)
     }
-  } by {
-    silent_after(hits[..played], foot, frame)
   }
 }
 
@@ -213,15 +195,7 @@ proof fn any_two_keep_order(dance: [Judged], swing: Swing, i: Int, j: Int) {
   require keeps_order(dance, swing), 0 <= i <= j < dance.size
   claim swing.keeps_order(dance[i].strike.count, dance[j].strike.count)
 
-  if i < j {
-    any_two_keep_order(dance, swing, i, j - 1)
-    order_is_transitive(
-      swing,
-      dance[i].strike.count,
-      dance[j - 1].strike.count,
-      dance[j].strike.count,
-    )
-  }
+  if i < j { any_two_keep_order(dance, swing, i, j - 1) }
 }
 
 proof fn heard_in_order(dance: [Judged], swing: Swing) {

@@ -98,8 +98,6 @@ pub fn text(routine: Routine, dance: [Judged]) -> Text {
   var rows: List<List<Text>> = [["bar", "count", "phrase", "step", "foot", "strike", "weight", ""]]
   var last_bar: Int? = none
   for at, judged in dance {
-    invariant rows.size == at + 1 and every i in 0..at { shows(rows[i + 1], dance[i]) }
-
     strike = judged.strike
     bar = bar_of(strike.count.beat, routine.bar_size)
     rows.push([

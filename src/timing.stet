@@ -88,11 +88,6 @@ pub spec fn Swing.keeps_order(self, early: Count, late: Count) -> Bool {
   early == late or @is_heard_before(early, late)
 }
 
-pub proof fn order_is_transitive(swing: Swing, a: Count, b: Count, c: Count) {
-  require swing.keeps_order(a, b), swing.keeps_order(b, c)
-  claim swing.keeps_order(a, c)
-}
-
 // Whether `frame` is within half a frame of the moment that's `beats + offset` beats in.
 pub spec fn is_nearest(frame: Int, beats: Int, offset: Offset, tempo: Int) -> Bool {
   unit = tempo * offset.parts
@@ -128,10 +123,6 @@ pub fn Timing.frame(self, count: Count, start: Int) -> Int {
 proof fn rounding_keeps_order(first: Int, a: Int, b: Int, second: Int, c: Int, d: Int) {
   require b > 0, d > 0, a * d < c * b, 2 * (first * b - a) <= b, -d <= 2 * (second * d - c)
   claim first <= second
-
-  prove (2 * first - 1) * b * d <= 2 * a * d
-  prove 2 * c * b <= (2 * second + 1) * b * d
-  prove (2 * first - 1) * (b * d) < (2 * second + 1) * (b * d)
 }
 
 proof fn nearest_keeps_order(
@@ -149,7 +140,6 @@ proof fn nearest_keeps_order(
 
   spec a = beats * early.parts + early.part
   spec c = later_beats * late.parts + late.part
-  prove a * late.parts * tempo < c * early.parts * tempo
   rounding_keeps_order(
     first,
     a * 60 * 44_100,

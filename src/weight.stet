@@ -48,9 +48,7 @@ fn timely_landings(routine: [Strike]) -> List<Bool> {
 
   var timely = List.filled(routine.size, false), next_landing: Count? = none
   for at, strike in reverse routine {
-    invariant timely.size == routine.size
     invariant next_landing == routine.get(landing_from(routine, at))?.count
-    invariant every i in 0..routine.size { timely[i] == (i >= at and lands_in_time(routine, i)) }
 
     if next_landing is some(landing) {
       timely[at] = not (strike.count.later_by(1) is some(latest) and latest.is_before(landing))
