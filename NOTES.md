@@ -5,7 +5,7 @@ The spec leaves these open. Each says what the program does today.
 
 - **Does a phrase follow the weight, or keep its side?** It keeps its side. Its feet are inferred once, with the right foot free at its start, and only `mirror` changes them. If it followed the weight, `mirror` would often do nothing, and a phrase that doesn't lead into its other side would go unnoticed.
 - **Is an impossible strike heard?** No. It's marked on the sheet, is silent in the WAV and moves no weight, since the spec says that such a foot "never brushes".
-- **For how long does a hop free the foot?** Until a strike lands it, which has to be within one count. `hop!` has already landed, so it frees nothing.
+- **For how long does a hop free the foot?** Until a strike lands it, which has to be within one count, as written and before any swing. `hop!` has already landed, so it frees nothing.
 - **Does swing move triplets?** No. It moves only halves, quarters, eighths and so on of a beat.
 
 ## Rules that must always hold

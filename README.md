@@ -57,17 +57,33 @@ A foot is free unless it bears all the weight. `hop!` is an ordinary hop, heard 
 
 ## What's proved, and what's only tested
 
-These are proved for every list of strikes:
-- Once a `!` has put all the weight on a foot, every brush, spank or scuff of that foot is found impossible, until there's a hop into the air or a transfer onto the other foot. Meanwhile, the other foot's are all allowed.
-- An impossible strike is never scheduled to sound. Each strike that's heard is scheduled once, for its own foot, on the audio frame nearest to its exact swung time, however late in the routine it comes.
-- Swing puts the "&" at just the ratio given, and doesn't move beats or triplets.
-- Mirroring a phrase changes every strike's foot, and none of its counts or sounds. Mirroring it twice restores it exactly.
+**Weight.** Proved for every list of strikes:
+- A foot comes to bear all the weight in just three ways: by a `!`, by landing a hop with a `+`, or when the other lifts from a stance on both. From then on, its every brush, spank or scuff is found impossible, until there's a hop into the air or a transfer onto the other foot. Meanwhile, the other foot's are all allowed.
+- A strike is found impossible exactly when its foot doesn't meet the table above, or it's a plain `hop` that doesn't land in time. That means that the next toe, ball, heel or stamp that takes weight comes at most one count later, in exact fractions. So once the dancer leaves the floor, a strike that can be danced brings them down within a count.
+
+The reason that's given for each impossible strike is only tested.
+
+**Counts and feet.** Proved for every line that's accepted, once its counts and steps have been read:
+- Each sound goes on the next of its line's counts, and each repeat moves on by the counts that the line numbers. Each step is on the foot that was written, or else on the one that's inferred after all the strikes before it in that phrase.
 - If either foot could make a step's first strike, the inferred one can, going by the weight that was worked out within that phrase.
+- A phrase starts on the next unused count, in the routine or in another phrase. Each repeat follows the last, with its pickup before it and the same feet. Strikes that were already placed don't move.
+- Mirroring a phrase changes every strike's foot, and none of its counts or sounds. Mirroring it twice restores it exactly.
 
-These are only tested:
-- The other weight rules (drops, shared weight and landing in time), against a model.
-- Reading the notation, expanding repeats, placing phrases, and where swing puts "e" and "a".
-- Mixing the schedule into the WAV's two channels. One test checks every strike of a ten-minute recording against exact fractions.
-- The sounds, both forms of the sheet, and that the routine's file isn't overwritten.
+These are only tested: reading the notation (including `mirror`, `x4` and step definitions), which lines are refused, and which foot counts as the last one down when the weight is on both or neither. Besides examples, generated routines with pickups, repeats, mirrors and phrases within phrases are compared with a model.
 
-That swing keeps the strikes in their written order is checked on every run.
+**Sound.** Proved for every routine that's accepted:
+- Swing puts the "&" at just the ratio given, and the "e" and "a" halfway to it and from it. Finer halves keep their place in proportion. Beats, triplets, fifths, sixths and all other fractions don't move.
+- Every strike that can be danced is scheduled once, including `hop!`, and only a plain `hop` and the impossible strikes are left out. Each is scheduled on the audio frame nearest to its exact swung time, however late in the routine it comes.
+- On every frame, the mix's left side is the sum of the left foot's sounds that are ringing then, and its right side is the sum of the right foot's. No sound is cut short, by another or by the end of the recording.
+- Each frame is encoded with its left sample first, and silence stays silent.
+
+These are only tested: the beat that the recording starts on, the sounds themselves, how loud levels are limited, the WAV's header, and that the encoded frames reach the file. One test checks every strike of a ten-minute recording against exact fractions. That swing keeps the strikes in their written order is checked on every run.
+
+**The sheets.** Proved:
+- The sound and both sheets each start from the judgment of every strike in the routine that they're given.
+- The printed sheet's table has one row for each strike, with its foot, and with a mark just if it's impossible. The verdict says that every strike can be danced just when that's so.
+- The picture's symbol for a strike is given the style for impossible ones just if it's impossible.
+
+These are only tested, by reading both sheets back for generated routines: turning the table into text, the bars and counts, the number of impossible strikes, that each symbol is drawn once and in the right place, and the picture's crosses and notes. The exit code, the phrase and step names, and the weight's column and shading are only tested by examples.
+
+**Your routine's file.** Before each output is saved, the system is asked whether it's the routine's file, so this rule is checked on every run. It's proved that nothing is saved unless the answer was no, and that the program changes files in no other way. That links to the routine are recognized is only tested.
