@@ -40,8 +40,15 @@ fn position(routine: Routine, judged: Judged) -> Int {
   margin + beats * beat_width + beat_width * offset.part / offset.parts
 }
 
+// XML forbids control characters, and U+FFFE and U+FFFF as well. All of the routine's own words
+// come through here, which is quicker than having `Html.xml` search the whole picture.
 fn label(class: Str, x: Int, y: Int, words: Str) -> Html {
-  "<text class='{class}' x='{x}' y='{y}'>{printf.replace_control_chars(words)}</text>"
+  var safe = printf.replace_control_chars(words)
+  if not safe.is_ascii() {
+    safe = safe.replace("\u{fffe}", "\u{fffd}").replace("\u{ffff}", "\u{fffd}")
+  }
+
+  "<text class='{class}' x='{x}' y='{y}'>{safe}</text>"
 }
 
 // Shades the lane of each foot that has weight on it, half as thickly if they share it.
@@ -150,14 +157,14 @@ pub fn write<E>(routine: Routine, dance: [Judged], add: fn([u8]) fails E) {
   )
   top: Html =
     "{style}<rect width='100%' height='100%' fill='#fffdf8'/>{draw_header(routine, dance)}\n"
-  add(top.xml())
+  add(top.text())
 
   var from = 0
   for bar in first_bar..=last_bar {
     to = dance.partition_point(judged => sheet.bar_of(judged.strike.count.beat, size) <= bar)
     y = header_height + (bar - first_bar) * bar_height
     row: Html = "<g transform='translate(0 {y})'>{draw_bar(routine, dance, bar, from, to)}</g>\n"
-    add(row.xml())
+    add(row.text())
     from = to
   }
 
@@ -166,7 +173,7 @@ pub fn write<E>(routine: Routine, dance: [Judged], add: fn([u8]) fails E) {
     why = sheet.complaint(judged) else continue
     count = judged.strike.count
     place = "Bar {sheet.bar_of(count.beat, size)}, count {sheet.spoken(count, size)}"
-    add(label("bad", 14, y + 10, "× {place}: {why}").xml())
+    add(label("bad", 14, y + 10, "× {place}: {why}").text())
     y += note_height
   }
 
