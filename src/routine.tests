@@ -32,6 +32,12 @@ test "a line with no number follows the last count, even of a phrase" {
   expect danced("routine\ntwo\n&a: shuffle\n4: rest\n&: toe") == "0&R 1R 1&L 2L 2&R 2aR 4&R"
 }
 
+test "after a hop that nothing lands, a step starts on the foot that's really free" {
+  // The pullback's `ball` has lost its `!`, so the left foot's spank puts the weight on the right.
+  expect danced("step pullback = hop spank ball\nroutine\na1 &2: pullback flap")
+    == "0aL 0aL 1L 1&L 2L"
+}
+
 fn score_of(dance: Phrase) -> Score {
   notes = dance.strikes.map(strike => {
     count = strike.count
