@@ -1,4 +1,6 @@
 import ./drawn { DrawnRoutine, Note, Score, ticks_per_beat }
+import ./strikes { Move }
+import ./weight
 
 const prelude =
   "step flap = brush ball!\nstep shuffle = brush spank\nphrase two\n&1 &2: flap flap\n"
@@ -36,6 +38,35 @@ test "after a hop that nothing lands, a step starts on the foot that's really fr
   // The pullback's `ball` has lost its `!`, so the left foot's spank puts the weight on the right.
   expect danced("step pullback = hop spank ball\nroutine\na1 &2: pullback flap")
     == "0aL 0aL 1L 1&L 2L"
+}
+
+// A takeoff has a case of its own, so that they're drawn often.
+type Word = strike(Move) | takeoff | rest
+
+test "no strike is marked for a foot that I didn't choose" (words: List<(Foot?, Word)>) {
+  var steps_text = "", counts_text = "", halves = 0, is_inferred = List<Bool>()
+  for (foot, word) in words + [(none, :strike(Move { kind: :toe }))] {
+    spelling = match word {
+      :strike(move) => move.spelling()
+      :takeoff => "hop"
+      :rest => "rest"
+    }
+
+    if word != :rest {
+      steps_text.add(" {foot?.letter else ""}")
+      is_inferred.push(foot is none)
+    }
+
+    steps_text.add(" {spelling}")
+    if spelling == "hop" { continue }
+    counts_text.add(if halves % 2 == 0 { "{halves / 2 + 1}" } else { "&" })
+    halves += 1
+  }
+
+  for at, judged in weight.follow(parse("routine\n{counts_text}:{steps_text}").dance.strikes) {
+    // The other faults would be the same on either foot.
+    if is_inferred[at] { expect judged.fault is not some(:not_free | :no_weight) }
+  }
 }
 
 fn score_of(dance: Phrase) -> Score {
