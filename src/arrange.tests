@@ -7,11 +7,11 @@ fn Arrangement.add(edit self, counted: Str, words: Str, times: Times = 1) {
   known.define("jump", ["hop", "ball+", "other", "ball+"])
   items = words.words()
     .map(word => if word == "rest" { Item.rest } else { Item.step(word, known.find(word), none) })
-  @add_steps(counts.parse(counted, @phrase.beats), items, times, 1)
+  @add_steps(counts.parse(counted, @beats), items, times, 1)
 }
 
 fn danced(phrase: Phrase) -> Text {
-  phrase.strikes.map(strike => "{spelling(strike.count)}{strike.foot.letter}").join(" ")
+  phrase.strikes.map(strike => "{strike.count.spelling()}{strike.foot.letter}").join(" ")
 }
 
 fn arranged(counted: Str, words: Str, times: Times = 1) -> Phrase {
@@ -31,11 +31,6 @@ test "a takeoff shares the count of the sound after it" {
   expect arranged("1", "toe hop") fails Mistake { .. }
 }
 
-test "two feet can sound together, but one foot can't sound twice" {
-  expect danced(arranged("1 1", "jump")) == "1L 1L 1R"
-  expect arranged("1 1", "flap") fails Mistake { message: "the right foot has two sounds on 1" }
-}
-
 test "counts have to match the sounds, and go forward" {
   expect arranged("1", "flap") fails Mistake {
     message: "this line has 1 count, but its steps take 2",
@@ -53,7 +48,7 @@ test "a phrase keeps its feet, and the steps after it follow its weight" {
   routine.add_phrase(flap, 2)
   routine.add_phrase(flap.mirrored(), 1)
   routine.add("7", "toe")
-  expect danced(routine.phrase) == "0&R 1R 2&R 3R 4&L 5L 7R"
+  expect danced(routine.finish()) == "0&R 1R 2&R 3R 4&L 5L 7R"
 }
 
 test "a pickup can't overlap the phrase before it" {

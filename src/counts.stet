@@ -52,6 +52,8 @@ pub fn Count.syllable(self) -> Text {
   if named is some(syllable) { syllable.spelling } else { "({@part}/{@parts})" }
 }
 
+pub fn Count.spelling(self) -> Text { "{@beat}{@syllable()}" }
+
 // Reads a syllable or a fraction such as "(2/5)", as a moment in the given beat.
 fn read_offbeat(edit input: scan.Scanner, beat: Beat) -> Count? {
   for syllable in Syllable.all {

@@ -64,20 +64,36 @@ type Lines = List<Line> where it.size <= 4
 pub data DrawnRoutine { inner: Lines, outer: Lines, routine: Lines }
 
 // A strike, whose tick is counted from the beat 0.
-pub data Note { tick: Int, is_left: Bool, word: Text }
-pub data Score { beats: Int = 0, notes: List<Note> = [] }
+pub data Note { tick: Int, is_left: Bool, word: Text, line: Int }
 
-// `text` leaves out each line that can't be added. `refused` has a text that ends with each.
-pub data Written { text: Text, score: Score, refused: List<Text> }
+pub data Score {
+  is_phrase: Bool,
+  beats: Int = 0,
+  notes: List<Note> = [],
+  inferred: List<(Int, Int)> = [],  // the first note and the size of each step with no written foot
+}
+
+// `text` leaves out each line that can't be added. `refused` has a text that ends with each, and
+// the line that should be blamed.
+pub data Written { text: Text, score: Score, refused: List<(Text, Int)> }
 
 fn pushes(word: Str) -> Bool { word.starts_with("hop") or word.contains("drop") }
 
-// Whether the left foot is the one that stands alone, or else that last did or last took weight.
-fn Score.stands_on_left(self) -> Bool {
+fn Score.is_landed(self, hop: Int) -> Bool {
+  deadline = @notes[hop].tick + ticks_per_beat
+  if @is_phrase and @notes.all(note => note.tick < deadline) { return true }
+  @notes[hop..].any(note => {
+    not pushes(note.word) and (note.word.has('!') or note.word.has('+')) and note.tick <= deadline
+  })
+}
+
+// Whether, before the note `next`, the left foot is the one that stands alone, or else that last
+// did or last took weight.
+fn Score.stands_on_left(self, next: Int) -> Bool {
   var down = Set.of([true, false]), is_left = true
-  for note in @notes {
+  for at, note in @notes[..next] {
     can = if pushes(note.word) { down.has(note.is_left) } else { down.keys() != [note.is_left] }
-    if not can { continue }
+    if not can or (note.word == "hop" and not @is_landed(at)) { continue }
     if not pushes(note.word) { down.retain(foot => foot != note.is_left) }
     if note.word == "hop" or note.word.has('!') { down = Set<Bool>() }
     if note.word.has('!') or note.word.has('+') {
@@ -91,37 +107,46 @@ fn Score.stands_on_left(self) -> Bool {
   is_left
 }
 
-type Refused {}
+type Refused { line: Int }
 
-fn Score.start_on(self, tick: Int) {
-  if @notes.any(note => note.tick >= tick) { fail Refused {} }
+fn Score.start_on(self, tick: Int, line: Int) {
+  if @notes.any(note => note.tick >= tick) { fail Refused { line } }
+}
+
+// Turns over each inferred step that begins on the wrong foot, given all the notes so far.
+fn Score.settle_feet(edit self) {
+  for (first, size) in copy @inferred {
+    if @notes[first].is_left != (@stands_on_left(first) == pushes(@notes[first].word)) {
+      for at in first..first + size { @notes[at].is_left = not @notes[at].is_left }
+    }
+  }
+
+  sounds = @notes.filter(note => note.word != "hop")
+  for at, note in sounds {
+    if sounds[..at].any(each => each.tick == note.tick and each.is_left == note.is_left) {
+      fail Refused { line: note.line }
+    }
+  }
 }
 
 fn sounds_of(name: Name) -> Int {
   if name == :rest { 1 } else { name.strikes.words().filter(word => word != "hop").size }
 }
 
-fn Score.add_step(edit self, name: Name, side: Side, ticks: [Int]) {
+fn Score.add_step(edit self, name: Name, side: Side, ticks: [Int], line: Int) {
   words = name.strikes.words().list()
-  [first, ..] = words else return
-  starts_left = @stands_on_left() == pushes(first.trim_prefix("~"))
-  own = if side == :inferred { starts_left != first.has('~') } else { side == :left }
+  if side == :inferred and not words.is_empty() { @inferred.push((@notes.size, words.size)) }
   var used = 0
   for word in words {
-    note = Note { tick: ticks[used], is_left: own != word.has('~'), word: word.trim_prefix("~") }
-    if word != "hop" {
-      used += 1
-      if @notes.any(each => each.word != "hop" and each == Note { ..note, word: each.word }) {
-        fail Refused {}
-      }
-    }
-
-    @notes.push(note)
+    is_left = (side == :left) != word.has('~')
+    @notes.push(Note { tick: ticks[used], is_left, word: word.trim_prefix("~"), line })
+    if word != "hop" { used += 1 }
   }
 }
 
-// Adds the line's text to `text`, even if it's refused.
+// Adds the line to the routine's `text`, even if it's refused.
 fn Score.add_steps(edit self, words: [Word], names: [(Name, Side)], times: Int, edit text: Text) {
+  line = text.lines().size + 1
   var ticks = List<Int>(), numbers = List<Int>()
   for word in words {
     number = (numbers.last() else @beats) + word.advance.beats
@@ -153,22 +178,22 @@ fn Score.add_steps(edit self, words: [Word], names: [(Name, Side)], times: Int, 
     used += sounds_of(name)
   }
 
-  if not ticks.is_sorted() { fail Refused {} }
+  if not ticks.is_sorted() { fail Refused { line } }
   var last = numbers.last() else @beats
   length = last - (numbers.first() else last) + 1
   for _ in 0..times {
-    @start_on(ticks[0])
-    for (name, side, at) in kept { @add_step(name, side, ticks[at..]) }
+    @start_on(ticks[0], line)
+    for (name, side, at) in kept { @add_step(name, side, ticks[at..], line) }
     @beats = last
     last += length
     for edit tick in ticks { tick += length * ticks_per_beat }
   }
 }
 
-fn Score.add_phrase(edit self, phrase: Score, is_mirrored: Bool) {
+fn Score.add_phrase(edit self, phrase: Score, is_mirrored: Bool, line: Int) {
   for at, note in phrase.notes {
     tick = note.tick + @beats * ticks_per_beat
-    if at == 0 { @start_on(tick) }
+    if at == 0 { @start_on(tick, line) }
     @notes.push(Note { ..note, tick, is_left: note.is_left != is_mirrored })
   }
 
@@ -181,28 +206,30 @@ fn Score.add_line(edit self, line: Line, phrases: [Score], edit text: Text) {
     :phrase(back, mirrors, repeats) => {
       index = phrases.size - 1 - back % phrases.size
       text.add("{"mirror ".repeat(mirrors)}p{index}")
-      for _ in 0..=repeats { @add_phrase(phrases[index], mirrors == 1) }
+      for _ in 0..=repeats { @add_phrase(phrases[index], mirrors == 1, text.lines().size) }
     }
   }
+
+  @settle_feet()
 }
 
 // Returns none if the routine has no strikes.
 pub fn DrawnRoutine.written(self) -> Written? {
-  var text = copy definitions, phrases = List<Score>(), refused = List<Text>()
+  var text = copy definitions, phrases = List<Score>(), refused = List<(Text, Int)>()
   for index, lines in [@inner, @outer, @routine] {
     text.add(if index == 2 { "routine\n" } else { "phrase p{index}\n" })
-    var score = Score {}
+    var score = Score { is_phrase: index < 2 }
     for line in lines {
       if line is :phrase(_, _, _) and phrases.is_empty() { continue }
       (:steps(_, _, repeats) | :phrase(_, _, repeats)) = line
       ending = if repeats == 0 { "\n" } else { " x{repeats + 1}\n" }
-      var next = copy score, code = ""
-      next.add_line(line, phrases, edit code) catch _ {
-        refused.push(text + code + ending)
+      var next = copy score, longer = copy text
+      next.add_line(line, phrases, edit longer) catch e {
+        refused.push((longer + ending, e.line))
         continue
       }
 
-      text.add(code + ending)
+      text = longer + ending
       score = next
     }
 

@@ -76,7 +76,7 @@ fn parse_items(words: [Str], vocabulary: Vocabulary) -> List<Item> {
 
 fn Reader.read_steps(edit self, counts_text: Str, words: [Str], line: Int) {
   edit open = @open else fail mistake("counts have to come after a 'phrase' or 'routine' line")
-  counted = counts.parse(counts_text, open.phrase.beats) catch bad {
+  counted = counts.parse(counts_text, open.beats) catch bad {
     fail mistake("can't read the counts '{bad.word}'")
   }
 
@@ -100,6 +100,28 @@ fn Reader.read_phrase_use(edit self, words: [Str]) {
   open.add_phrase(phrase, times)
 }
 
+// Two feet can sound together, but one foot can't sound twice at once.
+fn check_one_sound_each(dance: [Strike]) {
+  for at, strike in dance {
+    if strike.move.is_takeoff() { continue }
+    for earlier in reverse dance[..at] {
+      if earlier.count != strike.count { break }
+      if earlier.foot == strike.foot and not earlier.move.is_takeoff() {
+        fail BadRoutine {
+          line: strike.source.line,
+          message: "the {strike.foot.name} foot has two sounds on {strike.count.spelling()}",
+        }
+      }
+    }
+  }
+}
+
+fn finish(open: Arrangement) -> Phrase {
+  phrase = open.finish()
+  check_one_sound_each(phrase.strikes)
+  phrase
+}
+
 // Ends the phrase that's open. The routine's own lines have no name, and run to the file's end.
 fn Reader.begin(edit self, name: Str) {
   if @open.take() is some(open) {
@@ -107,7 +129,7 @@ fn Reader.begin(edit self, name: Str) {
       fail mistake("the 'routine' line has to come once, after the phrases")
     }
 
-    @phrases[open.name] = open.finish()
+    @phrases[open.name] = finish(open)
   }
 
   if @phrases.has(name) { fail mistake("there's already a phrase called '{name}'") }
@@ -192,17 +214,18 @@ pub fn parse(text: Str) -> Routine {
   var reader = Reader {}
   lines = text.trim_prefix("\u{feff}").lines()
   for index, line in lines {
-    reader.read_line(line, index + 1) catch e {
+    reader.read_line(line, index + 1) catch Mistake(e) {
       fail BadRoutine { line: index + 1, message: e.message }
     }
   }
 
   last_line = max(lines.size, 1)
   open = reader.open.take() else Arrangement.new("")
-  if not open.name.is_empty() or open.phrase.strikes.is_empty() {
+  dance = finish(open)
+  if not open.name.is_empty() or dance.strikes.is_empty() {
     fail BadRoutine { line: last_line, message: "expected a 'routine' line, and steps after it" }
   }
 
-  check_swing(open.phrase.strikes, reader.routine.timing.swing)
-  Routine { ..reader.routine, dance: open.finish() }
+  check_swing(dance.strikes, reader.routine.timing.swing)
+  Routine { ..reader.routine, dance }
 }

@@ -1,4 +1,4 @@
-import ./drawn { DrawnRoutine, Note, Score, ticks_per_beat }
+import ./drawn { DrawnRoutine, Note, ticks_per_beat }
 import ./strikes { Move }
 import ./weight
 
@@ -28,6 +28,14 @@ test "a routine mixes phrases, mirrors, repeats and steps" {
   expect danced("routine\ntwo x2") == "0&R 1R 1&L 2L 2&R 3R 3&L 4L"
   expect danced("routine\nmirror two\n&3: shuffle x2") == "0&L 1L 1&R 2R 2&L 3L 3&L 4L"
   expect danced("routine\n&1 &2: L flap L shuffle") == "0&L 1L 1&L 2L"
+}
+
+test "two feet can sound together, but one foot can't sound twice" {
+  expect danced("step jump = hop ball+ other ball+\nroutine\n1 1: jump") == "1L 1L 1R"
+  expect refusal("{prelude}{each("", "routine\n")}5 5: flap\n6: toe\n# the end")
+    .ends_with(": the right foot has two sounds on 5")
+  expect refusal("phrase a\n1 1: toe toe\n2: toe\nroutine\na")
+    == "2: the right foot has two sounds on 1"
 }
 
 test "a line with no number follows the last count, even of a phrase" {
@@ -69,22 +77,20 @@ test "no strike is marked for a foot that I didn't choose" (words: List<(Foot?, 
   }
 }
 
-fn score_of(dance: Phrase) -> Score {
-  notes = dance.strikes.map(strike => {
-    count = strike.count
-    tick = count.beat * ticks_per_beat + count.part * ticks_per_beat / count.parts
-    Note { tick, is_left: strike.foot == :left, word: strike.move.spelling() }
-  })
-
-  Score { beats: dance.beats, notes }
+fn note_of(strike: Strike) -> Note {
+  Strike { count, foot, move, source, .. } = strike
+  tick = count.beat * ticks_per_beat + count.part * ticks_per_beat / count.parts
+  Note { tick, is_left: foot == :left, word: move.spelling(), line: source.line }
 }
 
 test "repeats, pickups and phrases within phrases match a model" (routine: DrawnRoutine) {
   written = routine.written() else return
-  expect score_of(parse(written.text).dance) == written.score
-  for text in written.refused {
+  dance = parse(written.text).dance
+  expect dance.beats == written.score.beats
+  expect dance.strikes.map(strike => note_of(strike)) == written.score.notes
+  for (text, line) in written.refused {
     // The extra line shows that it isn't refused just for ending too soon.
-    expect refusal(text + "# the end").starts_with("{text.lines().size}: ")
+    expect refusal(text + "# the end").starts_with("{line}: ")
   }
 }
 

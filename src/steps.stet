@@ -1,6 +1,5 @@
-// The steps that a teacher defines, and the choice of foot for each.
+// The steps that a teacher defines.
 import ./strikes { Foot, Kind, Move, Transfer }
-import ./weight { Weight }
 
 // Steps and repeats multiply, so a few lines could otherwise ask for more than memory holds.
 pub const max_strikes = 1_000_000
@@ -91,39 +90,4 @@ pub fn too_many_strikes() -> Mistake {
 
 pub fn Part.foot(self, own: Foot) -> Foot {
   if @is_other { own.other() } else { own }
-}
-
-// What's needed to infer feet. When the weight is on both feet or neither, the foot that last took
-// it counts as the standing one, so that feet alternate. At first the right foot is the free one.
-pub data Footing { weight: Weight = :both, last_down: Foot = :left }
-
-// Returns the step's own foot. A step that begins with a hop or a drop begins on the standing
-// foot, and any other on the free foot.
-pub fn Footing.choose(self, step: Step) -> Foot {
-  // If either foot could begin the step, the chosen one can.
-  claim every foot: Foot {
-    if @weight.refusal(foot, step[0].move) is none {
-      @weight.refusal(step[0].foot(result), step[0].move) is none
-    }
-  }
-
-  // If both feet or neither could, it's the last one down that hops or drops, and the other that
-  // makes any other strike.
-  claim if @weight is :both | :air {
-    (step[0].foot(result) == @last_down) == (step[0].move.kind is :hop | :heel_drop | :toe_drop)
-  }
-
-  standing = if @weight is :on(foot) { foot } else { @last_down }
-  first = if step[0].move.kind.motion is :drop | :spring { standing } else { standing.other() }
-  step[0].foot(first)
-}
-
-pub fn Footing.advance(edit self, foot: Foot, move: Move) {
-  // A strike that the weight rules out has no say in the feet that come after it.
-  claim if (old @weight).refusal(foot, move) is not none { self == old self }
-
-  if @weight.refusal(foot, move) is not none { return }
-  @weight = @weight.after(foot, move)
-  if move.transfer != :nothing { @last_down = foot }
-  if @weight is :on(standing) { @last_down = standing }
 }

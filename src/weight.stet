@@ -42,7 +42,7 @@ pub fn Weight.after(self, foot: Foot, move: Move) -> Weight {
 fn is_landing(move: Move) -> Bool { move.kind.motion == :tap and move.transfer != :nothing }
 
 // Returns, for each strike, whether a later one that could land a hop comes within a count of it.
-fn timely_landings(routine: [Strike]) -> List<Bool> {
+pub fn timely_landings(routine: [Strike]) -> List<Bool> {
   claim result.size == routine.size
   claim every i in 0..routine.size { result[i] == lands_in_time(routine, i) }
 
@@ -60,9 +60,10 @@ fn timely_landings(routine: [Strike]) -> List<Bool> {
   timely
 }
 
-fn judge(weight: Weight, strike: Strike, lands: Bool) -> Judged {
+// `is_timely` says whether a hop here would land in time.
+pub fn judge(weight: Weight, strike: Strike, is_timely: Bool) -> Judged {
   fault: Fault? = weight.refusal(strike.foot, strike.move)
-    else if lands { none } else { :no_landing }
+    else if strike.move.is_takeoff() and not is_timely { :no_landing } else { none }
   weight_after = if fault is none { weight.after(strike.foot, strike.move) } else { weight }
   Judged { strike, fault, weight_after }
 }
@@ -87,7 +88,7 @@ pub fn follow(routine: [Strike]) -> List<Judged> {
   for at, strike in routine {
     invariant judged.size == at and weight == weight_before(judged, at)
 
-    next = judge(weight, strike, not strike.move.is_takeoff() or timely[at])
+    next = judge(weight, strike, timely[at])
     weight = next.weight_after
     judged.push(next)
   }
