@@ -96,7 +96,7 @@ pub fn follow(routine: [Strike]) -> List<Judged> {
   judged
 }
 
-spec fn weight_before(judged: [Judged], at: Int) -> Weight {
+pub spec fn weight_before(judged: [Judged], at: Int) -> Weight {
   if 0 < at <= judged.size { judged[at - 1].weight_after } else { :both }
 }
 
@@ -140,10 +140,19 @@ spec fn is_within_a_count(early: Count, late: Count) -> Bool {
     <= ((early.beat + 1) * early.parts + early.part) * late.parts
 }
 
-spec fn lands_in_time(routine: [Strike], hop: Int) -> Bool {
+pub spec fn lands_in_time(routine: [Strike], hop: Int) -> Bool {
   landing = landing_from(routine, hop + 1)
   0 <= hop < landing < routine.size
     and is_within_a_count(routine[hop].count, routine[landing].count)
+}
+
+pub proof fn landing_ignores_feet(first: [Strike], second: [Strike], hop: Int) {
+  require first.size == second.size, 0 <= hop < first.size
+  require every i in 0..first.size {
+    first[i].count == second[i].count and first[i].move == second[i].move
+  }
+
+  claim lands_in_time(first, hop) == lands_in_time(second, hop)
 }
 
 spec fn is_brush(strike: Strike) -> Bool { strike.move.kind is :brush | :spank | :scuff }
