@@ -115,11 +115,15 @@ pub fn Recording.write<E>(self, add: fn([u8]) fails E) {
   for block in 0..@frames by sounds.length {
     invariant block == wav.encode.calls.size * sounds.length
     invariant every key, sound in bank { identical(sound, sounds.of_move(key.0, key.1)) }
+
+    // The hits that have been played all started in earlier blocks.
     invariant next <= @hits.size and every i in 0..next { @hits[i].frame < block }
     invariant left.holds(@hits[..next], :left, block) and right.holds(@hits[..next], :right, block)
 
     while @hits.get(next) is some(hit) and hit.frame < block + sounds.length {
       invariant every key, sound in bank { identical(sound, sounds.of_move(key.0, key.1)) }
+
+      // None of them starts after this block, so none rings past the next.
       invariant next <= @hits.size and every i in 0..next { @hits[i].frame < block + sounds.length }
       invariant left.holds(@hits[..next], :left, block)
       invariant right.holds(@hits[..next], :right, block)
