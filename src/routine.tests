@@ -24,6 +24,10 @@ test "settings are read, around comments, blank lines and a byte-order mark" {
   expect read.timing == Timing { tempo: 90, swing: Swing { before: 3, after: 2 } }
 }
 
+test "a title keeps a first word that touches the keyword" {
+  expect parse("title#1 Waltz\nroutine\n1: toe").title == "#1 Waltz"
+}
+
 test "a routine mixes phrases, mirrors, repeats and steps" {
   expect danced("routine\ntwo x2") == "0&R 1R 1&L 2L 2&R 3R 3&L 4L"
   expect danced("routine\nmirror two\n&3: shuffle x2") == "0&L 1L 1&R 2R 2&L 3L 3&L 4L"
