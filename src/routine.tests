@@ -28,6 +28,25 @@ test "a title keeps a first word that touches the keyword" {
   expect parse("title#1 Waltz\nroutine\n1: toe").title == "#1 Waltz"
 }
 
+table Piece | spelling: Str {
+  space     | " "
+  tab       | "\t"
+  hash      | "#"
+  colon     | ":"
+  keyword   | "title"
+  word      | "Café"
+}
+
+test "a title is every word after its keyword, or else it's refused" (pieces: List<Piece>) {
+  written = pieces.map(piece => piece.spelling).join("")
+  text = "{each("", " \t")}title{written}\nroutine\n1: toe"
+  if pieces.first() is some(:colon | :keyword | :word) {
+    expect refusal(text).starts_with("1: ")
+  } else {
+    expect parse(text).title == written.words().list().join(" ")
+  }
+}
+
 test "a routine mixes phrases, mirrors, repeats and steps" {
   expect danced("routine\ntwo x2") == "0&R 1R 1&L 2L 2&R 3R 3&L 4L"
   expect danced("routine\nmirror two\n&3: shuffle x2") == "0&L 1L 1&R 2R 2&L 3L 3&L 4L"
