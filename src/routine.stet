@@ -179,8 +179,8 @@ fn Reader.read_line(edit self, text: Str, line: Int) {
   [first, ..] = words else return
   if Keyword.from_name(first) is some(keyword) {
     // A title may have a '#' in it.
-    all_words = if keyword == :title { text.words().list() } else { words }
-    @read_keyword(keyword, all_words[1..])
+    rest = (if keyword == :title { text } else { code }).trim_start().trim_prefix(first)
+    @read_keyword(keyword, rest.words().list())
   } else if code.cut(':') is (counts_text, some(step_text)) {
     @read_steps(counts_text, step_text.words().list(), line)
   } else {
