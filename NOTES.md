@@ -6,6 +6,8 @@ The spec leaves these open. Each says what the program does today.
 - **Does a phrase follow the weight, or keep its side?** It keeps its side. Its feet are inferred once, with the right foot free at its start, and only `mirror` changes them. If it followed the weight, `mirror` would often do nothing, and a phrase that doesn't lead into its other side would go unnoticed.
 - **Is an impossible strike heard?** No. It's marked on the sheet, is silent in the WAV and moves no weight, since the spec says that such a foot "never brushes".
 - **For how long does a hop free the foot?** Until a strike lands it, which has to be within one count, as written and before any swing. `hop!` has already landed, so it frees nothing.
+- **Can both feet come down at once without a hop?** Yes. Strikes on one count are judged one after the other, so `1 2 2: ball! ball! ball!` passes, though both feet take all the weight on 2, and so does `1 1: stamp+ stamp+`. Judging them together would mark these, and a jump would then need its `hop` written out.
+- **Can a line go back over rests?** Yes, since only strikes are checked, and a pickup has to be able to fall on a closing rest. So after an opening phrase of just `8: rest`, the routine's line `1: toe` is danced on count 1, and not on 9. A line with no number still follows the highest count so far. Refusing a line that numbers a count before the last one used would catch this.
 - **Does swing move triplets?** No. It moves only halves, quarters, eighths and so on of a beat.
 
 ## Rules that must always hold
@@ -19,10 +21,11 @@ The spec leaves these open. Each says what the program does today.
 ## Other rules
 - The dancer starts on both feet. Lifting one of two standing feet shifts all the weight to the other.
 - From both feet, the foot that took weight less recently counts as the free one.
-- Strikes on the same count are judged in their written order, and have to be on one line. One foot can't make two sounds at once.
+- A hop that nothing lands has no say in the feet after it. But a phrase can't see what follows it, so its feet are inferred as if a hop that's less than a count before its last strike does land.
+- Strikes on the same count have to be on one line. One foot can't make two sounds at once.
 - A line or a phrase has to start after the strike before it, so a pickup that overlaps is refused.
 - A swing that would carry an "e", "&" or "a" onto or past a neighboring triplet is refused.
 - The WAV is 16-bit at 44,100 frames a second. It starts on count 1, or on a pickup's beat, and runs to the end of the last count or the last sound. The sheet puts a pickup in bar 0.
 - A tempo is a whole number from 1 to 1,000, each side of a swing is from 1 to 100, a bar has up to 16 counts, and a beat has up to 1,000 parts.
 - A step, a phrase or a routine has at most a million strikes and a million counts. A WAV holds about 6 hours and 45 minutes, and a longer one is refused.
-- If `--wav` and `--svg` name one file, the WAV is saved and the picture is refused.
+- If `--wav` and `--svg` name one file, the WAV is saved and the picture is refused. Neither can be a pipe or a terminal.

@@ -7,9 +7,9 @@ Turns a written tap routine into sound, with each foot on its own side. It follo
     tmp/main examples/waltz-clog.tap --tempo 70 --mirror
     tmp/main examples/mistakes.tap
 
-It always prints the count sheet. `--wav` saves the sound, and `--svg` saves the sheet as a picture. `--tempo` replaces the routine's tempo, and `--mirror` puts the whole routine on the other side.
+It prints the count sheet, once any files have been saved. `--wav` saves the sound, and `--svg` saves the sheet as a picture. `--tempo` replaces the routine's tempo, and `--mirror` puts the whole routine on the other side.
 
-It exits with 0 if every strike can be danced, 1 if some are marked (the files are still saved), 2 for a mistake in the routine's text or the options, and 3 if output couldn't be written.
+It exits with 0 if every strike can be danced, 1 if some are marked (the files are still saved), 2 for a mistake in the routine's text or the options, and 3 if output couldn't be written. If the sheet's reader goes away, as `head` does, it's 141.
 
 ## Writing a routine
 
@@ -34,7 +34,7 @@ routine
   &9: flap x4
 ```
 
-The four settings are optional. Without them, a routine is straight, at 120, in bars of 8. Define each step and phrase before you use it, and put `routine` last.
+The four settings are optional. Without them, a routine is straight, at 120, in bars of 8. Define each step and phrase before you use it, and put `routine` last. A `#` starts a comment, except in a title.
 
 **Steps** are made of basic strikes and earlier steps. `!` after a strike takes all the weight onto its foot, and `+` shares it between both feet. `other` gives the next strike or step to the other foot.
 
@@ -64,8 +64,8 @@ A foot is free unless it bears all the weight. `hop!` is an ordinary hop, heard 
 The reason that's given for each impossible strike is only tested.
 
 **Counts and feet.** Proved for every line that's accepted, once its counts and steps have been read:
-- Each sound goes on the next of its line's counts, and each repeat moves on by the counts that the line numbers. Each step is on the foot that was written, or else on the one that's inferred after all the strikes before it in that phrase.
-- If either foot could make a step's first strike, the inferred one can, going by the weight that was worked out within that phrase.
+- Each sound goes on the next of its line's counts, and each repeat moves on by the counts that the line numbers. Each step is on the foot that was written, or else on the one that's inferred after all the strikes before it in that phrase or routine.
+- In the routine's own lines, a step's first strike is never found impossible because the wrong foot was inferred, even after another mistake. For a phrase, that's proved as if it were danced alone from both feet, and only up to a plain `hop` that's less than a count before its last strike. A phrase keeps its feet, so it can still be marked where it's used.
 - A phrase starts on the next unused count, in the routine or in another phrase. Each repeat follows the last, with its pickup before it and the same feet. Strikes that were already placed don't move.
 - Mirroring a phrase changes every strike's foot, and none of its counts or sounds. Mirroring it twice restores it exactly.
 
