@@ -90,6 +90,37 @@ test "bad input exits with 2" with scenarios {
   })
 }
 
+test "a line that counts back over a wait is refused, and nothing is saved" with scenarios {
+  with_tool(() => {
+    write_file("r.tap", "phrase wait\n  8: rest\nroutine\n  wait\n  1 2: stamp! stamp!\n")
+    expect run_command("r.tap --wav out.wav --svg out.svg") == CommandResult {
+      exit_code: 2,
+      stderr: "tapsteps: line 5: this goes back to 1, but the next unused count is 9\n",
+    }
+
+    expect read_file_bytes("out.wav") is none and read_file("out.svg") is none
+  })
+}
+
+test "a pickup can fall on the last count of a wait" with scenarios {
+  stdout = """
+    9 counts at 120 a minute, straight
+
+    bar  count  phrase  step     foot  strike  weight
+      1  8              shuffle  R     brush   L
+         8&                      R     spank   L
+      2  1              ball!    R     ball!   R
+
+    Every strike can be danced.
+
+    """
+  with_tool(() => {
+    wait = "step shuffle = brush spank\nphrase wait\n  8: rest\n"
+    write_file("r.tap", "{wait}routine\n  wait\n  8&9: shuffle ball!\n")
+    expect run_command("r.tap") == CommandResult { stdout }
+  })
+}
+
 test "the WAV is saved, even if some strikes are impossible" with scenarios {
   with_tool(() => {
     expect run_command("bad --wav out.wav --tempo 180").exit_code == 1

@@ -65,6 +65,19 @@ test "a line with no number follows the last count, even of a phrase" {
   expect danced("routine\ntwo\n&a: shuffle\n4: rest\n&: toe") == "0&R 1R 1&L 2L 2&R 2aR 4&R"
 }
 
+test "a line can't count back over a repeat's rests, or over strikes" {
+  expect refusal("phrase taps\n1 2 3: toe rest rest x2\n5: heel\nroutine\ntaps")
+    == "3: this goes back to 5, but the next unused count is 7"
+  expect refusal("{prelude}routine\n1 8: stamp! stamp!\n&1: flap")
+    == "7: this goes back to 1, but the next unused count is 9"
+}
+
+test "a line can number the last count used, if it starts after the strike before it" {
+  expect danced("routine\n8: rest\n&8: flap") == "7&R 8R"
+  expect refusal("{prelude}routine\n1 8: stamp! stamp!\n&8: flap")
+    == "7: this starts on 7&, but there's already a strike on 8"
+}
+
 test "after a hop that nothing lands, a step starts on the foot that's really free" {
   // The pullback's `ball` has lost its `!`, so the left foot's spank puts the weight on the right.
   expect danced("step pullback = hop spank ball\nroutine\na1 &2: pullback flap")
