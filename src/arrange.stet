@@ -96,6 +96,14 @@ pub fn Arrangement.add_steps(edit self, counted: Counted, items: [Item], times: 
       and @laid() == with_repeats((old self).laid(), items, counted, times)
   }
 
+  // No number goes back into the counts that were used before, even by rests, apart from the last.
+  // Each is then used itself, so that no later line can go back past it.
+  claim if succeeds {
+    every count in counted.counts {
+      if count.part == 0 { old @beats <= count.beat <= @beats }
+    }
+  }
+
   // The phrase lasts through the last count that it numbers.
   claim if succeeds and counted.first <= counted.last {
     @beats == max(old @beats, counted.first - 1 + times * span_of(counted))

@@ -12,8 +12,15 @@ pub type Parts = Int where 1 <= it <= 1000
 // only moved by whole beats, so no error can build up.
 pub data Count { beat: Beat, part: Int = 0, parts: Parts = 1 } where 0 <= part < parts
 
-// The counts of one line, with the first and last beats that it numbers.
-pub data Counted { counts: List<Count>, first: Beat, last: Beat }
+// The counts of one line, with the first and last beats that it numbers. If it has no number, both
+// are the beat that it follows.
+pub type Counted {
+  pub readonly counts: List<Count>,
+  pub readonly first: Beat,
+  pub readonly last: Beat,
+}
+  claim @first == (@counts.first_where(count => count.part == 0)?.beat else @last)
+  claim @last == (@counts.last_where(count => count.part == 0)?.beat else @first)
 
 pub data BadCount { word: Text }
 

@@ -42,12 +42,13 @@ table Name | word: Str   | strikes: Str {
 type Side = inferred | left | right
 type Few = Int where 0 <= it <= 2
 
-// A word of counts. Its number is the next one, the one after that, or the last one again. An
-// unspoken word is a lone "&".
+// A word of counts. Its number is the next one, the one after that, the last one again, or the one
+// before that. An unspoken word is a lone "&".
 table Advance | beats: Int {
   next        | 1
   skip        | 2
   again       | 0
+  back        | -1
   unspoken    | 0
 }
 
@@ -178,7 +179,7 @@ fn Score.add_steps(edit self, words: [Word], names: [(Name, Side)], times: Int, 
     used += sounds_of(name)
   }
 
-  if not ticks.is_sorted() { fail Refused { line } }
+  if numbers.any(number => number < @beats) or not ticks.is_sorted() { fail Refused { line } }
   var last = numbers.last() else @beats
   length = last - (numbers.first() else last) + 1
   for _ in 0..times {

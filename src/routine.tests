@@ -72,6 +72,31 @@ test "a line can't count back over a repeat's rests, or over strikes" {
     == "7: this goes back to 1, but the next unused count is 9"
 }
 
+test "a line is refused just if it counts back, whatever used the counts" {
+  opening = each("routine", "phrase p")
+
+  // Each of these uses six counts, and has no strike after 4.
+  used = each(
+    "6: rest",
+    "1 4 6: toe toe rest",
+    "1 2 3: toe rest rest x2",
+    "4: toe\n&: rest x3",
+    "wait x2",
+    "two\nmirror two\n5&6&: rest rest rest rest",
+    "longer",
+  )
+  number = each(0..=8)
+  line = each("{number}: rest", "{number} 9: toe toe x2", "&{number}: flap", "{number}&: shuffle")
+  text = "{prelude}phrase wait\n3: rest\nphrase longer\n3: toe\nwait\n{opening}\n{used}\n{line}"
+  ending = if opening == "routine" { "\n99: toe" } else { "\nroutine\n1: toe" }
+  expect refusal(text + ending)
+    == if number < 6 {
+      "{text.lines().size}: this goes back to {number}, but the next unused count is 7"
+    } else {
+      "accepted"
+    }
+}
+
 test "a line can number the last count used, if it starts after the strike before it" {
   expect danced("routine\n8: rest\n&8: flap") == "7&R 8R"
   expect refusal("{prelude}routine\n1 8: stamp! stamp!\n&8: flap")
