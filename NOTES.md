@@ -7,7 +7,6 @@ The spec leaves these open. Each says what the program does today.
 - **Is an impossible strike heard?** No. It's marked on the sheet, is silent in the WAV and moves no weight, since the spec says that such a foot "never brushes".
 - **For how long does a hop free the foot?** Until a strike lands it, which has to be within one count, as written and before any swing. `hop!` has already landed, so it frees nothing.
 - **Can both feet come down at once without a hop?** Yes. Strikes on one count are judged one after the other, so `1 2 2: ball! ball! ball!` passes, though both feet take all the weight on 2, and so does `1 1: stamp+ stamp+`. Judging them together would mark these, and a jump would then need its `hop` written out.
-- **Can a line go back over rests?** Yes, since only strikes are checked, and a pickup has to be able to fall on a closing rest. So after an opening phrase of just `8: rest`, the routine's line `1: toe` is danced on count 1, and not on 9. A line with no number still follows the highest count so far. Refusing a line that numbers a count before the last one used would catch this.
 - **Does swing move triplets?** No. It moves only halves, quarters, eighths and so on of a beat.
 
 ## Rules that must always hold
@@ -17,6 +16,7 @@ The spec leaves these open. Each says what the program does today.
 4. Mirroring a phrase swaps its feet and nothing else, and mirroring it twice restores it exactly.
 5. I hear my left foot only on the left, and my right foot only on the right.
 6. My routine's file is never overwritten.
+7. A line that numbers a count before the last one used is always refused, even where I only rested.
 
 ## Other rules
 - The dancer starts on both feet. Lifting one of two standing feet shifts all the weight to the other.
@@ -24,6 +24,8 @@ The spec leaves these open. Each says what the program does today.
 - A hop that nothing lands has no say in the feet after it. But a phrase can't see what follows it, so its feet are inferred as if a hop that's less than a count before its last strike does land.
 - Strikes on the same count have to be on one line. One foot can't make two sounds at once.
 - A line or a phrase has to start after the strike before it, so a pickup that overlaps is refused.
+- A line that counts back is refused with its first number and the next unused count, ahead of any other mistake in how its counts fit. Only a word that can't be read is reported sooner.
+- A line with no number and a phrase's pickup can fall on rests.
 - A swing that would carry an "e", "&" or "a" onto or past a neighboring triplet is refused.
 - The WAV is 16-bit at 44,100 frames a second. It starts on count 1, or on a pickup's beat, and runs to the end of the last count or the last sound. The sheet puts a pickup in bar 0.
 - A tempo is a whole number from 1 to 1,000, each side of a swing is from 1 to 100, a bar has up to 16 counts, and a beat has up to 1,000 parts.

@@ -49,6 +49,8 @@ A foot is free unless it bears all the weight. `hop!` is an ordinary hop, heard 
 
 **Counts** come before a colon, one for each sound or `rest`. A beat divides as `1e&a`, as `1 trip let`, or by any fraction, as in `1(2/5)`. Syllables at the start of a word lead into its number, so `&3` is the "&" of 2, and then 3. Each phrase counts up from 1, and goes on past 8 to 9. For a phrase that starts on the 8 before, write `0`. Give a count twice, as in `1 1`, for two feet together.
 
+A line can't count back: it's refused if its first number is lower than the last count used so far, by a strike, a rest, a repeat or a phrase. It can number that last count again, since a pickup falls there, as in `8&9` or `&8` after `8: rest`.
+
 **Feet** are inferred. A step starts on the free foot, or on the standing one if it starts with a hop or a drop. To choose, write `R shuffle` or `L flap`.
 
 **Phrases** start with the right foot free, and keep their feet wherever they're used, until you `mirror` them. A phrase lasts through its last numbered count, so end it with `8: rest` if need be. Its count 1 falls on the next unused count. Phrases can use earlier phrases.
@@ -64,12 +66,13 @@ A foot is free unless it bears all the weight. `hop!` is an ordinary hop, heard 
 The reason that's given for each impossible strike is only tested.
 
 **Counts and feet.** Proved for every line that's accepted, once its counts and steps have been read:
+- No number on the line is lower than the last count used before it, even if only a rest used that count.
 - Each sound goes on the next of its line's counts, and each repeat moves on by the counts that the line numbers. Each step is on the foot that was written, or else on the one that's inferred after all the strikes before it in that phrase or routine.
 - In the routine's own lines, a step's first strike is never found impossible because the wrong foot was inferred, even after another mistake. For a phrase, that's proved as if it were danced alone from both feet, and only up to a plain `hop` that's less than a count before its last strike. A phrase keeps its feet, so it can still be marked where it's used.
 - A phrase starts on the next unused count, in the routine or in another phrase. Each repeat follows the last, with its pickup before it and the same feet. Strikes that were already placed don't move.
 - Mirroring a phrase changes every strike's foot, and none of its counts or sounds. Mirroring it twice restores it exactly.
 
-These are only tested: reading the notation (including `mirror`, `x4` and step definitions), which lines are refused, and which foot counts as the last one down when the weight is on both or neither. Besides examples, generated routines with pickups, repeats, mirrors and phrases within phrases are compared with a model.
+These are only tested: reading the notation (including `mirror`, `x4` and step definitions), which other lines are refused and with what message, that the rest are accepted, and which foot counts as the last one down when the weight is on both or neither. Besides examples, generated routines with pickups, repeats, mirrors and phrases within phrases are compared with a model.
 
 **Sound.** Proved for every routine that's accepted:
 - Swing puts the "&" at just the ratio given, and the "e" and "a" halfway to it and from it. Finer halves keep their place in proportion. Beats, triplets, fifths, sixths and all other fractions don't move.

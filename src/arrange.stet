@@ -105,8 +105,13 @@ pub fn Arrangement.add_steps(edit self, counted: Counted, items: [Item], times: 
   }
 
   // The phrase lasts through the last count that it numbers.
-  claim if succeeds and counted.first <= counted.last {
-    @beats == max(old @beats, counted.first - 1 + times * span_of(counted))
+  claim if succeeds { @beats == counted.first - 1 + times * span_of(counted) }
+
+  // The last count that's been used can be numbered again, since a pickup falls there.
+  if counted.first < @beats {
+    fail Mistake {
+      message: "this goes back to {counted.first}, but the next unused count is {@beats + 1}",
+    }
   }
 
   needed = items.sum(item => item.counts_needed())
@@ -117,7 +122,12 @@ pub fn Arrangement.add_steps(edit self, counted: Counted, items: [Item], times: 
   }
 
   var previous = first
-  for count in counted.counts {
+  for at, count in counted.counts {
+    invariant previous == counted.counts[max(at - 1, 0)]
+    invariant every j in 0..at {
+      every i in 0..j { counted.counts[i].beat <= counted.counts[j].beat }
+    }
+
     if count.is_before(previous) {
       fail Mistake {
         message: "the counts go back from {previous.spelling()} to {count.spelling()}",
@@ -127,20 +137,21 @@ pub fn Arrangement.add_steps(edit self, counted: Counted, items: [Item], times: 
     previous = count
   }
 
+  prove every count in counted.counts {
+    if count.part == 0 { counted.first <= count.beat <= counted.last }
+  }
+
   span = counted.last - counted.first + 1
   for repeat in 0..times {
     invariant @laid() == with_repeats((old self).laid(), items, counted, repeat)
-    invariant if counted.first <= counted.last {
-      @beats
-        == if repeat == 0 { old @beats } else { max(old @beats, counted.first - 1 + repeat * span) }
-    }
+    invariant if repeat > 0 { @beats == counted.first - 1 + repeat * span }
 
     shift = repeat * span
     slots = counted.counts.map(count => count.later_by(shift) else fail too_long())
     prove slots.map(count => slot(count, 0)) == counted.counts.map(count => slot(count, shift))
     @check_follows(slots[0])
     @place(items, slots, line)
-    @beats = max(@beats, Beat.of(counted.last + shift) else fail too_long())
+    @beats = Beat.of(counted.last + shift) else fail too_long()
   }
 }
 
