@@ -1,13 +1,7 @@
 # Notes
 
 ## Open questions
-The spec leaves these open. Each says what the program does today.
-
-- **Does a phrase follow the weight, or keep its side?** It keeps its side. Its feet are inferred once, with the right foot free at its start, and only `mirror` changes them. If it followed the weight, `mirror` would often do nothing, and a phrase that doesn't lead into its other side would go unnoticed.
-- **Is an impossible strike heard?** No. It's marked on the sheet, is silent in the WAV and moves no weight, since the spec says that such a foot "never brushes".
-- **For how long does a hop free the foot?** Until a strike lands it, which has to be within one count, as written and before any swing. `hop!` has already landed, so it frees nothing.
-- **Can both feet come down at once without a hop?** Yes. Strikes on one count are judged one after the other, so `1 2 2: ball! ball! ball!` passes, though both feet take all the weight on 2, and so does `1 1: stamp+ stamp+`. Judging them together would mark these, and a jump would then need its `hop` written out.
-- **Does swing move triplets?** No. It moves only halves, quarters, eighths and so on of a beat.
+None.
 
 ## Rules that must always hold
 1. A foot that bears all my weight never brushes, unless a hop or a transfer has freed it.
@@ -19,6 +13,11 @@ The spec leaves these open. Each says what the program does today.
 7. A line that numbers a count before the last one used is always refused, even where I only rested.
 
 ## Other rules
+- A phrase keeps its side. Its feet are inferred once, with the right foot free at its start, and only `mirror` changes them.
+- An impossible strike is silent, and moves no weight.
+- A hop has to land within one count, as written and before any swing. `hop!` has already landed, so it frees nothing.
+- Strikes on one count are judged in their written order, so a jump needs no written hop. `1 2 2: ball! ball+ ball+` can be danced.
+- Swing leaves triplets alone. It moves only halves, quarters, eighths and so on of a beat.
 - The dancer starts on both feet. Lifting one of two standing feet shifts all the weight to the other.
 - From both feet, the foot that took weight less recently counts as the free one.
 - A hop that nothing lands has no say in the feet after it. But a phrase can't see what follows it, so its feet are inferred as if a hop that's less than a count before its last strike does land.

@@ -121,6 +121,34 @@ test "a pickup can fall on the last count of a wait" with scenarios {
   })
 }
 
+test "a jump needs no written hop" with scenarios {
+  stdout = """
+    2 counts at 120 a minute, straight
+
+    bar  count  phrase  step   foot  strike  weight
+      1  1              ball!  R     ball!   R
+         2              ball+  L     ball+   both
+         2              ball+  R     ball+   both
+
+    Every strike can be danced.
+
+    """
+  with_tool(() => {
+    write_file("r.tap", "routine\n  1 2 2: ball! ball+ ball+\n")
+    expect run_command("r.tap") == CommandResult { stdout }
+  })
+}
+
+test "a hop's count is measured as it's written, and not as it's swung" with scenarios {
+  // At 2:1, an "&" is heard just where a "let" is.
+  with_tool(() => {
+    write_file("late", "swing 2:1\nroutine\n&2let: hop spank rest ball!")
+    expect run_command("late").stdout.contains("nothing lands it within a count")
+    write_file("timely", "swing 2:1\nroutine\n&2&: hop spank rest ball!")
+    expect run_command("timely").exit_code == 0
+  })
+}
+
 test "the WAV is saved, even if some strikes are impossible" with scenarios {
   with_tool(() => {
     expect run_command("bad --wav out.wav --tempo 180").exit_code == 1
