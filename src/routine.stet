@@ -100,8 +100,28 @@ fn Reader.read_phrase_use(edit self, words: [Str]) {
   open.add_phrase(phrase, times)
 }
 
+// Only a plain hop makes no sound.
+spec fn is_sound(strike: Strike) -> Bool {
+  strike.move.kind != :hop or strike.move.transfer != :nothing
+}
+
+// Whether, in each run of strikes on one count, no two sounds are by the same foot.
+spec fn has_one_sound_each(dance: [Strike]) -> Bool {
+  every late in 0..dance.size {
+    every early in 0..late {
+      if is_sound(dance[early])
+          and is_sound(dance[late])
+          and dance[early].foot == dance[late].foot {
+        any at in early..late { dance[at].count != dance[late].count }
+      }
+    }
+  }
+}
+
 // Two feet can sound together, but one foot can't sound twice at once.
 fn check_one_sound_each(dance: [Strike]) {
+  claim succeeds == has_one_sound_each(dance)
+
   for at, strike in dance {
     if strike.move.is_takeoff() { continue }
     for earlier in reverse dance[..at] {

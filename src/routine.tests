@@ -61,6 +61,11 @@ test "two feet can sound together, but one foot can't sound twice" {
     == "2: the right foot has two sounds on 1"
 }
 
+test "a foot's two sounds are found with the other foot's between them" {
+  expect refusal("routine\n  1 1 1: R ball+ L ball+ R heel-drop\n")
+    == "2: the right foot has two sounds on 1"
+}
+
 test "a line with no number follows the last count, even of a phrase" {
   expect danced("routine\ntwo\n&a: shuffle\n4: rest\n&: toe") == "0&R 1R 1&L 2L 2&R 2aR 4&R"
 }
