@@ -72,7 +72,9 @@ The reason that's given for each impossible strike is only tested.
 - A phrase starts on the next unused count, in the routine or in another phrase. Each repeat follows the last, with its pickup before it and the same feet. Strikes that were already placed don't move.
 - Mirroring a phrase changes every strike's foot, and none of its counts or sounds. Mirroring it twice restores it exactly.
 
-These are only tested: reading the notation (including `mirror`, `x4` and step definitions), which other lines are refused and with what message, that the rest are accepted, and which foot counts as the last one down when the weight is on both or neither. Besides examples, generated routines with pickups, repeats, mirrors and phrases within phrases are compared with a model.
+That one foot doesn't make two sounds at once is checked on every run. It's proved that the routine and every phrase that's kept, used or not, pass this check, and that it fails just when a run of strikes on one count has two sounds by the same foot.
+
+These are only tested: reading the notation (including `mirror`, `x4` and step definitions), that a count's strikes are always in one run, which other lines are refused and with what message, that the rest are accepted, and which foot counts as the last one down when the weight is on both or neither. Besides examples, generated routines with pickups, repeats, mirrors and phrases within phrases are compared with a model.
 
 **Sound.** Proved for every routine that's accepted:
 - Swing puts the "&" at just the ratio given, and the "e" and "a" halfway to it and from it. Finer halves keep their place in proportion. Beats, triplets, fifths, sixths and all other fractions don't move.

@@ -27,6 +27,8 @@ type Reader {
   phrases: Map<Text, Phrase> = Map(),
   open: Arrangement? = none,
 }
+  // A phrase is checked even if nothing uses it.
+  claim every _, phrase in @phrases { has_one_sound_each(phrase.strikes) }
 
 fn mistake(message: Str) -> Mistake { Mistake { message } }
 
@@ -230,6 +232,7 @@ fn check_swing(dance: [Strike], swing: Swing) {
 
 pub fn parse(text: Str) -> Routine {
   claim if succeeds { is_heard_in_order(result.dance.strikes, result.timing.swing) }
+  claim if succeeds { has_one_sound_each(result.dance.strikes) }
 
   var reader = Reader {}
   lines = text.trim_prefix("\u{feff}").lines()

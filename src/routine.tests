@@ -66,6 +66,11 @@ test "a foot's two sounds are found with the other foot's between them" {
     == "2: the right foot has two sounds on 1"
 }
 
+test "a foot can't sound twice at once in a phrase that isn't used" {
+  expect refusal("phrase spare\n  1 1: brush spank\n{each("", "phrase next\n")}routine\n  1: toe\n")
+    == "2: the right foot has two sounds on 1"
+}
+
 test "a line with no number follows the last count, even of a phrase" {
   expect danced("routine\ntwo\n&a: shuffle\n4: rest\n&: toe") == "0&R 1R 1&L 2L 2&R 2aR 4&R"
 }
