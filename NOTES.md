@@ -11,6 +11,9 @@ None.
 5. I hear my left foot only on the left, and my right foot only on the right.
 6. My routine's file is never overwritten.
 7. A line that numbers a count before the last one used is always refused, even where I only rested.
+8. Every pass has just the strikes of my bars, on the same counts and feet, apart from mirroring. Danced once, they have just the marks that they have on the whole sheet.
+9. Across every join, weight is judged as strictly as in a routine, and every strike and click is on its exact time.
+10. With no practice options, and at one tempo, I get the whole routine once, with nothing added to its sheet, picture or sound.
 
 ## Other rules
 - A phrase keeps its side. Its feet are inferred once, with the right foot free at its start, and only `mirror` changes them.
@@ -26,7 +29,15 @@ None.
 - A line that counts back is refused with its first number and the next unused count, ahead of any other mistake in how its counts fit. Only a word that can't be read is reported sooner.
 - A line with no number and a phrase's pickup can fall on rests.
 - A swing that would carry an "e", "&" or "a" onto or past a neighboring triplet is refused.
-- The WAV is 16-bit at 44,100 frames a second. It starts on count 1, or on a pickup's beat, and runs to the end of the last count or the last sound. The sheet puts a pickup in bar 0.
+- The WAV is 16-bit at 44,100 frames a second. It starts with its first round, and runs to the end of the last count or the last sound. The sheet puts the routine's pickup in bar 0.
 - A tempo is a whole number from 1 to 1,000, each side of a swing is from 1 to 100, a bar has up to 16 counts, and a beat has up to 1,000 parts.
-- A step, a phrase or a routine has at most a million strikes and a million counts. A WAV holds about 6 hours and 45 minutes, and a longer one is refused.
+- A step, a phrase, a routine or a round has at most a million strikes and a million counts. A round's counts are those of its passes, without the count-in or a pickup. A WAV holds about 6 hours and 45 minutes, and a longer track is refused if `--wav` is given.
 - If `--wav` and `--svg` name one file, the WAV is saved and the picture is refused. Neither can be a pipe or a terminal.
+- Only the syllables at the start of a word lead into a number. So the "&" of `4 &5` goes with 5, and the "&" of `4&5` or `4 & 5` goes with 4, unless its step ends later.
+- A plain `hop` has the count of the sound after it, so a step that ends with one goes with that count.
+- A phrase that's only a pickup, at the very end of the routine, goes with the count after the last. If that begins a new bar, no `--bars` takes it.
+- The starting weight is the weight just before the first strike that's shown. It's `air` if an earlier hop is still to land.
+- Without `--bars`, a pass is just the routine's counts, even if they end partway through a bar. The click follows the routine's own counts, so it's high as each pass begins.
+- The count-in is numbered back from the first pass, and is high wherever that gives a count 1.
+- `--alternate` does nothing to a single pass, and `--count-in` and `--click` change only the WAV.
+- In the picture, a pickup has its own bar's row, above the pass that it leads into.
