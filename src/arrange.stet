@@ -56,10 +56,10 @@ fn side_in(step: [Part], at: Int, written: Foot?) -> Side {
 }
 
 // Gives each sound the next of the counts, of which there are just enough.
-fn Arrangement.place(edit self, items: [Item], slots: [Count], line: Int) {
+fn Arrangement.place(edit self, items: [Item], slots: [Count], leads: [Bool], line: Int) {
   claim @beats == old @beats
   claim if succeeds {
-    @laid() == with_items((old self).laid(), items, slots.map(count => slot(count, 0)))
+    @laid() == with_items((old self).laid(), items, slots.map(count => slot(count, 0)), leads)
   }
 
   spec line_slots = slots.map(count => slot(count, 0))
@@ -72,17 +72,21 @@ fn Arrangement.place(edit self, items: [Item], slots: [Count], line: Int) {
       continue
     }
 
+    // A step is never cut, so all of it goes with its last strike.
+    last = next + parts[..parts.size - 1].count(part => not part.move.is_takeoff())
+    end = slots.get(last)
+      else fail Mistake { message: "a hop needs a sound after it on its line, or a '!' to land it" }
+
+    home = if leads[last] { end.beat + 1 } else { end.beat }
+
     spec before = @laid()
     spec first = next
     for at, part in parts {
       invariant next == first + sounds_in(parts[..at])
-      invariant @laid() == before + step_laid(parts[..at], foot, line_slots, first)
+      invariant @laid() == before + step_laid(parts[..at], foot, line_slots, first, home)
 
-      count = slots.get(next) else fail Mistake {
-        message: "a hop needs a sound after it on its line, or a '!' to land it",
-      }
-
-      source = Source { line, step: if at == 0 { name } else { "" } }
+      count = slots[next]
+      source = Source { line, step: if at == 0 { name } else { "" }, lead: home - count.beat }
       @push(Draft { count, side: side_in(parts, at, foot), move: part.move, source })
       if not part.move.is_takeoff() { next += 1 }
     }
@@ -150,7 +154,7 @@ pub fn Arrangement.add_steps(edit self, counted: Counted, items: [Item], times: 
     slots = counted.counts.map(count => count.later_by(shift) else fail too_long())
     prove slots.map(count => slot(count, 0)) == counted.counts.map(count => slot(count, shift))
     @check_follows(slots[0])
-    @place(items, slots, line)
+    @place(items, slots, counted.leads, line)
     @beats = Beat.of(counted.last + shift) else fail too_long()
   }
 }
@@ -191,12 +195,16 @@ pub fn Arrangement.finish(self) -> Phrase {
     result.strikes[i] == Strike { ..danced[i], source: result.strikes[i].source }
   }
 
+  // Whatever comes before count 1 goes with it.
+  claim every i in 0..danced.size { result.strikes[i].home() == max(danced[i].home(), 1) }
+
   var phrase = Phrase {
     beats: @beats,
     strikes: feet.infer(@drafts, is_phrase: not @name.is_empty()),
   }
 
   for at, edit strike in phrase.strikes {
+    strike.source.lead = max(strike.source.lead, 1 - strike.count.beat)
     if strike.source.phrase.is_empty() {
       strike.source.phrase = @name
       strike.source.begins_phrase = at == 0
@@ -208,20 +216,23 @@ pub fn Arrangement.finish(self) -> Phrase {
 
 // The rest of this file says where the strikes should go.
 
-// A count with no limit on its beat, and all of a strike that's danced.
+// A count with no limit on its beat, and all of a strike that's danced, with the beat that it
+// goes with.
 spec data Slot { beat: Int, part: Int, parts: Int }
-spec data Laid { slot: Slot, side: Side, move: Move }
+spec data Laid { slot: Slot, side: Side, move: Move, home: Int }
 
 spec fn slot(count: Count, shift: Int) -> Slot {
   Slot { beat: count.beat + shift, part: count.part, parts: count.parts }
 }
 
 spec fn moved(strike: Strike, shift: Int) -> Laid {
-  Laid { slot: slot(strike.count, shift), side: :known(strike.foot), move: strike.move }
+  home = strike.home() + shift
+  Laid { slot: slot(strike.count, shift), side: :known(strike.foot), move: strike.move, home }
 }
 
 spec fn as_laid(draft: Draft) -> Laid {
-  Laid { slot: slot(draft.count, 0), side: draft.side, move: draft.move }
+  home = draft.count.beat + draft.source.lead
+  Laid { slot: slot(draft.count, 0), side: draft.side, move: draft.move, home }
 }
 
 spec fn Arrangement.laid(self) -> [Laid] { @drafts.map(draft => as_laid(draft)) }
@@ -242,7 +253,7 @@ spec fn counts_taken(item: Item) -> Int {
 }
 
 // Each strike of a step skips one slot for every sound before it.
-spec fn step_laid(parts: [Part], written: Foot?, slots: [Slot], first: Int) -> [Laid] {
+spec fn step_laid(parts: [Part], written: Foot?, slots: [Slot], first: Int, home: Int) -> [Laid] {
   last = parts.last() else return []
   earlier = parts[..parts.size - 1]
   count = slots.get(first + sounds_in(earlier)) else return []
@@ -252,15 +263,24 @@ spec fn step_laid(parts: [Part], written: Foot?, slots: [Slot], first: Int) -> [
     (none, some(before)) => if before.is_other == last.is_other { :same } else { :opposite }
   }
 
-  step_laid(earlier, written, slots, first) + [Laid { slot: count, side, move: last.move }]
+  step_laid(earlier, written, slots, first, home)
+    + [Laid { slot: count, side, move: last.move, home }]
 }
 
-spec fn with_items(done: [Laid], items: [Item], slots: [Slot]) -> [Laid] {
+// A count goes with its own beat, or with the next if it leads into that.
+spec fn home_of(slots: [Slot], leads: [Bool], at: Int) -> Int {
+  count = slots.get(at) else return 0
+  count.beat + if leads.get(at) == true { 1 } else { 0 }
+}
+
+spec fn with_items(done: [Laid], items: [Item], slots: [Slot], leads: [Bool]) -> [Laid] {
   last = items.last() else return done
   earlier = items[..items.size - 1]
-  before = with_items(done, earlier, slots)
+  before = with_items(done, earlier, slots, leads)
   :step(_, parts, written) = last else return before
-  before + step_laid(parts, written, slots, earlier.sum(item => counts_taken(item)))
+  first = earlier.sum(item => counts_taken(item))
+  home = home_of(slots, leads, first + sounds_in(parts[..parts.size - 1]))
+  before + step_laid(parts, written, slots, first, home)
 }
 
 spec fn span_of(counted: Counted) -> Int { counted.last - counted.first + 1 }
@@ -269,5 +289,5 @@ spec fn with_repeats(done: [Laid], items: [Item], counted: Counted, times: Int) 
   if times <= 0 { return done }
   shift = (times - 1) * span_of(counted)
   slots = counted.counts.map(count => slot(count, shift))
-  with_items(with_repeats(done, items, counted, times - 1), items, slots)
+  with_items(with_repeats(done, items, counted, times - 1), items, slots, counted.leads)
 }

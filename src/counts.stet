@@ -16,9 +16,11 @@ pub data Count { beat: Beat, part: Int = 0, parts: Parts = 1 } where 0 <= part <
 // are the beat that it follows.
 pub type Counted {
   pub readonly counts: List<Count>,
+  pub readonly leads: List<Bool>,  // whether each count is a syllable that leads into a number
   pub readonly first: Beat,
   pub readonly last: Beat,
 }
+  claim @leads.size == @counts.size
   claim @first == (@counts.first_where(count => count.part == 0)?.beat else @last)
   claim @last == (@counts.last_where(count => count.part == 0)?.beat else @first)
 
@@ -107,10 +109,13 @@ fn read_word(word: Str, current: Beat) -> List<Count>? {
 
 // Reads the counts of a line that comes after the beat `current`.
 pub fn parse(text: Str, current: Beat) -> Counted {
-  var counts = List<Count>(), first: Beat? = none, last = current
+  var counts = List<Count>(), leads = List<Bool>(), first: Beat? = none, last = current
   for word in text.words() {
-    for count in read_word(word, last) else fail BadCount { word } {
+    spoken = read_word(word, last) else fail BadCount { word }
+    first_number = spoken.find_where(count => count.part == 0)
+    for at, count in spoken {
       counts.push(count)
+      leads.push(first_number is some(number) and at < number)
       if count.part == 0 {
         first = first else count.beat
         last = count.beat
@@ -118,5 +123,5 @@ pub fn parse(text: Str, current: Beat) -> Counted {
     }
   }
 
-  Counted { counts, first: first else last, last }
+  Counted { counts, leads, first: first else last, last }
 }

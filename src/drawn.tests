@@ -64,8 +64,8 @@ type Lines = List<Line> where it.size <= 4
 // Each phrase, and then the routine, can use the phrases before it.
 pub data DrawnRoutine { inner: Lines, outer: Lines, routine: Lines }
 
-// A strike, whose tick is counted from the beat 0.
-pub data Note { tick: Int, is_left: Bool, word: Text, line: Int }
+// A strike, whose tick is counted from the beat 0. It goes with the beat `home`.
+pub data Note { tick: Int, home: Int, is_left: Bool, word: Text, line: Int }
 
 pub data Score {
   is_phrase: Bool,
@@ -134,13 +134,14 @@ fn sounds_of(name: Name) -> Int {
   if name == :rest { 1 } else { name.strikes.words().filter(word => word != "hop").size }
 }
 
-fn Score.add_step(edit self, name: Name, side: Side, ticks: [Int], line: Int) {
+fn Score.add_step(edit self, name: Name, side: Side, ticks: [Int], homes: [Int], line: Int) {
   words = name.strikes.words().list()
   if side == :inferred and not words.is_empty() { @inferred.push((@notes.size, words.size)) }
   var used = 0
   for word in words {
+    home = max(homes[words[..words.size - 1].count(each => each != "hop")], 1)
     is_left = (side == :left) != word.has('~')
-    @notes.push(Note { tick: ticks[used], is_left, word: word.trim_prefix("~"), line })
+    @notes.push(Note { tick: ticks[used], home, is_left, word: word.trim_prefix("~"), line })
     if word != "hop" { used += 1 }
   }
 }
@@ -148,12 +149,13 @@ fn Score.add_step(edit self, name: Name, side: Side, ticks: [Int], line: Int) {
 // Adds the line to the routine's `text`, even if it's refused.
 fn Score.add_steps(edit self, words: [Word], names: [(Name, Side)], times: Int, edit text: Text) {
   line = text.lines().size + 1
-  var ticks = List<Int>(), numbers = List<Int>()
+  var ticks = List<Int>(), homes = List<Int>(), numbers = List<Int>()
   for word in words {
     number = (numbers.last() else @beats) + word.advance.beats
     if word.advance == :unspoken {
       text.add("& ")
       ticks.push(number * ticks_per_beat + 30)
+      homes.push(number)
       continue
     }
 
@@ -162,6 +164,7 @@ fn Score.add_steps(edit self, words: [Word], names: [(Name, Side)], times: Int, 
     beat = if word.leads { number - 1 } else { number }
     offbeats = word.offbeats.ticks.map(tick => beat * ticks_per_beat + tick)
     ticks.append((offbeats + [number * ticks_per_beat]).sorted())
+    homes.grow_to(ticks.size, number)
     numbers.push(number)
   }
 
@@ -184,10 +187,11 @@ fn Score.add_steps(edit self, words: [Word], names: [(Name, Side)], times: Int, 
   length = last - (numbers.first() else last) + 1
   for _ in 0..times {
     @start_on(ticks[0], line)
-    for (name, side, at) in kept { @add_step(name, side, ticks[at..], line) }
+    for (name, side, at) in kept { @add_step(name, side, ticks[at..], homes[at..], line) }
     @beats = last
     last += length
     for edit tick in ticks { tick += length * ticks_per_beat }
+    for edit home in homes { home += length }
   }
 }
 
@@ -195,7 +199,12 @@ fn Score.add_phrase(edit self, phrase: Score, is_mirrored: Bool, line: Int) {
   for at, note in phrase.notes {
     tick = note.tick + @beats * ticks_per_beat
     if at == 0 { @start_on(tick, line) }
-    @notes.push(Note { ..note, tick, is_left: note.is_left != is_mirrored })
+    @notes.push(Note {
+      ..note,
+      tick,
+      home: note.home + @beats,
+      is_left: note.is_left != is_mirrored,
+    })
   }
 
   @beats += phrase.beats

@@ -151,7 +151,13 @@ test "no strike is marked for a foot that I didn't choose" (words: List<(Foot?, 
 fn note_of(strike: Strike) -> Note {
   Strike { count, foot, move, source, .. } = strike
   tick = count.beat * ticks_per_beat + count.part * ticks_per_beat / count.parts
-  Note { tick, is_left: foot == :left, word: move.spelling(), line: source.line }
+  Note {
+    tick,
+    home: strike.home(),
+    is_left: foot == :left,
+    word: move.spelling(),
+    line: source.line,
+  }
 }
 
 test "repeats, pickups and phrases within phrases match a model" (routine: DrawnRoutine) {
@@ -215,4 +221,29 @@ test "damaged text is read or refused, and never panics" (edits: List<(u8, Ascii
   }
 
   _ = refusal(text.utf8_lossy())
+}
+
+fn homes(text: Str) -> List<Int> {
+  parse("step flap = brush ball!\nstep spring = toe hop\n{text}").dance.strikes
+    .map(each => each.home())
+}
+
+test "only syllables that lead into a number go with it" {
+  expect homes("routine\n4 &a5&: toe toe toe toe toe") == [4, 5, 5, 5, 5]
+  expect homes("routine\n{each("4&5", "4 & 5")}: toe toe toe") == [4, 4, 5]
+  expect homes("routine\n&2: toe rest x2") == [2, 3]
+  expect homes("routine\n&5: hop spank ball!") == [5, 5, 5]
+}
+
+test "what comes before a phrase's or the routine's count 1 goes with it" {
+  expect homes("routine\n&0 2: toe toe toe") == [1, 1, 2]
+  expect homes("phrase p\n0 2: toe toe\n4: rest\nphrase q\np x2\nroutine\n4: rest\nmirror q")
+    == [5, 6, 9, 10]
+}
+
+test "a step goes with its last strike" {
+  expect homes("routine\n1 9: flap") == [9, 9]
+  expect homes("routine\n4 &5: flap toe") == [5, 5, 5]
+  expect homes("routine\n0 2: flap") == [2, 2]
+  expect homes("routine\n4 5: spring ball!") == [5, 5, 5]
 }

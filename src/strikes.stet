@@ -57,12 +57,13 @@ pub fn Move.is_takeoff(self) -> Bool { @kind == :hop and @transfer == :nothing }
 
 pub fn Move.spelling(self) -> Text { "{@kind.word}{@transfer.mark}" }
 
-// Where a strike was written, for the count sheet.
+// Where a strike was written, for the count sheet and for choosing bars.
 pub data Source {
   line: Int = 0,
   step: Text = "",    // This is empty unless the strike begins a step.
   phrase: Text = "",  // This is the innermost one, or empty for the routine's own lines.
   begins_phrase: Bool = false,
+  lead: Size = 0,  // A pickup goes with the beat that's this many after its own.
 }
 
 pub data Strike {
@@ -72,6 +73,9 @@ pub data Strike {
   source: Source = Source {},
   is_mirrored: Bool = false,
 }
+
+// Returns the beat that a strike goes with when bars are chosen.
+pub fn Strike.home(self) -> Int { @count.beat + @source.lead }
 
 // A phrase has been fully expanded: every strike has its count and its foot.
 pub data Phrase { beats: counts.Beat = 0, strikes: List<Strike> = [] }
