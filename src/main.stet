@@ -3,11 +3,11 @@ import cli
 import io
 import system
 import ./picture
+import ./practice { Bars, Plan, Track }
 import ./recording { Recording }
 import ./routine { Routine }
 import ./sheet
 import ./timing { Tempo }
-import ./weight
 
 // Only `run` saves anything, and no file is changed in any other way.
 claim never uses files except [io.read_text, io.is_same_file, io.save_with]
@@ -21,10 +21,15 @@ data Options {
   svg: cli.File?,  // save the count sheet here, as a picture
   tempo: Tempo?,   // beats a minute, in place of the routine's own
   mirror: Bool,    // dance the whole routine on the other side
+  bars: Bars?,     // practice just these bars, as in 3 or 3-4
 }
 
 Options is cli.Cli {
-  file as "ROUTINE", wav as "--wav FILE", svg as "--svg FILE", tempo as "--tempo BPM"
+  file as "ROUTINE",
+  wav as "--wav FILE",
+  svg as "--svg FILE",
+  tempo as "--tempo BPM",
+  bars as "--bars A-B"
 }
 
 // The ways that a run can fail. Each one holds the message for the user.
@@ -66,15 +71,17 @@ fn run(options: Options) -> Int {
     io.is_same_file(options.file.path(), path) returned false
   }
 
-  // The sound and both sheets are made from the whole routine, as it was judged.
-  claim before Recording.of(shown, judged) { judged == weight.follow(shown.dance.strikes) }
-  claim before picture.write(shown, judged, _) { judged == weight.follow(shown.dance.strikes) }
-  claim before sheet.text(shown, judged) { judged == weight.follow(shown.dance.strikes) }
+  // The sound and both sheets are made from the chosen strikes, as they were judged in the whole
+  // routine.
+  claim before Recording.of(shown) { shown.is_judged_in_place() }
+  claim before picture.write(shown, _) { shown.is_judged_in_place() }
+  claim before sheet.text(shown) { shown.is_judged_in_place() }
 
   loaded = load(options)
-  dance = weight.follow(loaded.dance.strikes)
+  plan = Plan { bars: options.bars }
+  track = Track.of(loaded, plan) catch e { fail Failure.bad_input(e.message) }
   if options.wav is some(file) {
-    sound = Recording.of(loaded, dance) catch _ {
+    sound = Recording.of(track) catch _ {
       fail Failure.bad_input("at this tempo, the routine is too long for a WAV file")
     }
 
@@ -84,14 +91,14 @@ fn run(options: Options) -> Int {
   if options.svg is some(file) {
     // This is asked once the WAV exists, since two names for a missing file can't be compared.
     if options.wav is some(wav) { check_differs(wav.path(), file.path(), "the WAV") }
-    save(options.file.path(), file.path(), add => picture.write(loaded, dance, add))
+    save(options.file.path(), file.path(), add => picture.write(track, add))
   }
 
-  io.with_stdout(add => add(sheet.text(loaded, dance))) catch e {
+  io.with_stdout(add => add(sheet.text(track))) catch e {
     fail Failure.write_failed("the count sheet is incomplete: {e.text()}")
   }
 
-  sheet.count_faults(dance)
+  sheet.count_faults(track.dance)
 }
 
 // Prints the message on standard error, with any control characters escaped, and returns the code.

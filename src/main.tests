@@ -218,6 +218,134 @@ test "a reader that goes away ends the tool with 141" with scenarios {
   })
 }
 
+const sham = """
+  tempo 144
+  swing 2:1
+  counts 4
+  step shuffle = brush spank
+  phrase sham
+    0&1: shuffle ball!
+    2 3: toe heel-drop
+    4: rest
+  routine
+    sham
+    mirror sham
+    sham
+  """
+
+const waltz =
+  "title Waltz\ncounts 6\nstep shuffle = brush spank\nroutine\n1 &2 &3: ball! shuffle ball! ball!"
+
+// Runs the tool on a routine, with some options.
+fn practice_of(text: Str, options: Str) -> CommandResult {
+  write_file("r.tap", text)
+  run_command("r.tap {options}")
+}
+
+// Returns the message, having checked that nothing was printed or saved.
+fn refusal_of(text: Str, options: Str) -> Text {
+  ran = practice_of(text, "{options} --wav drill.wav --svg drill.svg")
+  expect ran.exit_code == 2 and ran.stdout == ""
+  expect read_file_bytes("drill.wav") is none and read_file("drill.svg") is none
+  ran.stderr.trim_prefix("tapsteps: ").trim_end()
+}
+
+test "bars bring their pickup, and leave the next bar's" with scenarios {
+  stdout = """
+    8 counts at 144 a minute, swing 2:1
+    bars 2-3, starting weight R
+
+    bar  count  phrase       step       foot  strike     weight
+      1  4      mirror sham  shuffle    L     brush      R
+         4&                             L     spank      R
+      2  1                   ball!      L     ball!      L
+         2                   toe        R     toe        L
+         3                   heel-drop  L     heel-drop  L
+         4      sham         shuffle    R     brush      L
+         4&                             R     spank      L
+      3  1                   ball!      R     ball!      R
+         2                   toe        L     toe        R
+         3                   heel-drop  R     heel-drop  R
+
+    Every strike can be danced.
+
+    """
+  with_tool(() => {
+    expect practice_of(sham, "--bars 2-3 --wav drill.wav --svg drill.svg")
+      == CommandResult { stdout }
+  })
+}
+
+test "bars are taken whole, after mirroring, and no step is cut" with scenarios {
+  text = """
+    counts 4
+    step flap = brush ball!
+    step riff = toe scuff heel!
+    routine
+      1 2: ball! R brush
+      4&5: riff
+      7: toe
+      &9: brush ball!
+      11&12: riff
+      &13: flap
+    """
+  stdout = """
+    8 counts at 120 a minute, straight
+    bars 2-3, starting weight L
+
+    bar  count  phrase  step   foot  strike  weight
+      1  4              riff   R     toe     L
+         4&                    R     scuff   L
+      2  1                     R     heel!   R
+         3              toe    L     toe     R
+         4&             brush  L     brush   R
+      3  1              ball!  L     ball!   L
+         3              riff   R     toe     L
+         3&                    R     scuff   L
+         4                     R     heel!   R
+
+    Every strike can be danced.
+
+    """
+  with_tool(() => {
+    expect practice_of(text, "--bars 2-3 --mirror") == CommandResult { stdout }
+  })
+}
+
+test "bars that the routine doesn't have are refused" with scenarios {
+  with_tool(() => {
+    expect refusal_of(waltz, "--bars 1-2")
+      == "--bars 1-2 isn't between 1 and the routine's last bar, 1"
+    expect refusal_of(sham, "--bars 0") == "--bars 0 isn't between 1 and the routine's last bar, 3"
+    expect refusal_of(sham, "--bars 3-2") == "--bars 3-2 runs backwards"
+    expect refusal_of("routine\n1 &9: toe toe toe\n17 25: rest toe", "--bars 3")
+      == "--bars 3 has no strike"
+    expect refusal_of("routine\n&9: toe toe", "--bars 1") == "--bars 1 has no strike"
+    expect refusal_of("counts 7\nroutine\n1000000: toe", "--bars 1-142858")
+      == "--bars 1-142858 makes more than 1,000,000 counts"
+  })
+}
+
+test "a value that's unreadable or out of range is refused" with scenarios {
+  cases = [
+    (
+      "--bars",
+      [
+        "", "x", "-1", "1-", "1-2-3", "1,2", "1--2", "99999999999999999999",
+        "1-9223372036854775807",
+      ],
+    ),
+  ]
+
+  with_tool(() => {
+    for (option, values) in cases {
+      for value in values {
+        expect refusal_of(sham, "{option}={value}").starts_with(option)
+      }
+    }
+  })
+}
+
 const examples = embed "../examples/"
 
 test "the examples can be danced on both sides, apart from the one with mistakes" with scenarios {

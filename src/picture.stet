@@ -1,6 +1,7 @@
 // The count sheet, as an SVG picture. Each bar is a row, with a lane for each foot.
 import markup
 import printf
+import ./practice { Track, bar_of, number_of }
 import ./routine { Routine }
 import ./sheet
 import ./strikes { Foot, Kind }
@@ -9,8 +10,8 @@ import ./weight { Judged, Weight }
 const beat_width = 140
 const margin = 70
 const header_height = 130
+const line_height = 20
 const bar_height = 180
-const note_height = 20
 
 const style: Html = embed "picture-style.html"
 
@@ -36,7 +37,7 @@ fn lane(foot: Foot) -> Int {
 fn position(routine: Routine, judged: Judged) -> Int {
   count = judged.strike.count
   offset = routine.timing.swing.offset(count)
-  beats = sheet.number_of(count.beat, routine.bar_size) - 1
+  beats = number_of(count.beat, routine.bar_size) - 1
   margin + beats * beat_width + beat_width * offset.part / offset.parts
 }
 
@@ -83,8 +84,9 @@ fn symbol(judged: Judged, x: Int) -> Html {
   "<g class='strike {color}{fill}' transform='translate({x} {lane(foot)})'>{shape}{cross}</g>"
 }
 
-// Draws the bar that holds `dance[from..to]`.
-fn draw_bar(routine: Routine, dance: [Judged], bar: Int, from: Int, to: Int) -> List<Html> {
+// Draws the bar that holds `track.dance[from..to]`.
+fn draw_bar(track: Track, bar: Int, from: Int, to: Int) -> List<Html> {
+  Track { routine, dance, .. } = track
   end = margin + routine.bar_size * beat_width
   var grid = List<Html>(), marks = List<Html>()
   grid.push(label("quiet", 14, 62, "bar {bar}"))
@@ -99,7 +101,7 @@ fn draw_bar(routine: Routine, dance: [Judged], bar: Int, from: Int, to: Int) -> 
     grid.push("<line x1='{x}' x2='{x}' y1='70' y2='156'/>")
   }
 
-  var weight = if from == 0 { Weight.both } else { dance[from - 1].weight_after }
+  var weight = if from == 0 { track.starting_weight } else { dance[from - 1].weight_after }
   var band_start = margin, name_end = 0
   for at in from..to {
     judged = dance[at]
@@ -130,40 +132,54 @@ fn draw_bar(routine: Routine, dance: [Judged], bar: Int, from: Int, to: Int) -> 
   grid + weight_bands(weight, band_start, end) + marks
 }
 
-fn draw_header(routine: Routine, dance: [Judged]) -> List<Html> {
+// The line that names the bars moves everything below it down.
+fn bars_line_height(track: Track) -> Int {
+  if track.plan.bars is none { 0 } else { line_height }
+}
+
+fn draw_header(track: Track) -> List<Html> {
+  Track { routine, dance, .. } = track
   key = Kind.all.map(kind => "{initials(kind)} {kind.word}").join(" · ")
-  [
+  var labels: List<Html> = [
     label("title", 14, 36, if routine.title.is_empty() { "Count sheet" } else { routine.title }),
-    label("summary", 14, 58, "{sheet.subtitle(routine)}. {sheet.verdict(dance)}"),
-    label("quiet", 14, 82, key),
+    label("summary", 14, 58, "{sheet.subtitle(track)}. {sheet.verdict(dance)}"),
+  ]
+
+  if sheet.bars_line(track) is some(line) {
+    labels.push(label("summary", 14, 58 + line_height, line))
+  }
+
+  labels + [
+    label("quiet", 14, 82 + bars_line_height(track), key),
     label(
       "quiet",
       14,
-      100,
+      100 + bars_line_height(track),
       "A filled strike takes weight, a shaded foot bears it, ^ leaves the floor, and × can't be danced.",
     ),
   ]
 }
 
-pub fn write<E>(routine: Routine, dance: [Judged], add: fn([u8]) fails E) {
+pub fn write<E>(track: Track, add: fn([u8]) fails E) {
+  Track { routine, dance, .. } = track
   size = routine.bar_size
-  first_bar = sheet.bar_of(routine.dance.first_beat(), size)
-  last_bar = sheet.bar_of(routine.dance.beats, size)
-  notes_top = header_height + (last_bar - first_bar + 1) * bar_height
+  first_bar = bar_of(track.first_beat(), size)
+  last_bar = bar_of(track.section.end() - 1, size)
+  bars_top = header_height + bars_line_height(track)
+  notes_top = bars_top + (last_bar - first_bar + 1) * bar_height
   width = max(2 * margin + size * beat_width, 720)
-  height = notes_top + sheet.count_faults(dance) * note_height + 10
+  height = notes_top + sheet.count_faults(dance) * line_height + 10
   add(
     "<svg xmlns='http://www.w3.org/2000/svg' width='{width}' height='{height}' viewBox='0 0 {width} {height}'>\n"
   )
-  top: Html =
-    "{style}<rect width='100%' height='100%' fill='#fffdf8'/>{draw_header(routine, dance)}\n"
+  top: Html = "{style}<rect width='100%' height='100%' fill='#fffdf8'/>{draw_header(track)}\n"
   add(top.text())
 
   var from = 0
   for bar in first_bar..=last_bar {
-    to = dance.partition_point(judged => sheet.bar_of(judged.strike.count.beat, size) <= bar)
-    y = header_height + (bar - first_bar) * bar_height
-    row: Html = "<g transform='translate(0 {y})'>{draw_bar(routine, dance, bar, from, to)}</g>\n"
+    to = dance.partition_point(judged => bar_of(judged.strike.count.beat, size) <= bar)
+    y = bars_top + (bar - first_bar) * bar_height
+    row: Html = "<g transform='translate(0 {y})'>{draw_bar(track, bar, from, to)}</g>\n"
     add(row.text())
     from = to
   }
@@ -172,9 +188,9 @@ pub fn write<E>(routine: Routine, dance: [Judged], add: fn([u8]) fails E) {
   for judged in dance {
     why = sheet.complaint(judged) else continue
     count = judged.strike.count
-    place = "Bar {sheet.bar_of(count.beat, size)}, count {sheet.spoken(count, size)}"
+    place = "Bar {bar_of(count.beat, size)}, count {sheet.spoken(count, size)}"
     add(label("bad", 14, y + 10, "× {place}: {why}").text())
-    y += note_height
+    y += line_height
   }
 
   add("</svg>\n")

@@ -1,11 +1,12 @@
 import ./drawn as generated { DrawnRoutine, ticks_per_beat }
+import ./practice { Bars, Plan }
 import ./routine { BarSize }
 import ./weight
 
-fn drawn(text: Str) -> Text {
+fn drawn(text: Str, plan: Plan = Plan {}) -> Text {
   read = routine.parse(text)
   var bytes = List<u8>()
-  write(read, weight.follow(read.dance.strikes), piece => bytes.extend(piece))
+  write(Track.of(read, plan), piece => bytes.extend(piece))
   bytes.into_text() else panic("an SVG is text")
 }
 
@@ -81,4 +82,14 @@ test "a character that XML forbids doesn't spoil the picture" {
   odd = each("\u{fffe}", "\u{ffff}", "\u{1}")
   svg = drawn("title a{odd}\nstep b{odd} = toe\nphrase c{odd}\n1: b{odd}\nroutine\nc{odd}")
   expect not svg.contains(odd) and svg.count("\u{fffd}") == 3
+}
+
+test "chosen bars are drawn with their pickup, from the weight that they start on" {
+  text = "counts 2\nroutine\n1 &5: ball! toe toe\n7: toe"
+  svg = drawn(text, Plan { bars: Bars { first: 3, last: 3 } })
+  expect svg.contains(">2 counts at 120 a minute, straight. Every strike can be danced.<")
+  expect svg.contains(">bar 3, starting weight R<")
+  expect svg.count("<circle") == 2 and svg.count("<rect class='R' x='70'") == 2
+  expect svg.count("<rect class='L'") == 0
+  expect svg.contains(">bar 2<") and svg.contains(">bar 3<") and not svg.contains(">bar 4<")
 }

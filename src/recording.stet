@@ -1,5 +1,5 @@
-// Turns a routine into sound, with each foot on its own channel.
-import ./routine { Routine }
+// Turns a track into sound, with each foot on its own channel.
+import ./practice { Track }
 import ./sounds { Sound }
 import ./strikes { Foot, Move }
 import ./timing { Swing, Timing, frames_keep_order, is_nearest }
@@ -59,22 +59,23 @@ fn schedule(dance: [Judged], timing: Timing, start: Int) -> List<Hit> {
   })
 }
 
-// A recording begins on count 1, or on the beat of a pickup. It lasts to the end of the last
-// count, so that it can be looped, or longer if a sound is still ringing then.
-pub fn Recording.of(routine: Routine, dance: [Judged]) -> Recording {
-  proved require keeps_order(dance, routine.timing.swing)
+// A recording begins on its first count, or on the beat of a pickup. It lasts to the end of the
+// last count, so that it can be looped, or longer if a sound is still ringing then.
+pub fn Recording.of(track: Track) -> Recording {
+  proved require keeps_order(track.dance, track.routine.timing.swing)
 
   // It holds the whole schedule, and is long enough for every count and every sound.
-  spec first = routine.dance.first_beat()
+  spec first = track.first_beat()
   claim if succeeds {
-    result.hits == schedule(dance, routine.timing, first)
-      and result.frames >= routine.timing.beat_frame(routine.dance.beats + 1 - first)
+    result.hits == schedule(track.dance, track.routine.timing, first)
+      and result.frames >= track.routine.timing.beat_frame(track.section.end() - first)
       and every hit in result.hits { hit.frame + sounds.length <= result.frames }
   }
 
-  start = routine.dance.first_beat()
+  Track { routine, dance, .. } = track
+  start = track.first_beat()
   hits = schedule(dance, routine.timing, start)
-  var frames = routine.timing.beat_frame(routine.dance.beats + 1 - start)
+  var frames = routine.timing.beat_frame(track.section.end() - start)
   if hits.last() is some(last) { frames = max(frames, last.frame + sounds.length) }
   Recording { hits, frames: wav.Frames.of(frames) else fail TooLong {} }
 }

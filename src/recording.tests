@@ -1,8 +1,10 @@
+import ./practice { Bars, Plan }
+import ./routine { Routine }
 import ./strikes { Kind, Transfer, can_transfer }
 
-fn record(read: Routine) -> List<u8> {
+fn record(read: Routine, plan: Plan = Plan {}) -> List<u8> {
   var bytes = List<u8>()
-  Recording.of(read, weight.follow(read.dance.strikes)).write(piece => bytes.extend(piece))
+  Recording.of(Track.of(read, plan)).write(piece => bytes.extend(piece))
   bytes
 }
 
@@ -78,7 +80,7 @@ fn is_mixed_plainly(recording: Recording) -> Bool {
 
 test "one foot's sounds ring on under its next ones" {
   read = routine.parse("tempo 180\nroutine\n1e&a: heel spank ball! heel-drop x3")
-  expect is_mixed_plainly(Recording.of(read, weight.follow(read.dance.strikes)))
+  expect is_mixed_plainly(Recording.of(Track.of(read)))
 }
 
 // A hit comes some thirds of a block after the one before it, or a frame more.
@@ -106,4 +108,11 @@ test "the mirror image swaps the channels exactly" {
 
 test "a routine that a WAV can't hold is refused" {
   expect record(routine.parse("tempo 1\nroutine\n406: toe")) fails TooLong {}
+}
+
+test "a recording of some bars starts on their pickup's beat, and ends with the last bar" {
+  read = routine.parse("tempo 60\ncounts 4\nroutine\n1 &5 6: ball! brush ball! toe")
+  bytes = record(read, Plan { bars: Bars { first: 2, last: 2 } })
+  expect onsets(bytes, 0) == [22_050, 44_100] and onsets(bytes, 1) == [88_200]
+  expect bytes.size == 44 + 4 * 5 * 44_100
 }

@@ -2,24 +2,26 @@
 import printf
 import unicode
 import ./counts { Count }
-import ./routine { BarSize, Routine }
+import ./practice { Track, bar_of, number_of }
+import ./routine { BarSize }
 import ./strikes { Kind, Strike }
 import ./weight { Judged, Weight }
-
-// Bars are numbered from 1, so a pickup to the routine is in bar 0.
-pub fn bar_of(beat: Int, size: BarSize) -> Int { (beat - 1).floor_div(size) + 1 }
-
-// Returns the number that the dancer says on a beat.
-pub fn number_of(beat: Int, size: BarSize) -> Int { (beat - 1).floor_mod(size) + 1 }
 
 pub fn spoken(count: Count, size: BarSize) -> Text {
   "{number_of(count.beat, size)}{count.syllable()}"
 }
 
-pub fn subtitle(routine: Routine) -> Text {
-  swing = routine.timing.swing
+pub fn subtitle(track: Track) -> Text {
+  swing = track.routine.timing.swing
   feel = if swing.before == swing.after { "straight" } else { "swing {swing.before}:{swing.after}" }
-  "{routine.dance.beats.with_noun("count")} at {routine.timing.tempo} a minute, {feel}"
+  "{track.section.beats.with_noun("count")} at {track.routine.timing.tempo} a minute, {feel}"
+}
+
+// Returns the line that follows the subtitle, if bars were chosen.
+pub fn bars_line(track: Track) -> Text? {
+  bars = try track.plan.bars
+  noun = if bars.first == bars.last { "bar" } else { "bars" }
+  "{noun} {bars}, starting weight {weight_word(track.starting_weight)}"
 }
 
 // Returns the name of the phrase that begins or resumes at a strike, if one does.
@@ -88,13 +90,15 @@ spec fn shows(row: [Text], judged: Judged) -> Bool {
     and if judged.fault is none { mark == "" } else { mark.starts_with("<< IMPOSSIBLE") }
 }
 
-pub fn text(routine: Routine, dance: [Judged]) -> Text {
+pub fn text(track: Track) -> Text {
   // Below its heading, the table has one row for each strike.
   claim unicode.format_table.calls.size == 1
   claim before unicode.format_table(cells, _) {
-    cells.size == dance.size + 1 and every i in 0..dance.size { shows(cells[i + 1], dance[i]) }
+    cells.size == track.dance.size + 1
+      and every i in 0..track.dance.size { shows(cells[i + 1], track.dance[i]) }
   }
 
+  Track { routine, dance, .. } = track
   var rows: List<List<Text>> = [["bar", "count", "phrase", "step", "foot", "strike", "weight", ""]]
   var last_bar: Int? = none
   for at, judged in dance {
@@ -119,5 +123,6 @@ pub fn text(routine: Routine, dance: [Judged]) -> Text {
     printf.replace_control_chars(routine.title) + "\n"
   }
 
-  "{title}{subtitle(routine)}\n\n{unicode.format_table(rows, [:right])}\n{verdict(dance)}\n"
+  bars = if bars_line(track) is some(line) { "{line}\n" } else { "" }
+  "{title}{subtitle(track)}\n{bars}\n{unicode.format_table(rows, [:right])}\n{verdict(dance)}\n"
 }

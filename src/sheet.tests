@@ -24,7 +24,7 @@ test "every kind of fault is counted" {
 
 test "a title can't send control characters to the terminal" {
   read = routine.parse("title a\u{1b}[2J\nroutine\n1: toe")
-  expect not text(read, weight.follow(read.dance.strikes)).contains("\u{1b}")
+  expect not text(Track.of(read)).contains("\u{1b}")
 }
 
 const digits = ascii_set("0123456789")
@@ -39,7 +39,7 @@ test "the sheet marks just the impossible strikes" (drawn_routine: DrawnRoutine,
   written = drawn_routine.written() else return
   read = routine.parse("counts {size}\n{written.text}")
   dance = weight.follow(read.dance.strikes)
-  lines = text(read, dance).lines()
+  lines = text(Track.of(read)).lines()
   headings = lines[2]
   expect lines.size == dance.size + 5
 

@@ -80,11 +80,6 @@ pub fn Strike.home(self) -> Int { @count.beat + @source.lead }
 // A phrase has been fully expanded: every strike has its count and its foot.
 pub data Phrase { beats: counts.Beat = 0, strikes: List<Strike> = [] }
 
-// Returns 1, or the beat that a pickup starts in.
-pub fn Phrase.first_beat(self) -> Int {
-  if @strikes.first() is some(first) { min(first.count.beat, 1) } else { 1 }
-}
-
 pub fn Strike.mirrored(self) -> Strike {
   Strike { ..self, foot: @foot.other(), is_mirrored: not @is_mirrored }
 }
