@@ -22,6 +22,12 @@ fn too_long() -> Mistake {
   Mistake { message: "this goes past {max_counts.with_commas()} counts" }
 }
 
+fn shifted(count: Count, shift: Size) -> Count {
+  later = count.later_by(shift) else fail too_long()
+  if later.beat > max_counts { fail too_long() }
+  later
+}
+
 // A rest takes a count. A hop's takeoff doesn't, since teachers only count what's heard.
 fn Item.counts_needed(self) -> Int {
   claim result == counts_taken(self)
@@ -151,7 +157,7 @@ pub fn Arrangement.add_steps(edit self, counted: Counted, items: [Item], times: 
     invariant if repeat > 0 { @beats == counted.first - 1 + repeat * span }
 
     shift = repeat * span
-    slots = counted.counts.map(count => count.later_by(shift) else fail too_long())
+    slots = counted.counts.map(count => shifted(count, shift))
     prove slots.map(count => slot(count, 0)) == counted.counts.map(count => slot(count, shift))
     @check_follows(slots[0])
     @place(items, slots, counted.leads, line)
@@ -177,7 +183,7 @@ pub fn Arrangement.add_phrase(edit self, phrase: Phrase, times: Times) {
     for at, strike in phrase.strikes {
       invariant @laid() == before + phrase.strikes[..at].map(each => moved(each, shift))
 
-      count = strike.count.later_by(shift) else fail too_long()
+      count = shifted(strike.count, shift)
       if at == 0 { @check_follows(count) }
       Strike { foot, move, source, is_mirrored, .. } = strike
       @push(Draft { count, side: :known(foot), move, source, is_mirrored })

@@ -6,11 +6,16 @@ pub const max_counts = 1_000_000
 
 // A numbered count. Beat 1 begins a phrase, and the two before it hold pickups such as "&0".
 pub type Beat = Int where -1 <= it <= max_counts
+
+// A loop's passes, and the rest of the routine after them, can run on past the last numbered count.
+pub const max_danced_beat = 2 * max_counts
+pub type DancedBeat = Int where -1 <= it <= max_danced_beat
+
 pub type Parts = Int where 1 <= it <= 1000
 
 // The moment that's `part / parts` of the way through a beat. Fractions are never added together,
 // only moved by whole beats, so no error can build up.
-pub data Count { beat: Beat, part: Int = 0, parts: Parts = 1 } where 0 <= part < parts
+pub data Count { beat: DancedBeat, part: Int = 0, parts: Parts = 1 } where 0 <= part < parts
 
 // The counts of one line, with the first and last beats that it numbers. If it has no number, both
 // are the beat that it follows.
@@ -44,14 +49,14 @@ pub fn Count.is_before(self, other: Count) -> Bool {
   @part * other.parts < other.part * @parts
 }
 
-// Returns none if that's past the last count that a routine can have.
+// Returns none if that's past the last beat that can be danced.
 pub fn Count.later_by(self, beats: Size) -> Count? {
-  claim (result is none) == (@beat + beats > max_counts)
+  claim (result is none) == (@beat + beats > max_danced_beat)
   claim if result is some(moved) {
     moved.beat == @beat + beats and moved.part == @part and moved.parts == @parts
   }
 
-  Count { ..self, beat: try Beat.of(@beat + beats) }
+  Count { ..self, beat: try DancedBeat.of(@beat + beats) }
 }
 
 // Returns what's said after the beat's number, which is nothing on the beat itself.

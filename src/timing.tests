@@ -29,6 +29,7 @@ test "a tempo whose beat isn't a whole number of frames doesn't drift" {
 test "the last count at the slowest tempo doesn't overflow" {
   timing = Timing { tempo: 1, swing: Swing { before: 100, after: 100 } }
   expect timing.frame(Count { beat: 1_000_000, part: 511, parts: 512 }, -100) == 2_646_267_240_832
+  expect timing.frame(Count { beat: 2_000_000, part: 511, parts: 512 }, -100) == 5_292_267_240_832
 }
 
 test "swing keeps halved counts in order" (swing: Swing) {

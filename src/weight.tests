@@ -83,8 +83,9 @@ test "a hop has to land by the same fraction of the next count" {
 }
 
 test "a hop on the last count of all can land on it" {
+  last = each(counts.max_counts, counts.max_danced_beat)
   var routine = written("R hop, R ball!")
-  for edit strike in routine { strike.count.beat = counts.max_counts }
+  for edit strike in routine { strike.count.beat = last }
   expect follow(routine).all(judged => judged.fault is none)
 }
 
@@ -153,4 +154,11 @@ test "a routine's mirror image has the same faults" (drawn: List<Drawn>) {
   phrase = Phrase { strikes: on_counts(drawn) }
   expect follow(phrase.strikes).map(judged => judged.fault)
     == follow(phrase.mirrored().strikes).map(judged => judged.fault)
+}
+
+test "a hop past the routine's last count still has to land in time" {
+  var routine = written("R hop, R ball!")
+  routine[0].count = Count { beat: counts.max_counts }
+  routine[1].count = Count { beat: counts.max_counts + 2 }
+  expect follow(routine)[0].fault == :no_landing
 }
