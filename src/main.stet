@@ -3,7 +3,7 @@ import cli
 import io
 import system
 import ./picture
-import ./practice { Bars, Plan, Track }
+import ./practice { Bars, Passes, Plan, Track }
 import ./recording { Recording }
 import ./routine { Routine }
 import ./sheet
@@ -17,11 +17,13 @@ claim never uses io.save_with except [run]
 // out.
 data Options {
   file: cli.File,
-  wav: cli.File?,  // save the sound here
-  svg: cli.File?,  // save the count sheet here, as a picture
-  tempo: Tempo?,   // beats a minute, in place of the routine's own
-  mirror: Bool,    // dance the whole routine on the other side
-  bars: Bars?,     // practice just these bars, as in 3 or 3-4
+  wav: cli.File?,      // save the sound here
+  svg: cli.File?,      // save the count sheet here, as a picture
+  tempo: Tempo?,       // beats a minute, in place of the routine's own
+  mirror: Bool,        // dance the whole routine on the other side
+  bars: Bars?,         // practice just these bars, as in 3 or 3-4
+  passes: Passes = 1,  // dance it this many times without a break
+  alternate: Bool,     // mirror every second pass
 }
 
 Options is cli.Cli {
@@ -29,7 +31,8 @@ Options is cli.Cli {
   wav as "--wav FILE",
   svg as "--svg FILE",
   tempo as "--tempo BPM",
-  bars as "--bars A-B"
+  bars as "--bars A-B",
+  passes as "--loop N"
 }
 
 // The ways that a run can fail. Each one holds the message for the user.
@@ -78,7 +81,7 @@ fn run(options: Options) -> Int {
   claim before sheet.text(shown) { shown.is_judged_in_place() }
 
   loaded = load(options)
-  plan = Plan { bars: options.bars }
+  plan = Plan { bars: options.bars, passes: options.passes, alternates: options.alternate }
   track = Track.of(loaded, plan) catch e { fail Failure.bad_input(e.message) }
   if options.wav is some(file) {
     sound = Recording.of(track) catch _ {

@@ -312,6 +312,137 @@ test "bars are taken whole, after mirroring, and no step is cut" with scenarios 
   })
 }
 
+test "weight carries from pass to pass" with scenarios {
+  stdout = """
+    8 counts at 80 a minute, swing 2:1
+    bar 2, starting weight R
+
+    pass  bar  count  phrase       step       foot  strike     weight
+       1    1  4      mirror sham  shuffle    L     brush      R
+               4&                             L     spank      R
+            2  1                   ball!      L     ball!      L
+               2                   toe        R     toe        L
+               3                   heel-drop  L     heel-drop  L
+       2    1  4      mirror sham  shuffle    L     brush      L       << IMPOSSIBLE: the left foot can't brush: it bears all the weight (line 6)
+               4&                             L     spank      L       << IMPOSSIBLE: the left foot can't spank: it bears all the weight (line 6)
+            2  1                   ball!      L     ball!      L       << IMPOSSIBLE: the left foot can't step: it bears all the weight (line 6)
+               2                   toe        R     toe        L
+               3                   heel-drop  L     heel-drop  L
+
+    3 impossible strikes.
+
+    """
+  stderr = "tapsteps: the sheet marks 3 impossible strikes\n"
+  with_tool(() => {
+    expect practice_of(sham, "--bars 2 --loop 2 --tempo 80")
+      == CommandResult { exit_code: 1, stdout, stderr }
+  })
+}
+
+test "every second pass can be mirrored" with scenarios {
+  stdout = """
+    12 counts at 80 a minute, swing 2:1
+    bar 2, starting weight R
+
+    pass  bar  count  phrase       step       foot  strike     weight
+       1    1  4      mirror sham  shuffle    L     brush      R
+               4&                             L     spank      R
+            2  1                   ball!      L     ball!      L
+               2                   toe        R     toe        L
+               3                   heel-drop  L     heel-drop  L
+       2    1  4      sham         shuffle    R     brush      L
+               4&                             R     spank      L
+            2  1                   ball!      R     ball!      R
+               2                   toe        L     toe        R
+               3                   heel-drop  R     heel-drop  R
+       3    1  4      mirror sham  shuffle    L     brush      R
+               4&                             L     spank      R
+            2  1                   ball!      L     ball!      L
+               2                   toe        R     toe        L
+               3                   heel-drop  L     heel-drop  L
+
+    Every strike can be danced.
+
+    """
+  with_tool(() => {
+    expect practice_of(sham, "--bars 2 --loop 3 --alternate --tempo 80") == CommandResult { stdout }
+  })
+}
+
+test "a pass's last hop is landed by whatever follows it" with scenarios {
+  text = """
+    counts 4
+    routine
+      1 2: stamp! stamp!
+      4&: toe hop spank
+      5: ball!
+    """
+  stdout = """
+    8 counts at 120 a minute, straight
+    bar 1, starting weight both
+
+    pass  bar  count  phrase  step    foot  strike  weight
+       1    1  1              stamp!  R     stamp!  R
+               2              stamp!  L     stamp!  L
+               4              toe     R     toe     L
+               4&             hop     L     hop     air
+               4&             spank   R     spank   air
+       2    1  1              stamp!  R     stamp!  R
+               2              stamp!  L     stamp!  L
+               4              toe     R     toe     L
+               4&             hop     L     hop     air
+               4&             spank   R     spank   air
+
+    Every strike can be danced.
+
+    """
+  with_tool(() => {
+    expect practice_of(text, "--bars 1 --loop 2") == CommandResult { stdout }
+  })
+}
+
+test "without bars, a pass is just the routine's counts" with scenarios {
+  stdout = """
+    Waltz
+    6 counts at 120 a minute, straight
+
+    pass  bar  count  phrase  step     foot  strike  weight
+       1    1  1              ball!    R     ball!   R
+               1&             shuffle  L     brush   R
+               2                       L     spank   R
+               2&             ball!    L     ball!   L
+               3              ball!    R     ball!   R
+       2    1  1              ball!    L     ball!   L
+               1&             shuffle  R     brush   L
+               2                       R     spank   L
+               2&             ball!    R     ball!   R
+               3              ball!    L     ball!   L
+
+    Every strike can be danced.
+
+    """
+  with_tool(() => {
+    expect practice_of(waltz, "--loop 2 --alternate") == CommandResult { stdout }
+  })
+}
+
+test "a loop whose passes would overlap is refused" with scenarios {
+  with_tool(() => {
+    expect refusal_of(
+      "counts 4\nstep flap = brush ball!\nroutine\n  &1: flap\n  4&: toe heel\n",
+      "--loop 2",
+    ) == "--loop would start the next pass on 4&, but there's already a strike on 4&"
+    expect refusal_of("swing 2:1\nroutine\nlet1&: toe toe toe", "--loop 2")
+      == "--loop would start the next pass on 'let', which with this swing no longer comes after '&'"
+
+    // Swing would put these in order, but they aren't written so.
+    expect refusal_of("swing 3:1\nroutine\n&1let: toe toe toe", "--loop 2")
+      == "--loop would start the next pass on 1&, but there's already a strike on 1let"
+    expect refusal_of("routine\n0: toe", "--loop 2").starts_with("--loop")
+    expect practice_of("routine\n&1&: toe toe toe", "--loop 1").exit_code == 0
+  })
+}
+
 test "bars that the routine doesn't have are refused" with scenarios {
   with_tool(() => {
     expect refusal_of(waltz, "--bars 1-2")
@@ -335,6 +466,7 @@ test "a value that's unreadable or out of range is refused" with scenarios {
         "1-9223372036854775807",
       ],
     ),
+    ("--loop", ["", "x", "0", "101", "-1", "1.5"]),
   ]
 
   with_tool(() => {

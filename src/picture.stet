@@ -113,7 +113,7 @@ fn draw_bar(track: Track, bar: Int, from: Int, to: Int) -> List<Html> {
       band_start = x
     }
 
-    if sheet.heading(dance, at) is some(name) { marks.push(label("phrase", x - 10, 10, name)) }
+    if sheet.heading(track, at) is some(name) { marks.push(label("phrase", x - 10, 10, name)) }
     if not strike.source.step.is_empty() {
       // A name that would run into the one before it goes a line higher.
       is_crowded = x < name_end
@@ -164,7 +164,7 @@ pub fn write<E>(track: Track, add: fn([u8]) fails E) {
   Track { routine, dance, .. } = track
   size = routine.bar_size
   first_bar = bar_of(track.first_beat(), size)
-  last_bar = bar_of(track.section.end() - 1, size)
+  last_bar = bar_of(track.all_passes().end() - 1, size)
   bars_top = header_height + bars_line_height(track)
   notes_top = bars_top + (last_bar - first_bar + 1) * bar_height
   width = max(2 * margin + size * beat_width, 720)

@@ -68,14 +68,14 @@ pub fn Recording.of(track: Track) -> Recording {
   spec first = track.first_beat()
   claim if succeeds {
     result.hits == schedule(track.dance, track.routine.timing, first)
-      and result.frames >= track.routine.timing.beat_frame(track.section.end() - first)
+      and result.frames >= track.routine.timing.beat_frame(track.all_passes().end() - first)
       and every hit in result.hits { hit.frame + sounds.length <= result.frames }
   }
 
   Track { routine, dance, .. } = track
   start = track.first_beat()
   hits = schedule(dance, routine.timing, start)
-  var frames = routine.timing.beat_frame(track.section.end() - start)
+  var frames = routine.timing.beat_frame(track.all_passes().end() - start)
   if hits.last() is some(last) { frames = max(frames, last.frame + sounds.length) }
   Recording { hits, frames: wav.Frames.of(frames) else fail TooLong {} }
 }

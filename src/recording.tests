@@ -116,3 +116,10 @@ test "a recording of some bars starts on their pickup's beat, and ends with the 
   expect onsets(bytes, 0) == [22_050, 44_100] and onsets(bytes, 1) == [88_200]
   expect bytes.size == 44 + 4 * 5 * 44_100
 }
+
+test "a pass's pickup is heard in the end of the pass before" {
+  read = routine.parse("tempo 60\nroutine\n&1 2: brush ball! rest")
+  bytes = record(read, Plan { passes: 2, alternates: true })
+  expect onsets(bytes, 1) == [22_050, 44_100] and onsets(bytes, 0) == [110_250, 132_300]
+  expect bytes.size == 44 + 4 * 5 * 44_100
+}

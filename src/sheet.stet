@@ -14,7 +14,7 @@ pub fn spoken(count: Count, size: BarSize) -> Text {
 pub fn subtitle(track: Track) -> Text {
   swing = track.routine.timing.swing
   feel = if swing.before == swing.after { "straight" } else { "swing {swing.before}:{swing.after}" }
-  "{track.section.beats.with_noun("count")} at {track.routine.timing.tempo} a minute, {feel}"
+  "{track.all_passes().beats.with_noun("count")} at {track.routine.timing.tempo} a minute, {feel}"
 }
 
 // Returns the line that follows the subtitle, if bars were chosen.
@@ -25,11 +25,14 @@ pub fn bars_line(track: Track) -> Text? {
 }
 
 // Returns the name of the phrase that begins or resumes at a strike, if one does.
-pub fn heading(dance: [Judged], at: Int) -> Text? {
+pub fn heading(track: Track, at: Int) -> Text? {
+  dance = track.dance
   strike = dance[at].strike
   name = strike.source.phrase
   if name.is_empty() { return none }
-  if at > 0 and not strike.source.begins_phrase and dance[at - 1].strike.source.phrase == name {
+  if not track.begins_pass(at)
+      and not strike.source.begins_phrase
+      and dance[at - 1].strike.source.phrase == name {
     return none
   }
 
@@ -84,8 +87,9 @@ fn weight_word(weight: Weight) -> Str {
 }
 
 // Whether a row of the table shows a strike, with a mark just if it's impossible.
-spec fn shows(row: [Text], judged: Judged) -> Bool {
-  row is [_, _, _, _, foot, _, _, mark]
+spec fn shows(row: [Text], judged: Judged, has_passes: Bool) -> Bool {
+  row.size == (if has_passes { 9 } else { 8 })
+    and row[row.size - 4..] is [foot, _, _, mark]
     and foot == judged.strike.foot.letter
     and if judged.fault is none { mark == "" } else { mark.starts_with("<< IMPOSSIBLE") }
 }
@@ -94,26 +98,37 @@ pub fn text(track: Track) -> Text {
   // Below its heading, the table has one row for each strike.
   claim unicode.format_table.calls.size == 1
   claim before unicode.format_table(cells, _) {
-    cells.size == track.dance.size + 1
-      and every i in 0..track.dance.size { shows(cells[i + 1], track.dance[i]) }
+    cells.size == track.dance.size + 1 and every i in 0..track.dance.size {
+      shows(cells[i + 1], track.dance[i], track.plan.passes > 1)
+    }
   }
 
   Track { routine, dance, .. } = track
   var rows: List<List<Text>> = [["bar", "count", "phrase", "step", "foot", "strike", "weight", ""]]
+  has_passes = track.plan.passes > 1
+  if has_passes { rows[0].insert(0, "pass") }
   var last_bar: Int? = none
   for at, judged in dance {
     strike = judged.strike
-    bar = bar_of(strike.count.beat, routine.bar_size)
-    rows.push([
-      if last_bar == bar { "" } else { "{bar}" },
-      spoken(strike.count, routine.bar_size),
-      heading(dance, at) else "",
+    count = track.own_count(at)
+    bar = bar_of(count.beat, routine.bar_size)
+    begins_pass = track.begins_pass(at)
+    var row: List<Text> = [
+      if last_bar == bar and not begins_pass { "" } else { "{bar}" },
+      spoken(count, routine.bar_size),
+      heading(track, at) else "",
       strike.source.step,
       strike.foot.letter,
       strike.move.spelling(),
       weight_word(judged.weight_after),
       if complaint(judged) is some(why) { "<< IMPOSSIBLE: {why}" } else { "" },
-    ])
+    ]
+
+    if has_passes {
+      row.insert(0, if begins_pass { "{track.pass_of(at) + 1}" } else { "" })
+    }
+
+    rows.push(row)
     last_bar = bar
   }
 
@@ -124,5 +139,6 @@ pub fn text(track: Track) -> Text {
   }
 
   bars = if bars_line(track) is some(line) { "{line}\n" } else { "" }
-  "{title}{subtitle(track)}\n{bars}\n{unicode.format_table(rows, [:right])}\n{verdict(dance)}\n"
+  alignments: List<unicode.Align> = if has_passes { [:right, :right] } else { [:right] }
+  "{title}{subtitle(track)}\n{bars}\n{unicode.format_table(rows, alignments)}\n{verdict(dance)}\n"
 }
