@@ -1,7 +1,8 @@
 // The count sheet, as an SVG picture. Each bar is a row, with a lane for each foot.
 import markup
 import printf
-import ./practice { Track, bar_of, number_of }
+import ./counts { Count }
+import ./practice { Track, bar_of }
 import ./routine { Routine }
 import ./sheet
 import ./strikes { Foot, Kind }
@@ -11,6 +12,7 @@ const beat_width = 140
 const margin = 70
 const header_height = 130
 const line_height = 20
+const pass_label_height = 40
 const bar_height = 180
 
 const style: Html = embed "picture-style.html"
@@ -33,11 +35,10 @@ fn lane(foot: Foot) -> Int {
   if foot == :left { 92 } else { 134 }
 }
 
-// Strikes are placed where they're heard, so swing shows.
-fn position(routine: Routine, judged: Judged) -> Int {
-  count = judged.strike.count
+// Strikes are placed where they're heard, so swing shows. A count in another bar is off the row.
+fn position(routine: Routine, count: Count, bar: Int) -> Int {
   offset = routine.timing.swing.offset(count)
-  beats = number_of(count.beat, routine.bar_size) - 1
+  beats = count.beat - 1 - (bar - 1) * routine.bar_size
   margin + beats * beat_width + beat_width * offset.part / offset.parts
 }
 
@@ -56,7 +57,7 @@ fn label(class: Str, x: Int, y: Int, words: Str) -> Html {
 fn weight_bands(weight: Weight, from: Int, to: Int) -> List<Html> {
   var bands = List<Html>()
   for foot in Foot.all {
-    if to == from or (weight != :on(foot) and weight != :both) { continue }
+    if to <= from or (weight != :on(foot) and weight != :both) { continue }
     height = if weight == :both { 14 } else { 30 }
     y = lane(foot) - height / 2
     bands.push(
@@ -84,8 +85,27 @@ fn symbol(judged: Judged, x: Int) -> Html {
   "<g class='strike {color}{fill}' transform='translate({x} {lane(foot)})'>{shape}{cross}</g>"
 }
 
-// Draws the bar that holds `track.dance[from..to]`.
-fn draw_bar(track: Track, bar: Int, from: Int, to: Int) -> List<Html> {
+// Returns where a pass's shading begins and ends in one of its bars. Each pass takes over from the
+// one before at its first count or its pickup, so no moment's weight is shown twice.
+fn shaded_span(track: Track, pass: Int, bar: Int) -> (Int, Int) {
+  Track { routine, section, .. } = track
+  end = margin + routine.bar_size * beat_width
+  takeover = min(
+    position(routine, track.own_count(0), bar),
+    position(routine, Count { beat: section.first }, bar),
+  )
+  (
+    if pass == 0 { margin } else { max(margin, takeover) },
+    if pass == track.plan.passes - 1 {
+      end
+    } else {
+      min(end, takeover + section.beats * beat_width)
+    },
+  )
+}
+
+// Draws the bar of a pass that holds `track.dance[from..to]`.
+fn draw_bar(track: Track, pass: Int, bar: Int, from: Int, to: Int) -> List<Html> {
   Track { routine, dance, .. } = track
   end = margin + routine.bar_size * beat_width
   var grid = List<Html>(), marks = List<Html>()
@@ -101,12 +121,17 @@ fn draw_bar(track: Track, bar: Int, from: Int, to: Int) -> List<Html> {
     grid.push("<line x1='{x}' x2='{x}' y1='70' y2='156'/>")
   }
 
+  if track.plan.passes > 1 and bar < bar_of(track.section.first, routine.bar_size) {
+    grid.push(label("quiet", margin, 172, "pickup into pass {pass + 1}"))
+  }
+
+  (shade_from, shade_to) = shaded_span(track, pass, bar)
   var weight = if from == 0 { track.starting_weight } else { dance[from - 1].weight_after }
-  var band_start = margin, name_end = 0
+  var band_start = shade_from, name_end = 0
   for at in from..to {
     judged = dance[at]
     strike = judged.strike
-    x = position(routine, judged)
+    x = position(routine, track.own_count(at), bar)
     if judged.weight_after != weight {
       grid.append(weight_bands(weight, band_start, x))
       weight = judged.weight_after
@@ -129,7 +154,13 @@ fn draw_bar(track: Track, bar: Int, from: Int, to: Int) -> List<Html> {
     marks.push(symbol(judged, x))
   }
 
-  grid + weight_bands(weight, band_start, end) + marks
+  grid + weight_bands(weight, band_start, shade_to) + marks
+}
+
+fn draw_pass_label(track: Track, pass: Int, y: Int) -> Html {
+  end = margin + track.routine.bar_size * beat_width
+  name = "pass {pass + 1}{if track.plan.mirrors(pass) { ", mirrored" } else { "" }}"
+  "<line x1='14' x2='{end}' y1='{y + 4}' y2='{y + 4}'/>{label("phrase", 14, y + 24, name)}\n"
 }
 
 // The line that names the bars moves everything below it down.
@@ -164,9 +195,12 @@ pub fn write<E>(track: Track, add: fn([u8]) fails E) {
   Track { routine, dance, .. } = track
   size = routine.bar_size
   first_bar = bar_of(track.first_beat(), size)
-  last_bar = bar_of(track.all_passes().end() - 1, size)
+  last_bar = bar_of(track.section.end() - 1, size)
   bars_top = header_height + bars_line_height(track)
-  notes_top = bars_top + (last_bar - first_bar + 1) * bar_height
+  has_passes = track.plan.passes > 1
+  label_height = if has_passes { pass_label_height } else { 0 }
+  pass_height = label_height + (last_bar - first_bar + 1) * bar_height
+  notes_top = bars_top + track.plan.passes * pass_height
   width = max(2 * margin + size * beat_width, 720)
   height = notes_top + sheet.count_faults(dance) * line_height + 10
   add(
@@ -176,19 +210,26 @@ pub fn write<E>(track: Track, add: fn([u8]) fails E) {
   add(top.text())
 
   var from = 0
-  for bar in first_bar..=last_bar {
-    to = dance.partition_point(judged => bar_of(judged.strike.count.beat, size) <= bar)
-    y = bars_top + (bar - first_bar) * bar_height
-    row: Html = "<g transform='translate(0 {y})'>{draw_bar(track, bar, from, to)}</g>\n"
-    add(row.text())
-    from = to
+  for pass in 0..track.plan.passes {
+    pass_top = bars_top + pass * pass_height
+    if has_passes { add(draw_pass_label(track, pass, pass_top).text()) }
+    pass_end = (pass + 1) * track.strikes_per_pass()
+    for bar in first_bar..=last_bar {
+      var to = from
+      while to < pass_end and bar_of(track.own_count(to).beat, size) <= bar { to += 1 }
+      y = pass_top + label_height + (bar - first_bar) * bar_height
+      row: Html = "<g transform='translate(0 {y})'>{draw_bar(track, pass, bar, from, to)}</g>\n"
+      add(row.text())
+      from = to
+    }
   }
 
   var y = notes_top
-  for judged in dance {
+  for at, judged in dance {
     why = sheet.complaint(judged) else continue
-    count = judged.strike.count
-    place = "Bar {bar_of(count.beat, size)}, count {sheet.spoken(count, size)}"
+    count = track.own_count(at)
+    bar_word = if has_passes { "Pass {track.pass_of(at) + 1}, bar" } else { "Bar" }
+    place = "{bar_word} {bar_of(count.beat, size)}, count {sheet.spoken(count, size)}"
     add(label("bad", 14, y + 10, "× {place}: {why}").text())
     y += line_height
   }

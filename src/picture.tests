@@ -93,3 +93,30 @@ test "chosen bars are drawn with their pickup, from the weight that they start o
   expect svg.count("<rect class='L'") == 0
   expect svg.contains(">bar 2<") and svg.contains(">bar 3<") and not svg.contains(">bar 4<")
 }
+
+test "each pass is labeled, and drawn on the routine's own counts, below its pickup" {
+  svg = drawn("counts 4\nroutine\n&1 3: brush ball! rest", Plan { passes: 2 })
+  [_, first, second] = svg.split_text(">pass ").list() else panic("there are two passes")
+  for (number, pass) in [(1, first), (2, second)] {
+    [label, pickup, bar] = pass.split_text(">bar ").list() else panic("there are two bars")
+    expect label.starts_with("{number}<") and pickup.starts_with("0<") and bar.starts_with("1<")
+    expect pickup.contains(">pickup into pass {number}<") and not bar.contains("pickup")
+    expect pickup.contains("translate(560 134)") and bar.contains("translate(70 134)")
+  }
+
+  expect first.count("class='strike bad") == 0 and second.count("class='strike bad") == 2
+  expect svg.contains("× Pass 2, bar 0, count 4&amp;: the right foot can&#39;t brush")
+}
+
+test "a pass's weight is shaded until the next one's pickup takes over" {
+  svg = drawn("counts 4\nroutine\n&1 3: ball! ball! rest", Plan { passes: 2 })
+  (first, some(second)) = svg.cut_text(">pass 2<") else panic("there are two passes")
+  expect first.contains("<rect class='L' x='70' y='77' width='350'")
+  expect second.cut_text(">bar 1<").0.split_text("<rect ").list()[1..].map(rect => rect.cut('/').0)
+    == ["class='R' x='560' y='119' width='70' height='30'"]
+}
+
+test "a mirrored pass says so" {
+  svg = drawn("routine\n1: ball!", Plan { passes: 3, alternates: true })
+  expect svg.contains(">pass 2, mirrored<") and svg.count("mirrored") == 1
+}
