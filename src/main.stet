@@ -3,11 +3,10 @@ import cli
 import io
 import system
 import ./picture
-import ./practice { Bars, Passes, Plan, Track }
+import ./practice { Bars, Passes, Plan, Tempos, Track }
 import ./recording { Recording }
 import ./routine { Routine }
 import ./sheet
-import ./timing { Tempo }
 
 // Only `run` saves anything, and no file is changed in any other way.
 claim never uses files except [io.read_text, io.is_same_file, io.save_with]
@@ -17,13 +16,13 @@ claim never uses io.save_with except [run]
 // out.
 data Options {
   file: cli.File,
-  wav: cli.File?,      // save the sound here
-  svg: cli.File?,      // save the count sheet here, as a picture
-  tempo: Tempo?,       // beats a minute, in place of the routine's own
-  mirror: Bool,        // dance the whole routine on the other side
-  bars: Bars?,         // practice just these bars, as in 3 or 3-4
+  wav: cli.File?,  // save the sound here
+  svg: cli.File?,  // save the count sheet here, as a picture
+  tempo: Tempos?,  // beats a minute, in place of the routine's own; 80,100 gives a round at each
+  mirror: Bool,  // dance the whole routine on the other side
+  bars: Bars?,  // practice just these bars, as in 3 or 3-4
   passes: Passes = 1,  // dance it this many times without a break
-  alternate: Bool,     // mirror every second pass
+  alternate: Bool,  // mirror every second pass
 }
 
 Options is cli.Cli {
@@ -45,7 +44,6 @@ fn load(options: Options) -> Routine {
 
   text = io.read_text(options.file.path()) catch e { fail Failure.bad_input("{e}") }
   var loaded = routine.parse(text) catch e { fail Failure.bad_input("line {e.line}: {e.message}") }
-  if options.tempo is some(tempo) { loaded.timing.tempo = tempo }
   if options.mirror { loaded.dance = loaded.dance.mirrored() }
   loaded
 }
@@ -67,6 +65,14 @@ fn save(input: Path, output: Path, fill: fn(fn([u8]) fails io.Error) fails io.Er
   io.save_with(output, add => fill(add)) catch e { fail Failure.write_failed("{e}") }
 }
 
+fn too_long(track: Track) -> Str {
+  if track.tempos().list.size == 1 and Plan { ..track.plan, tempos: none } == Plan {} {
+    "at this tempo, the routine is too long for a WAV file"
+  } else {
+    "the track is too long for a WAV file, so change --tempo, --loop or --bars"
+  }
+}
+
 // Returns the number of impossible strikes.
 fn run(options: Options) -> Int {
   // The file that's compared with each output is the routine's own.
@@ -81,12 +87,16 @@ fn run(options: Options) -> Int {
   claim before sheet.text(shown) { shown.is_judged_in_place() }
 
   loaded = load(options)
-  plan = Plan { bars: options.bars, passes: options.passes, alternates: options.alternate }
+  plan = Plan {
+    bars: options.bars,
+    passes: options.passes,
+    alternates: options.alternate,
+    tempos: options.tempo,
+  }
+
   track = Track.of(loaded, plan) catch e { fail Failure.bad_input(e.message) }
   if options.wav is some(file) {
-    sound = Recording.of(track) catch _ {
-      fail Failure.bad_input("at this tempo, the routine is too long for a WAV file")
-    }
+    sound = Recording.of(track) catch _ { fail Failure.bad_input(too_long(track)) }
 
     save(options.file.path(), file.path(), add => sound.write(add))
   }

@@ -314,7 +314,7 @@ test "bars are taken whole, after mirroring, and no step is cut" with scenarios 
 
 test "weight carries from pass to pass" with scenarios {
   stdout = """
-    8 counts at 80 a minute, swing 2:1
+    8 counts at 80, 100 a minute, swing 2:1
     bar 2, starting weight R
 
     pass  bar  count  phrase       step       foot  strike     weight
@@ -334,14 +334,14 @@ test "weight carries from pass to pass" with scenarios {
     """
   stderr = "tapsteps: the sheet marks 3 impossible strikes\n"
   with_tool(() => {
-    expect practice_of(sham, "--bars 2 --loop 2 --tempo 80")
+    expect practice_of(sham, "--bars 2 --loop 2 --tempo 80,100")
       == CommandResult { exit_code: 1, stdout, stderr }
   })
 }
 
 test "every second pass can be mirrored" with scenarios {
   stdout = """
-    12 counts at 80 a minute, swing 2:1
+    12 counts at 80, 130 a minute, swing 2:1
     bar 2, starting weight R
 
     pass  bar  count  phrase       step       foot  strike     weight
@@ -365,7 +365,8 @@ test "every second pass can be mirrored" with scenarios {
 
     """
   with_tool(() => {
-    expect practice_of(sham, "--bars 2 --loop 3 --alternate --tempo 80") == CommandResult { stdout }
+    expect practice_of(sham, "--bars 2 --loop 3 --alternate --tempo 80,130")
+      == CommandResult { stdout }
   })
 }
 
@@ -457,6 +458,17 @@ test "bars that the routine doesn't have are refused" with scenarios {
   })
 }
 
+test "up to 20 tempos are taken, and the WAV's limit is for all their rounds" with scenarios {
+  with_tool(() => {
+    expect practice_of(sham, "--tempo {"90,".repeat(19)}90").exit_code == 0
+    expect refusal_of(sham, "--tempo {"90,".repeat(20)}90").starts_with("--tempo")
+    expect refusal_of("routine\n200: toe", "--tempo 1,1")
+      == "the track is too long for a WAV file, so change --tempo, --loop or --bars"
+    expect refusal_of("routine\n406: toe", "--tempo 1")
+      == "at this tempo, the routine is too long for a WAV file"
+  })
+}
+
 test "a value that's unreadable or out of range is refused" with scenarios {
   cases = [
     (
@@ -467,6 +479,7 @@ test "a value that's unreadable or out of range is refused" with scenarios {
       ],
     ),
     ("--loop", ["", "x", "0", "101", "-1", "1.5"]),
+    ("--tempo", ["", "x", "0", "80,", ",80", "80,,90", "80,1001", "80-90"]),
   ]
 
   with_tool(() => {

@@ -168,12 +168,14 @@ fn bars_line_height(track: Track) -> Int {
   if track.plan.bars is none { 0 } else { line_height }
 }
 
+fn summary(track: Track) -> Text { "{sheet.subtitle(track)}. {sheet.verdict(track.dance)}" }
+
 fn draw_header(track: Track) -> List<Html> {
-  Track { routine, dance, .. } = track
+  routine = track.routine
   key = Kind.all.map(kind => "{initials(kind)} {kind.word}").join(" · ")
   var labels: List<Html> = [
     label("title", 14, 36, if routine.title.is_empty() { "Count sheet" } else { routine.title }),
-    label("summary", 14, 58, "{sheet.subtitle(track)}. {sheet.verdict(dance)}"),
+    label("summary", 14, 58, summary(track)),
   ]
 
   if sheet.bars_line(track) is some(line) {
@@ -201,7 +203,9 @@ pub fn write<E>(track: Track, add: fn([u8]) fails E) {
   label_height = if has_passes { pass_label_height } else { 0 }
   pass_height = label_height + (last_bar - first_bar + 1) * bar_height
   notes_top = bars_top + track.plan.passes * pass_height
-  width = max(2 * margin + size * beat_width, 720)
+
+  // A long list of tempos can be wider than a bar.
+  width = max(max(2 * margin + size * beat_width, 720), 7 * summary(track).size)
   height = notes_top + sheet.count_faults(dance) * line_height + 10
   add(
     "<svg xmlns='http://www.w3.org/2000/svg' width='{width}' height='{height}' viewBox='0 0 {width} {height}'>\n"

@@ -1,5 +1,5 @@
 import ./drawn as generated { DrawnRoutine, ticks_per_beat }
-import ./practice { Bars, Plan }
+import ./practice { Bars, Plan, Tempos }
 import ./routine { BarSize }
 import ./weight
 
@@ -119,4 +119,10 @@ test "a pass's weight is shaded until the next one's pickup takes over" {
 test "a mirrored pass says so" {
   svg = drawn("routine\n1: ball!", Plan { passes: 3, alternates: true })
   expect svg.contains(">pass 2, mirrored<") and svg.count("mirrored") == 1
+}
+
+test "the picture lists the tempos, and is wide enough for them" {
+  svg = drawn("counts 2\nroutine\n1: toe", Plan { tempos: Tempos { list: List.filled(20, 100) } })
+  expect svg.contains(">1 count at {"100, ".repeat(19)}100 a minute")
+    and svg.contains("width='1099'")
 }

@@ -3,7 +3,7 @@ import ./counts { Count, max_counts }
 import ./routine { BarSize, Routine }
 import ./steps { max_strikes }
 import ./strikes { Strike }
-import ./timing { Swing }
+import ./timing { Swing, Tempo }
 import ./weight { Judged, Weight }
 
 // Bars as they were asked for. The routine may not have them.
@@ -26,8 +26,30 @@ pub Bars is FromText {
 
 pub type Passes = Int where 1 <= it <= 100
 
-// How to practice a routine. By default, it's danced whole, once.
-pub data Plan { bars: Bars? = none, passes: Passes = 1, alternates: Bool = false }
+const max_tempos = 20
+pub data Tempos { list: List<Tempo> } where 1 <= list.size <= max_tempos
+
+pub Tempos is Shown {
+  fn text(self) -> Text { @list.map(tempo => "{tempo}").join(",") }
+}
+
+pub Tempos is FromText {
+  misfit = "must be 1 to 1000, or up to 20 such tempos with commas between them"
+
+  fn read(text: Str) -> Tempos? {
+    var list = List<Tempo>()
+    for word in text.split(',') { list.push(try Tempo.of(try word.to_int())) }
+    if 1 <= list.size <= max_tempos { Tempos { list } } else { none }
+  }
+}
+
+// How to practice a routine. By default, it's danced whole, once, at its own tempo.
+pub data Plan {
+  bars: Bars? = none,
+  passes: Passes = 1,
+  alternates: Bool = false,
+  tempos: Tempos? = none,
+}
 
 // Passes are numbered from 0 here, and from 1 on the sheets.
 pub fn Plan.mirrors(self, pass: Int) -> Bool { @alternates and pass % 2 == 1 }
@@ -160,6 +182,9 @@ pub fn Track.of(take routine: Routine, plan: Plan = Plan {}) -> Track {
 
 // Returns the first count, or the beat that a pickup starts in.
 pub fn Track.first_beat(self) -> Int { min(@dance[0].strike.count.beat, @section.first) }
+
+// Each tempo gets a round of all the passes.
+pub fn Track.tempos(self) -> Tempos { @plan.tempos else Tempos { list: [@routine.timing.tempo] } }
 
 // Returns the counts of all the passes.
 pub fn Track.all_passes(self) -> Section { @section.times(@plan.passes) }

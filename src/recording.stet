@@ -2,7 +2,7 @@
 import ./practice { Track }
 import ./sounds { Sound }
 import ./strikes { Foot, Move }
-import ./timing { Swing, Timing, frames_keep_order, is_nearest }
+import ./timing { Offset, Swing, Timing, frames_keep_order, is_nearest }
 import ./wav
 import ./weight { Judged }
 
@@ -16,6 +16,11 @@ pub type Recording { hits: List<Hit>, frames: wav.Frames }
 
 pub data TooLong {}
 
+// One time through the track, at one tempo. It's timed from the frame `origin`.
+data Round { origin: Int, timing: Timing }
+
+fn Round.beat_frame(self, beats: Int) -> Int { @origin + @timing.beat_frame(beats) }
+
 fn is_heard(judged: Judged) -> Bool {
   claim if judged.fault is not none { not result }
   claim if judged.fault is none and judged.strike.move.kind != :hop { result }
@@ -28,7 +33,9 @@ fn is_heard(judged: Judged) -> Bool {
   judged.fault is none and not judged.strike.move.is_takeoff()
 }
 
-fn schedule(dance: [Judged], timing: Timing, start: Int) -> List<Hit> {
+fn schedule(dance: [Judged], round: Round, start: Int) -> List<Hit> {
+  spec timing = round.timing
+
   // There's one hit for each strike that's heard, on its own foot and its nearest frame.
   spec heard = dance.filter(judged => is_heard(judged))
   claim result.size == heard.size
@@ -37,7 +44,12 @@ fn schedule(dance: [Judged], timing: Timing, start: Int) -> List<Hit> {
     offset = timing.swing.offset(strike.count)
     result[i].foot == strike.foot
       and result[i].move == strike.move
-      and is_nearest(result[i].frame, strike.count.beat - start, offset, timing.tempo)
+      and is_nearest(
+        result[i].frame - round.origin,
+        strike.count.beat - start,
+        offset,
+        timing.tempo,
+      )
   }
 
   claim if keeps_order(dance, timing.swing) { is_in_order(result) }
@@ -55,8 +67,40 @@ fn schedule(dance: [Judged], timing: Timing, start: Int) -> List<Hit> {
 
   dance.filter(judged => is_heard(judged)).map(judged => {
     strike = judged.strike
-    Hit { frame: timing.frame(strike.count, start), foot: strike.foot, move: strike.move }
+    frame = round.origin + round.timing.frame(strike.count, start)
+    Hit { frame, foot: strike.foot, move: strike.move }
   })
+}
+
+// Each round begins on the beat `start`, and is followed by an empty bar at its own tempo.
+fn rounds_of(track: Track, start: Int) -> List<Round> {
+  spec tempos = track.tempos().list
+  claim result.size == tempos.size and result[0].origin == 0
+  claim every i in 0..tempos.size {
+    result[i].timing == Timing { tempo: tempos[i], swing: track.routine.timing.swing }
+  }
+
+  claim every i in 1..tempos.size {
+    is_nearest(
+      result[i].origin - result[i - 1].origin,
+      track.section.first
+        + track.plan.passes * track.section.beats
+        + track.routine.bar_size
+        - start,
+      Offset { part: 0, parts: 1 },
+      tempos[i - 1],
+    )
+  }
+
+  beats = track.all_passes().end() - start + track.routine.bar_size
+  var rounds = List<Round>(), origin = 0
+  for tempo in track.tempos().list {
+    timing = Timing { ..track.routine.timing, tempo }
+    rounds.push(Round { origin, timing })
+    origin += timing.beat_frame(beats)
+  }
+
+  rounds
 }
 
 // A recording begins on its first count, or on the beat of a pickup. It lasts to the end of the
@@ -64,21 +108,26 @@ fn schedule(dance: [Judged], timing: Timing, start: Int) -> List<Hit> {
 pub fn Recording.of(track: Track) -> Recording {
   proved require keeps_order(track.dance, track.routine.timing.swing)
 
-  // It holds the whole schedule, and is long enough for every count and every sound.
+  // It holds every round's whole schedule, and is long enough for every count and every sound.
   spec first = track.first_beat()
+  spec all_rounds = rounds_of(track, first)
   claim if succeeds {
-    result.hits == schedule(track.dance, track.routine.timing, first)
-      and result.frames >= track.routine.timing.beat_frame(track.all_passes().end() - first)
+    result.hits == hits_of(track.dance, all_rounds, first)
+      and result.frames
+        >= all_rounds[all_rounds.size - 1].beat_frame(track.all_passes().end() - first)
       and every hit in result.hits { hit.frame + sounds.length <= result.frames }
   }
 
-  Track { routine, dance, .. } = track
   start = track.first_beat()
-  hits = schedule(dance, routine.timing, start)
-  var frames = routine.timing.beat_frame(track.all_passes().end() - start)
-  if hits.last() is some(last) { frames = max(frames, last.frame + sounds.length) }
-  Recording { hits, frames: wav.Frames.of(frames) else fail TooLong {} }
+  rounds = rounds_of(track, start)
+  var frames = fitted(rounds[rounds.size - 1].beat_frame(track.all_passes().end() - start))
+  var hits = List<Hit>()
+  for round in rounds { hits.append(schedule(track.dance, round, start)) }
+  if hits.last() is some(last) { frames = fitted(max(frames, last.frame + sounds.length)) }
+  Recording { hits, frames }
 }
+
+fn fitted(frames: Int) -> wav.Frames { wav.Frames.of(frames) else fail TooLong {} }
 
 // One channel is mixed a block at a time. A block is as long as a sound, so one that starts in
 // this block ends in the next.
@@ -146,6 +195,11 @@ pub fn Recording.write<E>(self, add: fn([u8]) fails E) {
 }
 
 // The rest of this file says what the mix should be, without blocks, and why the hits are in order.
+
+spec fn hits_of(dance: [Judged], rounds: [Round], start: Int) -> [Hit] {
+  last = rounds.last() else return []
+  hits_of(dance, rounds[..rounds.size - 1], start) + schedule(dance, last, start)
+}
 
 spec fn is_in_order(hits: [Hit]) -> Bool {
   every i in 0..hits.size {

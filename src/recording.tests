@@ -1,4 +1,4 @@
-import ./practice { Bars, Plan }
+import ./practice { Bars, Plan, Tempos }
 import ./routine { Routine }
 import ./strikes { Kind, Transfer, can_transfer }
 
@@ -122,4 +122,20 @@ test "a pass's pickup is heard in the end of the pass before" {
   bytes = record(read, Plan { passes: 2, alternates: true })
   expect onsets(bytes, 1) == [22_050, 44_100] and onsets(bytes, 0) == [110_250, 132_300]
   expect bytes.size == 44 + 4 * 5 * 44_100
+}
+
+test "each tempo has a round, and an empty bar at that tempo comes before the next" {
+  read = routine.parse("counts 3\nroutine\n&1 2: R toe rest R toe")
+  bytes = record(read, Plan { tempos: Tempos { list: [60, 130, 90] } })
+
+  // A round and its empty bar are 6 beats, which at 130 are 122,123.08 frames.
+  expect onsets(bytes, 1) == [22_050, 88_200, 274_777, 305_308, 401_423, 445_523]
+  expect bytes.size == 44 + 4 * (264_600 + 122_123 + 88_200)
+}
+
+test "a sound rings on into the next round" {
+  read = routine.parse("counts 1\nroutine\n1: stamp")
+  recording = Recording.of(Track.of(read, Plan { tempos: Tempos { list: [1000, 1000] } }))
+  expect recording.hits.map(hit => hit.frame) == [0, 5292] and is_mixed_plainly(recording)
+  expect recording.frames == 5292 + sounds.length
 }

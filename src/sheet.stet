@@ -14,7 +14,8 @@ pub fn spoken(count: Count, size: BarSize) -> Text {
 pub fn subtitle(track: Track) -> Text {
   swing = track.routine.timing.swing
   feel = if swing.before == swing.after { "straight" } else { "swing {swing.before}:{swing.after}" }
-  "{track.all_passes().beats.with_noun("count")} at {track.routine.timing.tempo} a minute, {feel}"
+  tempos = track.tempos().list.map(tempo => "{tempo}").join(", ")
+  "{track.all_passes().beats.with_noun("count")} at {tempos} a minute, {feel}"
 }
 
 // Returns the line that follows the subtitle, if bars were chosen.
