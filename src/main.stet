@@ -3,7 +3,7 @@ import cli
 import io
 import system
 import ./picture
-import ./practice { Bars, Passes, Plan, Tempos, Track }
+import ./practice { Bars, CountIn, Passes, Plan, Tempos, Track }
 import ./recording { Recording }
 import ./routine { Routine }
 import ./sheet
@@ -23,6 +23,8 @@ data Options {
   bars: Bars?,  // practice just these bars, as in 3 or 3-4
   passes: Passes = 1,  // dance it this many times without a break
   alternate: Bool,  // mirror every second pass
+  count_in: CountIn?,  // click on this many counts before the first pass
+  click: Bool,  // click on every count
 }
 
 Options is cli.Cli {
@@ -31,7 +33,8 @@ Options is cli.Cli {
   svg as "--svg FILE",
   tempo as "--tempo BPM",
   bars as "--bars A-B",
-  passes as "--loop N"
+  passes as "--loop N",
+  count_in as "--count-in N"
 }
 
 // The ways that a run can fail. Each one holds the message for the user.
@@ -92,6 +95,8 @@ fn run(options: Options) -> Int {
     passes: options.passes,
     alternates: options.alternate,
     tempos: options.tempo,
+    count_in: options.count_in,
+    clicks: options.click,
   }
 
   track = Track.of(loaded, plan) catch e { fail Failure.bad_input(e.message) }

@@ -271,7 +271,7 @@ test "bars bring their pickup, and leave the next bar's" with scenarios {
 
     """
   with_tool(() => {
-    expect practice_of(sham, "--bars 2-3 --wav drill.wav --svg drill.svg")
+    expect practice_of(sham, "--bars 2-3 --count-in 4 --wav drill.wav --svg drill.svg")
       == CommandResult { stdout }
   })
 }
@@ -365,8 +365,15 @@ test "every second pass can be mirrored" with scenarios {
 
     """
   with_tool(() => {
-    expect practice_of(sham, "--bars 2 --loop 3 --alternate --tempo 80,130")
+    sound = "--count-in 4 --click --wav drill.wav --svg drill.svg"
+    expect practice_of(sham, "--bars 2 --loop 3 --alternate --tempo 80,130 {sound}")
       == CommandResult { stdout }
+
+    // The second round's first click follows the empty bar.
+    wav = read_file_bytes("drill.wav") else panic("it was saved")
+    expect wav.size == 44 + 4 * 987_162
+    expect wav.le32(44 + 4 * 661_499) == 0 and wav.le32(44 + 4 * 661_500) == wav.le32(44)
+    expect wav.le32(44) != 0
   })
 }
 
@@ -479,6 +486,7 @@ test "a value that's unreadable or out of range is refused" with scenarios {
       ],
     ),
     ("--loop", ["", "x", "0", "101", "-1", "1.5"]),
+    ("--count-in", ["", "x", "0", "17", "-1"]),
     ("--tempo", ["", "x", "0", "80,", ",80", "80,,90", "80,1001", "80-90"]),
   ]
 

@@ -25,6 +25,7 @@ pub Bars is FromText {
 }
 
 pub type Passes = Int where 1 <= it <= 100
+pub type CountIn = Int where 1 <= it <= 16
 
 const max_tempos = 20
 pub data Tempos { list: List<Tempo> } where 1 <= list.size <= max_tempos
@@ -49,6 +50,8 @@ pub data Plan {
   passes: Passes = 1,
   alternates: Bool = false,
   tempos: Tempos? = none,
+  count_in: CountIn? = none,
+  clicks: Bool = false,
 }
 
 // Passes are numbered from 0 here, and from 1 on the sheets.
@@ -182,6 +185,27 @@ pub fn Track.of(take routine: Routine, plan: Plan = Plan {}) -> Track {
 
 // Returns the first count, or the beat that a pickup starts in.
 pub fn Track.first_beat(self) -> Int { min(@dance[0].strike.count.beat, @section.first) }
+
+// Returns the beats that are clicked: the count-in's, and then the passes' if they were asked for.
+pub fn Track.clicked(self) -> Section {
+  count_in = @plan.count_in else 0
+  beats = count_in + if @plan.clicks { @all_passes().beats } else { 0 }
+  Section { first: @section.first - count_in, beats, is_whole: false }
+}
+
+// Whether a beat of the count-in or of a pass is a bar's count 1, as the routine counts it.
+pub fn Track.is_count_one(self, beat: Int) -> Bool {
+  own = if beat < @section.first {
+    beat
+  } else {
+    @section.first + (beat - @section.first) % @section.beats
+  }
+
+  number_of(own, @routine.bar_size) == 1
+}
+
+// Returns the beat that a round begins on.
+pub fn Track.round_start(self) -> Int { min(@first_beat(), @clicked().first) }
 
 // Each tempo gets a round of all the passes.
 pub fn Track.tempos(self) -> Tempos { @plan.tempos else Tempos { list: [@routine.timing.tempo] } }

@@ -1,4 +1,4 @@
-// Turns a track into sound, with each foot on its own channel.
+// Turns a track into sound, with each foot on its own channel, and clicks on both.
 import ./practice { Track }
 import ./sounds { Sound }
 import ./strikes { Foot, Move }
@@ -9,10 +9,12 @@ import ./weight { Judged }
 const variations = 3
 
 data Hit { frame: Int, foot: Foot, move: Move }
+data Click { frame: Int, is_high: Bool }
 
-// The hits are in the order that they're heard.
-pub type Recording { hits: List<Hit>, frames: wav.Frames }
+// The hits and the clicks are each in the order that they're heard.
+pub type Recording { hits: List<Hit>, clicks: List<Click> = [], frames: wav.Frames }
   claim is_in_order(@hits)
+  claim are_in_order(@clicks)
 
 pub data TooLong {}
 
@@ -72,6 +74,30 @@ fn schedule(dance: [Judged], round: Round, start: Int) -> List<Hit> {
   })
 }
 
+fn schedule_clicks(track: Track, round: Round, start: Int) -> List<Click> {
+  // There's one click for each count of the count-in, and of the passes if that was asked for. Each
+  // is on its nearest frame.
+  spec count_in = track.plan.count_in else 0
+  claim result.size
+    == count_in + if track.plan.clicks { track.plan.passes * track.section.beats } else { 0 }
+  claim every i in 0..result.size {
+    beat = track.section.first - count_in + i
+    result[i].is_high == track.is_count_one(beat)
+      and is_nearest(
+        result[i].frame - round.origin,
+        beat - start,
+        Offset { part: 0, parts: 1 },
+        round.timing.tempo,
+      )
+  }
+
+  clicked = track.clicked()
+  List.filled_by(clicked.beats, at => {
+    beat = clicked.first + at
+    Click { frame: round.beat_frame(beat - start), is_high: track.is_count_one(beat) }
+  })
+}
+
 // Each round begins on the beat `start`, and is followed by an empty bar at its own tempo.
 fn rounds_of(track: Track, start: Int) -> List<Round> {
   spec tempos = track.tempos().list
@@ -103,13 +129,13 @@ fn rounds_of(track: Track, start: Int) -> List<Round> {
   rounds
 }
 
-// A recording begins on its first count, or on the beat of a pickup. It lasts to the end of the
-// last count, so that it can be looped, or longer if a sound is still ringing then.
+// A recording begins with its first round. It lasts to the end of the last count, so that it can be
+// looped, or longer if a sound is still ringing then.
 pub fn Recording.of(track: Track) -> Recording {
   proved require keeps_order(track.dance, track.routine.timing.swing)
 
   // It holds every round's whole schedule, and is long enough for every count and every sound.
-  spec first = track.first_beat()
+  spec first = track.round_start()
   spec all_rounds = rounds_of(track, first)
   claim if succeeds {
     result.hits == hits_of(track.dance, all_rounds, first)
@@ -118,13 +144,22 @@ pub fn Recording.of(track: Track) -> Recording {
       and every hit in result.hits { hit.frame + sounds.length <= result.frames }
   }
 
-  start = track.first_beat()
+  claim if succeeds {
+    result.clicks == clicks_of(track, all_rounds, first)
+      and every click in result.clicks { click.frame + sounds.click_length <= result.frames }
+  }
+
+  start = track.round_start()
   rounds = rounds_of(track, start)
   var frames = fitted(rounds[rounds.size - 1].beat_frame(track.all_passes().end() - start))
-  var hits = List<Hit>()
-  for round in rounds { hits.append(schedule(track.dance, round, start)) }
+  var hits = List<Hit>(), clicks = List<Click>()
+  for round in rounds {
+    hits.append(schedule(track.dance, round, start))
+    clicks.append(schedule_clicks(track, round, start))
+  }
+
   if hits.last() is some(last) { frames = fitted(max(frames, last.frame + sounds.length)) }
-  Recording { hits, frames }
+  Recording { hits, clicks, frames }
 }
 
 fn fitted(frames: Int) -> wav.Frames { wav.Frames.of(frames) else fail TooLong {} }
@@ -149,15 +184,33 @@ fn Channel.next_block(edit self) {
   @levels.grow_by(sounds.length, 0.0)
 }
 
+// Adds whatever parts of the clicks fall in a block, which begins on the frame `from`.
+fn add_clicks(edit levels: [F64], clicks: [Click], from: Int) {
+  proved require are_in_order(clicks)
+  claim every i, level in old levels { identical(levels[i], with_clicks(level, clicks, from + i)) }
+
+  end = from + levels.size
+  for at in clicks.partition_point(
+    click => click.frame + sounds.click_length <= from
+  )..clicks.size {
+    click = clicks[at]
+    if click.frame >= end { break }
+    tone = sounds.click(click.is_high)
+    for frame in max(click.frame, from)..min(click.frame + sounds.click_length, end) {
+      levels[frame - from] += tone[frame - click.frame]
+    }
+  }
+}
+
 pub fn Recording.write<E>(self, add: fn([u8]) fails E) {
   // Every frame is encoded once, with the left foot's sounds on the left and the right's on the
-  // right. Each sound is whole, and starts on its hit's frame.
+  // right, and the clicks on both. Each sound is whole, and starts on its own frame.
   claim if succeeds { wav.encode.calls.size == @frames.ceil_div(sounds.length) }
   claim before wav.encode(left_levels, right_levels) {
     from = wav.encode.calls.size * sounds.length
     left_levels.size == min(sounds.length, @frames - from)
-      and holds_mix(left_levels, @hits, :left, from)
-      and holds_mix(right_levels, @hits, :right, from)
+      and holds_side(left_levels, @hits, @clicks, :left, from)
+      and holds_side(right_levels, @hits, @clicks, :right, from)
   }
 
   add(wav.header(@frames))
@@ -188,6 +241,8 @@ pub fn Recording.write<E>(self, add: fn([u8]) fails E) {
 
     proof block_is_complete(@hits, next, block)
     size = min(sounds.length, @frames - block)
+    add_clicks(edit left.levels[..size], @clicks, block)
+    add_clicks(edit right.levels[..size], @clicks, block)
     add(wav.encode(left.levels[..size], right.levels[..size]))
     left.next_block()
     right.next_block()
@@ -199,6 +254,17 @@ pub fn Recording.write<E>(self, add: fn([u8]) fails E) {
 spec fn hits_of(dance: [Judged], rounds: [Round], start: Int) -> [Hit] {
   last = rounds.last() else return []
   hits_of(dance, rounds[..rounds.size - 1], start) + schedule(dance, last, start)
+}
+
+spec fn clicks_of(track: Track, rounds: [Round], start: Int) -> [Click] {
+  last = rounds.last() else return []
+  clicks_of(track, rounds[..rounds.size - 1], start) + schedule_clicks(track, last, start)
+}
+
+spec fn are_in_order(clicks: [Click]) -> Bool {
+  every i in 0..clicks.size {
+    every j in i..clicks.size { clicks[i].frame <= clicks[j].frame }
+  }
 }
 
 spec fn is_in_order(hits: [Hit]) -> Bool {
@@ -217,6 +283,20 @@ spec fn level_at(hits: [Hit], foot: Foot, frame: Int) -> F64 {
 
 spec fn holds_mix(levels: [F64], hits: [Hit], foot: Foot, from: Int) -> Bool {
   every i in 0..levels.size { identical(levels[i], level_at(hits, foot, from + i)) }
+}
+
+// A level, plus the clicks that are sounding on its frame.
+spec fn with_clicks(level: F64, clicks: [Click], frame: Int) -> F64 {
+  last = clicks.last() else return level
+  earlier = with_clicks(level, clicks[..clicks.size - 1], frame)
+  if not (last.frame <= frame < last.frame + sounds.click_length) { return earlier }
+  earlier + sounds.click(last.is_high)[frame - last.frame]
+}
+
+spec fn holds_side(levels: [F64], hits: [Hit], clicks: [Click], foot: Foot, from: Int) -> Bool {
+  every i in 0..levels.size {
+    identical(levels[i], with_clicks(level_at(hits, foot, from + i), clicks, from + i))
+  }
 }
 
 spec fn Channel.holds(self, hits: [Hit], foot: Foot, from: Int) -> Bool {

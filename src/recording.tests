@@ -69,6 +69,10 @@ fn plain_mix(recording: Recording, foot: Foot) -> List<F64> {
     for i, level in sounds.of_move(hit.move, at % variations) { levels[hit.frame + i] += level }
   }
 
+  for click in recording.clicks {
+    for i, level in sounds.click(click.is_high) { levels[click.frame + i] += level }
+  }
+
   levels
 }
 
@@ -138,4 +142,42 @@ test "a sound rings on into the next round" {
   recording = Recording.of(Track.of(read, Plan { tempos: Tempos { list: [1000, 1000] } }))
   expect recording.hits.map(hit => hit.frame) == [0, 5292] and is_mixed_plainly(recording)
   expect recording.frames == 5292 + sounds.length
+}
+
+// Each click's beat of the recording, at 60 a minute, with a "!" if it's high.
+fn clicks_in(text: Str, plan: Plan) -> Text {
+  Recording.of(Track.of(routine.parse("tempo 60\n{text}"), plan)).clicks
+    .map(click => "{F64(click.frame) / 44_100.0}{if click.is_high { "!" } else { "" }}")
+    .join(" ")
+}
+
+test "the count-in leads up to the first pass, under any pickup" {
+  text = "counts 3\nroutine\n&0 2: toe toe toe"
+  expect clicks_in(text, Plan { count_in: 1 }) == "1"
+  expect clicks_in(text, Plan { count_in: 7 }) == "0 1! 2 3 4! 5 6"
+  expect clicks_in(text, Plan { clicks: true }) == "2! 3"
+  expect clicks_in(text, Plan {}) == ""
+}
+
+test "the click is high on the routine's own count 1, and stops between rounds" {
+  text = "counts 2\nroutine\n3: toe"
+  expect clicks_in(text, Plan { passes: 2, clicks: true }) == "0! 1 2! 3! 4 5!"
+  tempos = Tempos { list: [60, 120] }
+  expect clicks_in(text, Plan {
+    bars: Bars { first: 2, last: 2 },
+    tempos,
+    count_in: 1,
+    clicks: true,
+  }) == "0 1! 2 5 5.5! 6"
+}
+
+test "a click is the same on both sides, and never makes the recording longer" {
+  bytes = record(routine.parse("tempo 1000\nroutine\n4: hop rest"), Plan { clicks: true })
+  expect onsets(bytes, 0) == [0, 2646, 5292, 7938] and samples(bytes, 0) == samples(bytes, 1)
+  expect bytes.size == 44 + 4 * 4 * 2646
+}
+
+test "clicks are mixed whole, under the strikes and across blocks" {
+  read = routine.parse("tempo {each(301, 317, 1000)}\nroutine\n1e&a: heel spank ball! heel-drop x4")
+  expect is_mixed_plainly(Recording.of(Track.of(read, Plan { count_in: 2, clicks: true })))
 }

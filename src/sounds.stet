@@ -1,4 +1,5 @@
-// Synthesizes the sound of each strike: a ringing metal plate, a wooden floor, and noise.
+// Synthesizes the sound of each strike: a ringing metal plate, a wooden floor, and noise. It
+// makes the metronome's click too.
 import math { tau }
 import random
 import ./strikes { Kind, Move }
@@ -58,4 +59,23 @@ pub fn of_move(move: Move, variation: Int) -> Sound {
   }
 
   sound
+}
+
+// A click lasts about 25 ms, so it's over within a beat, even at the fastest tempo.
+pub const click_length = 1100
+pub type Tone = List<F64> where it.size == click_length
+
+// A click is one pure note, which no strike is. Like them, it's at its loudest on its first frame.
+fn beep(hertz: F64) -> Tone {
+  List.filled_by(click_length, frame => {
+    fade = 1.0 - F64(frame) / F64(click_length)
+    0.4 * fade * ringing(hertz, 0.02, F64(frame) / F64(frame_rate))
+  })
+}
+
+const high_click: Tone = beep(1760.0)
+const low_click: Tone = beep(880.0)
+
+pub fn click(is_high: Bool) -> read Tone {
+  if is_high { high_click } else { low_click }
 }

@@ -28,3 +28,14 @@ test "a strike that takes weight is heavier" {
   expect energy(of_move(Move { kind: :ball, transfer: :whole }, 0))
     > 1.2 * energy(of_move(Move { kind: :ball }, 0))
 }
+
+fn sign_changes(samples: [F64]) -> Int {
+  List.filled_by(samples.size - 1, at => samples[at] * samples[at + 1]).count(each => each < 0.0)
+}
+
+test "a click starts at once, is one steady note, and is an octave higher on count 1" {
+  is_high = each(false, true)
+  tone = click(is_high)
+  expect tone[0] > 0.1 and tone[tone.size - 1].abs() < 0.001
+  expect sign_changes(tone) == if is_high { 88 } else { 44 }
+}
