@@ -1,3 +1,7 @@
+import ./drawn { DrawnRoutine, Note, Score, ticks_per_beat }
+import ./picture
+import ./sheet
+
 fn track_of(text: Str, plan: Plan) -> Track { Track.of(routine.parse(text), plan) }
 
 fn bar(number: Int) -> Plan { Plan { bars: Bars { first: number, last: number } } }
@@ -61,4 +65,156 @@ test "bars can be looped however long the rest of the routine is" {
   expect danced(track_of(text, Plan { ..bar(500_000), passes: 2, alternates: true }))
     == "999999L 1000000L 1000000R 1000001R 1000002R:no_landing 1000002L"
   expect track_of(text, Plan { bars: Bars { first: 1, last: 5000 }, passes: 100 }).dance.size == 300
+}
+
+// The rest of this file compares generated tracks with a model, which keeps time in ticks.
+
+type Few = Int where 0 <= it <= 2
+type SmallBar = Int where 1 <= it <= 4
+
+// `bars` is how many bars are skipped, and how many are taken after the first.
+data DrawnPlan { bars: (Few, Few)?, repeats: Few, alternates: Bool }
+
+fn DrawnPlan.plan(self) -> Plan {
+  bars = @bars.map(((skipped, more)) => Bars { first: skipped + 1, last: skipped + 1 + more })
+  Plan { bars, passes: @repeats + 1, alternates: @alternates }
+}
+
+// What both sheets say of a strike. Its beat is the routine's own.
+data Row { pass: Int, beat: Int, is_left: Bool, is_marked: Bool }
+
+// Generated routines have a swing of 3:2.
+table swung(tick: Int) -> Int {
+  15   => 18
+  30   => 36
+  45   => 48
+  else => tick
+}
+
+fn is_in_order(early: Int, late: Int) -> Bool {
+  heard = [early, late].map(tick => {
+    tick - tick.floor_mod(ticks_per_beat) + swung(tick.floor_mod(ticks_per_beat))
+  })
+
+  early < late and heard[0] < heard[1]
+}
+
+// Returns the rows of a track, or the option that it's refused for.
+type Modeled = rows(List<Row>) | refused(Text)
+
+fn modeled(score: Score, written: [Strike], size: Int, plan: Plan) -> Modeled {
+  var from = 1, beats = score.beats
+  if plan.bars is some(bars) {
+    if bars.last > score.beats.ceil_div(size) { return :refused("--bars") }
+    from = bars.first * size - size + 1
+    beats = bars.last * size + 1 - from
+  }
+
+  // Each strike of the whole routine, by its pass and its place in the text.
+  var order = List<(Int, Int, Bool)>(), chosen = List<Note>()
+  for at, note in score.notes {
+    if plan.bars is none or from <= note.home < from + beats {
+      chosen.push(note)
+      for pass in 0..plan.passes { order.push((pass, at, true)) }
+    } else {
+      order.push((if note.home < from { 0 } else { plan.passes - 1 }, at, false))
+    }
+  }
+
+  last = chosen.last() else return :refused("--bars")
+  if plan.passes > 1 and not is_in_order(last.tick, chosen[0].tick + beats * ticks_per_beat) {
+    return :refused("--loop")
+  }
+
+  order.sort()
+  whole = order.map(((pass, at, is_shown)) => {
+    var strike = written[at]
+    strike.count.beat += pass * beats
+    if is_shown and plan.alternates and pass == 1 { strike.foot = strike.foot.other() }
+    strike
+  })
+
+  var rows = List<Row>()
+  for index, judged in weight.follow(whole) {
+    (pass, at, is_shown) = order[index]
+    beat = score.notes[at].tick.floor_div(ticks_per_beat)
+    is_left = judged.strike.foot == :left
+    if is_shown {
+      rows.push(Row { pass: pass + 1, beat, is_left, is_marked: judged.fault is not none })
+    }
+  }
+
+  :rows(rows)
+}
+
+fn number_at(text: Str) -> Int? { text[..text.skip(0, ascii_set("-0123456789"))].to_int() }
+
+fn printed_rows(track: Track) -> List<Row> {
+  lines = sheet.text(track).split_text("\n\n").list()[1].lines()
+  count_at = lines[0].find_bytes("count") else panic("it's a heading")
+  foot_at = lines[0].find_bytes("foot") else panic("it's a heading")
+  var rows = List<Row>(), pass = 1, bar_number = 0
+  for line in lines[1..] {
+    numbers = line[..count_at].words().filter_map(word => word.to_int())
+    bar_number = numbers.last() else bar_number
+    if numbers.size == 2 { pass = numbers[0] }
+    number = number_at(line[count_at..]) else panic("a count has a number")
+    beat = (bar_number - 1) * track.routine.bar_size + number
+    rows.push(Row { pass, beat, is_left: line[foot_at] == 'L', is_marked: line.contains("<<") })
+  }
+
+  rows
+}
+
+fn pictured_rows(track: Track) -> List<Row> {
+  var bytes = List<u8>(), rows = List<Row>(), pass = 1
+  picture.write(track, piece => bytes.extend(piece))
+  for line in bytes.utf8_lossy().lines() {
+    if line.cut_text(">pass ").1 is some(label) { pass = number_at(label) else panic("a pass") }
+    bar_number = number_at(line.cut_text(">bar ").1 else continue) else panic("a bar")
+    for symbol in line.split_text("<g class='strike ").list()[1..] {
+      place = symbol.split_text("translate(").list()[1]
+      x = number_at(place) else panic("a place")
+      beat = (bar_number - 1) * track.routine.bar_size + 1 + (x - 70) / 140
+      is_left = place.starts_with("{x} 92)")
+      rows.push(Row { pass, beat, is_left, is_marked: symbol.starts_with("bad") })
+    }
+  }
+
+  rows
+}
+
+test "both sheets of a track match a model" (
+  drawn_routine: DrawnRoutine,
+  size: SmallBar,
+  drawn_plan: DrawnPlan,
+) {
+  written = drawn_routine.written() else return
+  read = routine.parse("counts {size}\n{written.text}")
+  plan = drawn_plan.plan()
+  expected = modeled(written.score, read.dance.strikes, size, plan)
+  track = Track.of(read, plan) catch e {
+    expect expected == :refused(e.message.cut(' ').0)
+    return
+  }
+
+  expect expected == :rows(printed_rows(track))
+  expect expected == :rows(pictured_rows(track))
+}
+
+test "bar by bar, the sheets add up to the whole one" (
+  drawn_routine: DrawnRoutine,
+  size: SmallBar,
+) {
+  written = drawn_routine.written() else return
+  read = routine.parse("counts {size}\n{written.text}")
+  whole = weight.follow(read.dance.strikes)
+  for number in 1..=read.dance.beats.ceil_div(size) {
+    own = whole.filter(judged => judged.strike.home().ceil_div(size) == number)
+    if own.is_empty() {
+      expect Track.of(read, bar(number)) fails Refusal { .. }
+    } else {
+      expect Track.of(read, bar(number)).dance == own
+    }
+  }
 }
