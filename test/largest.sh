@@ -7,6 +7,18 @@ printf 'tempo 1000\nstep p = heel spank ball! heel-drop\nroutine\n1e&a: p x25000
 [ "$(tail -n 1 out)" = 'Every strike can be danced.' ]
 [ "$(grep -o '<circle' full.svg | wc -l)" -eq 1000000 ]
 
+# Fifty passes make a round of a million strikes, with the rest of the routine still to follow.
+"$PROGRAM" full --bars 2-626 --loop 50 --svg full.svg > out
+[ "$(head -n 1 out)" = '250,000 counts at 1000 a minute, straight' ]
+[ "$(grep -o '<circle' full.svg | wc -l)" -eq 1000000 ]
+
+# Twenty rounds of a million clicks are refused before they're made.
+printf 'routine\n1000000: toe\n' > long
+code=0
+"$PROGRAM" long --click --tempo "$(seq -s , 981 1000)" --wav long.wav 2> err || code=$?
+[ "$code" = 2 ]
+grep -qF 'the track is too long for a WAV file' err
+
 echo '250001: toe' >> full
 code=0
 "$PROGRAM" full 2> err || code=$?
