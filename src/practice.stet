@@ -1,9 +1,9 @@
 // Chooses the part of a routine that's practiced, loops it, and judges it as part of the whole.
 import ./counts { Count, max_counts }
-import ./routine { BarSize, Routine }
+import ./routine { BarSize, Routine, is_heard_in_order }
 import ./steps { max_strikes }
 import ./strikes { Strike }
-import ./timing { Swing, Tempo }
+import ./timing { Swing, Tempo, is_earlier }
 import ./weight { Judged, Weight }
 
 // Bars as they were asked for. The routine may not have them.
@@ -87,6 +87,21 @@ pub fn bar_of(beat: Int, size: BarSize) -> Int { (beat - 1).floor_div(size) + 1 
 pub fn number_of(beat: Int, size: BarSize) -> Int { (beat - 1).floor_mod(size) + 1 }
 
 fn section_of(routine: Routine, chosen: Bars?) -> Section {
+  // Bars are taken whole, and are refused unless the routine has them and they have a strike.
+  claim if succeeds { result.is_whole == (chosen is none) }
+  claim if chosen is some(bars) {
+    first = (bars.first - 1) * routine.bar_size + 1
+    last = bars.last * routine.bar_size
+    succeeds
+        == (1 <= bars.first <= bars.last
+          and last - routine.bar_size < routine.dance.beats
+          and last - first < 1_000_000
+          and any strike in routine.dance.strikes { first <= strike.home() <= last })
+      and if succeeds { result.first == first and result.end() == last + 1 }
+  } else {
+    succeeds and result.first == 1 and result.beats == routine.dance.beats
+  }
+
   bars = chosen else return Section { first: 1, beats: routine.dance.beats, is_whole: true }
   size = routine.bar_size
   last_bar = bar_of(routine.dance.beats, size)
@@ -113,6 +128,15 @@ fn later(count: Count, beats: Size) -> Count {
 }
 
 fn check_loop(chosen: [Strike], beats: Size, passes: Passes, swing: Swing) {
+  require not chosen.is_empty()
+
+  // A loop is refused just when it's too long, or its passes overlap as written or as swung.
+  claim succeeds
+    == (passes * beats <= 1_000_000
+      and passes * chosen.size <= 1_000_000
+      and is_joined(chosen, beats, Swing {})
+      and is_joined(chosen, beats, swing))
+
   if passes * beats > max_counts {
     fail Refusal { message: "--loop {passes} makes more than {max_counts.with_commas()} counts" }
   }
@@ -139,19 +163,31 @@ fn check_loop(chosen: [Strike], beats: Size, passes: Passes, swing: Swing) {
 // What's before the section is danced along with the first pass, and what's after it with the last.
 // Going by each strike, and not by slices, allows for one that's between a pickup and its count.
 fn is_danced_with(strike: Strike, section: Section, plan: Plan, pass: Int) -> Bool {
+  claim result == belongs(strike, section, plan, pass)
+
   section.has(strike) or pass == if strike.home() < section.first { 0 } else { plan.passes - 1 }
 }
 
 fn in_pass(strike: Strike, section: Section, plan: Plan, pass: Size) -> Strike {
-  moved = Strike { ..strike, count: later(strike.count, pass * section.beats) }
-  if plan.mirrors(pass) and section.has(strike) { moved.mirrored() } else { moved }
+  claim result == moved(strike, section, plan, pass)
+
+  shifted = Strike { ..strike, count: later(strike.count, pass * section.beats) }
+  if plan.mirrors(pass) and section.has(strike) { shifted.mirrored() } else { shifted }
 }
 
 // Returns the whole routine, with the passes in place of the section.
 fn with_passes(dance: [Strike], section: Section, plan: Plan) -> List<Strike> {
+  require every strike in dance { strike.count.beat <= max_counts }
+  claim result == spliced(dance, section, plan, plan.passes)
+
   var whole = List<Strike>()
   for pass in 0..plan.passes {
-    for strike in dance {
+    invariant whole == spliced(dance, section, plan, pass)
+
+    for at, strike in dance {
+      invariant whole
+        == spliced(dance, section, plan, pass) + stretch(dance[..at], section, plan, pass)
+
       if is_danced_with(strike, section, plan, pass) {
         whole.push(in_pass(strike, section, plan, pass))
       }
@@ -161,25 +197,75 @@ fn with_passes(dance: [Strike], section: Section, plan: Plan) -> List<Strike> {
   whole
 }
 
-pub fn Track.of(take routine: Routine, plan: Plan = Plan {}) -> Track {
+// Returns the judgment of the whole routine, with the passes in place of the section.
+fn judge_whole(routine: Routine, section: Section, plan: Plan) -> List<Judged> {
+  spec own = chosen_from(routine.dance.strikes, section)
   claim if succeeds {
-    result.routine == old routine and result.plan == plan and result.is_judged_in_place()
+    result == weight.follow(spliced(routine.dance.strikes, section, plan, plan.passes))
+      and has_room(routine.dance.strikes, section, plan)
+      and (plan.passes == 1 or is_joined(own, section.beats, routine.timing.swing))
+  }
+
+  written = routine.dance.strikes
+  if plan.passes == 1 {
+    proof one_pass_changes_nothing(written, section, plan)
+    return weight.follow(written)
+  }
+
+  chosen = written.filter(strike => section.has(strike))
+  prove chosen == own
+  check_loop(chosen, section.beats, plan.passes, routine.timing.swing)
+  weight.follow(with_passes(written, section, plan))
+}
+
+pub fn Track.of(take routine: Routine, plan: Plan = Plan {}) -> Track {
+  spec written = (old routine).dance.strikes
+  spec swing = (old routine).timing.swing
+  claim if succeeds { result.routine == old routine and result.plan == plan }
+  claim if succeeds { result.section == section_of(old routine, plan.bars) }
+  claim if succeeds { result.is_judged_in_place() }
+
+  // Every pass has just the chosen strikes, on their own counts and feet, apart from mirroring.
+  claim if succeeds {
+    result.dance.map(judged => judged.strike)
+      == repeated(chosen_from(written, result.section), result.section, plan, plan.passes)
+  }
+
+  // Danced once, they have the marks that they have on the whole sheet.
+  claim if succeeds and plan.passes == 1 {
+    result.dance
+        == weight.follow(written).filter(judged => is_within(judged.strike, result.section, 1))
+      and if plan.bars is none { result.dance == weight.follow(written) }
+  }
+
+  // No pass is heard out of order with another.
+  claim if succeeds and is_heard_in_order(written, swing) {
+    every at in 1..result.dance.size {
+      swing.keeps_order(result.dance[at - 1].strike.count, result.dance[at].strike.count)
+    }
   }
 
   section = section_of(routine, plan.bars)
-  written = routine.dance.strikes
-  var dance = if plan.passes == 1 {
-    weight.follow(written)
-  } else {
-    chosen = written.filter(strike => section.has(strike))
-    check_loop(chosen, section.beats, plan.passes, routine.timing.swing)
-    weight.follow(with_passes(written, section, plan))
-  }
-
+  var dance = judge_whole(routine, section, plan)
+  proof judging_keeps_strikes(
+    dance,
+    spliced(written, section, plan, plan.passes),
+    section,
+    plan.passes,
+  )
+  proof just_the_passes_show(written, section, plan, plan.passes)
+  proof if plan.passes == 1 { one_pass_changes_nothing(written, section, plan) }
+  spec whole = dance
   shown = section.times(plan.passes)
   from = dance.find_where(judged => shown.has(judged.strike)) else panic("there's a strike")
   starting_weight = if from == 0 { Weight.both } else { dance[from - 1].weight_after }
   dance.retain(judged => shown.has(judged.strike))
+  prove dance == whole.filter(judged => is_within(judged.strike, section, plan.passes))
+  proof if is_heard_in_order(written, swing) {
+    chosen_keep_order(written, section, swing)
+    passes_keep_order(chosen_from(written, section), section, plan, swing, plan.passes)
+  }
+
   Track { routine, plan, section, starting_weight, dance }
 }
 
@@ -227,7 +313,159 @@ pub fn Track.own_count(self, at: Int) -> Count {
 
 // The rest of this file says what a track should hold.
 
+// Whether the track shows just the passes, as they're judged in place in the whole routine.
 pub spec fn Track.is_judged_in_place(self) -> Bool {
-  @dance == weight.follow(with_passes(@routine.dance.strikes, @section, @plan))
-    .filter(judged => @all_passes().has(judged.strike))
+  whole = spliced(@routine.dance.strikes, @section, @plan, @plan.passes)
+  @dance == weight.follow(whole).filter(judged => is_within(judged.strike, @section, @plan.passes))
+}
+
+// Whether a strike goes with one of the counts of a section that's danced some times over.
+spec fn is_within(strike: Strike, section: Section, times: Int) -> Bool {
+  section.is_whole
+    or 0 <= strike.count.beat + strike.source.lead - section.first < times * section.beats
+}
+
+spec fn chosen_from(dance: [Strike], section: Section) -> [Strike] {
+  dance.filter(strike => is_within(strike, section, 1))
+}
+
+// Whether every strike can be moved as far as the last pass.
+spec fn has_room(dance: [Strike], section: Section, plan: Plan) -> Bool {
+  every strike in dance {
+    strike.count.beat + (plan.passes - 1) * section.beats <= counts.max_danced_beat
+  }
+}
+
+// A strike as it's danced in a pass. `has_room` rules out the first `return`.
+spec fn moved(strike: Strike, section: Section, plan: Plan, pass: Int) -> Strike {
+  beat = strike.count.beat + pass * section.beats
+  if not (-1 <= beat <= counts.max_danced_beat) { return strike }
+  shifted = Strike { ..strike, count: Count { ..strike.count, beat } }
+  if plan.alternates and pass % 2 != 0 and is_within(strike, section, 1) {
+    shifted.mirrored()
+  } else {
+    shifted
+  }
+}
+
+// The first so many passes.
+spec fn repeated(chosen: [Strike], section: Section, plan: Plan, passes: Int) -> [Strike] {
+  if passes <= 0 { return [] }
+  repeated(chosen, section, plan, passes - 1)
+    + chosen.map(strike => moved(strike, section, plan, passes - 1))
+}
+
+spec fn belongs(strike: Strike, section: Section, plan: Plan, pass: Int) -> Bool {
+  is_within(strike, section, 1)
+    or (pass == 0 and strike.home() < section.first)
+    or (pass == plan.passes - 1 and strike.home() >= section.first + section.beats)
+}
+
+// A pass, with the routine's earlier strikes if it's the first, and its later ones if it's the
+// last.
+spec fn stretch(dance: [Strike], section: Section, plan: Plan, pass: Int) -> [Strike] {
+  dance
+    .filter(strike => belongs(strike, section, plan, pass))
+    .map(strike => moved(strike, section, plan, pass))
+}
+
+spec fn spliced(dance: [Strike], section: Section, plan: Plan, passes: Int) -> [Strike] {
+  if passes <= 0 { return [] }
+  spliced(dance, section, plan, passes - 1) + stretch(dance, section, plan, passes - 1)
+}
+
+proof fn one_pass_changes_nothing(dance: [Strike], section: Section, plan: Plan) {
+  require plan.passes == 1
+  claim spliced(dance, section, plan, 1) == dance
+
+  prove stretch(dance, section, plan, 0) == dance
+}
+
+proof fn stretch_shows_its_pass(dance: [Strike], section: Section, plan: Plan, pass: Int) {
+  require has_room(dance, section, plan), 0 <= pass < plan.passes
+  claim stretch(dance, section, plan, pass)
+      .filter(strike => is_within(strike, section, plan.passes))
+    == chosen_from(dance, section).map(strike => moved(strike, section, plan, pass))
+
+  if dance.last() is some(last) {
+    stretch_shows_its_pass(dance[..dance.size - 1], section, plan, pass)
+    prove 0 <= pass * section.beats <= (plan.passes - 1) * section.beats
+    prove if belongs(last, section, plan, pass) {
+      is_within(moved(last, section, plan, pass), section, plan.passes)
+        == is_within(last, section, 1)
+    }
+  }
+}
+
+proof fn just_the_passes_show(dance: [Strike], section: Section, plan: Plan, passes: Int) {
+  require has_room(dance, section, plan), 0 <= passes <= plan.passes
+  claim spliced(dance, section, plan, passes)
+      .filter(strike => is_within(strike, section, plan.passes))
+    == repeated(chosen_from(dance, section), section, plan, passes)
+
+  if passes > 0 {
+    just_the_passes_show(dance, section, plan, passes - 1)
+    stretch_shows_its_pass(dance, section, plan, passes - 1)
+  }
+}
+
+proof fn judging_keeps_strikes(dance: [Judged], whole: [Strike], section: Section, times: Int) {
+  require dance.size == whole.size, every i in 0..whole.size { dance[i].strike == whole[i] }
+  claim dance
+      .filter(judged => is_within(judged.strike, section, times))
+      .map(judged => judged.strike)
+    == whole.filter(strike => is_within(strike, section, times))
+
+  if whole.size > 0 {
+    judging_keeps_strikes(dance[..whole.size - 1], whole[..whole.size - 1], section, times)
+  }
+}
+
+proof fn any_two_keep_order(dance: [Strike], swing: Swing, i: Int, j: Int) {
+  require is_heard_in_order(dance, swing), 0 <= i <= j < dance.size
+  claim swing.keeps_order(dance[i].count, dance[j].count)
+
+  if i < j { any_two_keep_order(dance, swing, i, j - 1) }
+}
+
+proof fn chosen_keep_order(dance: [Strike], section: Section, swing: Swing) {
+  require is_heard_in_order(dance, swing)
+  claim is_heard_in_order(chosen_from(dance, section), swing)
+
+  prove every i in 0..dance.size {
+    every j in i..dance.size { swing.keeps_order(dance[i].count, dance[j].count) }
+  } by {
+    any_two_keep_order(dance, swing, i, j)
+  }
+}
+
+// Whether a pass's last strike is heard before the first of the next.
+spec fn is_joined(chosen: [Strike], beats: Int, swing: Swing) -> Bool {
+  first = chosen.first() else return true
+  last = chosen[chosen.size - 1]
+  is_earlier(
+    last.count.beat,
+    swing.offset(last.count),
+    first.count.beat + beats,
+    swing.offset(first.count),
+  )
+}
+
+proof fn passes_keep_order(
+  chosen: [Strike],
+  section: Section,
+  plan: Plan,
+  swing: Swing,
+  passes: Int,
+) {
+  require is_heard_in_order(chosen, swing), has_room(chosen, section, plan)
+  require 1 <= passes <= plan.passes, passes == 1 or is_joined(chosen, section.beats, swing)
+
+  spec danced = repeated(chosen, section, plan, passes)
+  claim is_heard_in_order(danced, swing)
+  claim danced.last() == chosen.last().map(last => moved(last, section, plan, passes - 1))
+
+  if passes > 1 { passes_keep_order(chosen, section, plan, swing, passes - 1) }
+  prove 0 <= (passes - 1) * section.beats <= (plan.passes - 1) * section.beats
+  prove is_heard_in_order(chosen.map(strike => moved(strike, section, plan, passes - 1)), swing)
 }

@@ -2,7 +2,10 @@
 import ./practice { Track }
 import ./sounds { Sound }
 import ./strikes { Foot, Move }
-import ./timing { Offset, Swing, Timing, frames_keep_order, is_nearest }
+import ./timing {
+  Offset, Swing, Timing, beats_are_apart, frames_keep_order, is_nearest, is_on_beat,
+  nearest_keeps_order,
+}
 import ./wav
 import ./weight { Judged }
 
@@ -55,6 +58,7 @@ fn schedule(dance: [Judged], round: Round, start: Int) -> List<Hit> {
   }
 
   claim if keeps_order(dance, timing.swing) { is_in_order(result) }
+  claim every hit in result { hit.frame >= round.origin }
 
   proof if keeps_order(dance, timing.swing) { heard_in_order(dance, timing.swing) }
   prove every i in 0..heard.size {
@@ -83,13 +87,10 @@ fn schedule_clicks(track: Track, round: Round, start: Int) -> List<Click> {
   claim every i in 0..result.size {
     beat = track.section.first - count_in + i
     result[i].is_high == track.is_count_one(beat)
-      and is_nearest(
-        result[i].frame - round.origin,
-        beat - start,
-        Offset { part: 0, parts: 1 },
-        round.timing.tempo,
-      )
+      and is_on_beat(result[i].frame - round.origin, beat - start, round.timing.tempo)
   }
+
+  claim every click in result { click.frame >= round.origin }
 
   clicked = track.clicked()
   List.filled_by(clicked.beats, at => {
@@ -107,13 +108,12 @@ fn rounds_of(track: Track, start: Int) -> List<Round> {
   }
 
   claim every i in 1..tempos.size {
-    is_nearest(
+    is_on_beat(
       result[i].origin - result[i - 1].origin,
       track.section.first
         + track.plan.passes * track.section.beats
         + track.routine.bar_size
         - start,
-      Offset { part: 0, parts: 1 },
       tempos[i - 1],
     )
   }
@@ -133,6 +133,7 @@ fn rounds_of(track: Track, start: Int) -> List<Round> {
 // looped, or longer if a sound is still ringing then.
 pub fn Recording.of(track: Track) -> Recording {
   proved require keeps_order(track.dance, track.routine.timing.swing)
+  require every judged in track.dance { judged.strike.count.beat < track.all_passes().end() }
 
   // It holds every round's whole schedule, and is long enough for every count and every sound.
   spec first = track.round_start()
@@ -151,11 +152,37 @@ pub fn Recording.of(track: Track) -> Recording {
 
   start = track.round_start()
   rounds = rounds_of(track, start)
-  var frames = fitted(rounds[rounds.size - 1].beat_frame(track.all_passes().end() - start))
+  beats = track.all_passes().end() - start
+  var frames = fitted(rounds[rounds.size - 1].beat_frame(beats))
   var hits = List<Hit>(), clicks = List<Click>()
-  for round in rounds {
-    hits.append(schedule(track.dance, round, start))
-    clicks.append(schedule_clicks(track, round, start))
+
+  // No round's sounds start after its last count, and the next round begins later than that.
+  spec var done = 0
+  for at, round in rounds {
+    invariant hits == hits_of(track.dance, rounds[..at], start) and is_in_order(hits)
+    invariant clicks == clicks_of(track, rounds[..at], start) and are_in_order(clicks)
+    invariant every hit in hits { hit.frame <= done }
+    invariant every click in clicks { click.frame + sounds.click_length <= done }
+    invariant done <= if at < rounds.size { rounds[at].origin } else { frames }
+
+    next_hits = schedule(track.dance, round, start)
+    next_clicks = schedule_clicks(track, round, start)
+    spec length = round.timing.beat_frame(beats)
+    proof hits_end_in_time(next_hits, track.dance, round, start, beats, length)
+    proof clicks_end_in_time(next_clicks, round, track.clicked().first - start, beats, length)
+    proof if at + 1 < rounds.size {
+      beats_are_apart(
+        length,
+        beats,
+        rounds[at + 1].origin - round.origin,
+        beats + track.routine.bar_size,
+        round.timing.tempo,
+      )
+    }
+
+    spec done = round.origin + length
+    hits.append(next_hits)
+    clicks.append(next_clicks)
   }
 
   if hits.last() is some(last) { frames = fitted(max(frames, last.frame + sounds.length)) }
@@ -190,16 +217,37 @@ fn add_clicks(edit levels: [F64], clicks: [Click], from: Int) {
   claim every i, level in old levels { identical(levels[i], with_clicks(level, clicks, from + i)) }
 
   end = from + levels.size
-  for at in clicks.partition_point(
-    click => click.frame + sounds.click_length <= from
-  )..clicks.size {
-    click = clicks[at]
-    if click.frame >= end { break }
-    tone = sounds.click(click.is_high)
-    for frame in max(click.frame, from)..min(click.frame + sounds.click_length, end) {
-      levels[frame - from] += tone[frame - click.frame]
-    }
+  first = clicks.partition_point(click => click.frame + sounds.click_length <= from)
+  last = clicks.partition_point(click => click.frame < end)
+  spec before = levels
+  prove every i in 0..before.size {
+    identical(before[i], with_clicks(before[i], clicks[..first], from + i))
+  } by {
+    others_add_nothing(before[i], clicks[..first], 0, from + i)
   }
+
+  for at in first..last {
+    invariant every i in 0..before.size {
+      identical(levels[i], with_clicks(before[i], clicks[..at], from + i))
+    }
+
+    add_part(edit levels, sounds.click(clicks[at].is_high), clicks[at].frame - from)
+  }
+
+  prove every i in 0..before.size {
+    identical(levels[i], with_clicks(before[i], clicks, from + i))
+  } by {
+    others_add_nothing(before[i], clicks, max(first, last), from + i)
+  }
+}
+
+// Adds the part of a sound that's within the levels. It may have begun before them.
+fn add_part(edit levels: [F64], sound: [F64], at: Int) {
+  claim every i, level in old levels {
+    identical(levels[i], if at <= i < at + sound.size { level + sound[i - at] } else { level })
+  }
+
+  for i in max(at, 0)..min(at + sound.size, levels.size) { levels[i] += sound[i - at] }
 }
 
 pub fn Recording.write<E>(self, add: fn([u8]) fails E) {
@@ -293,6 +341,15 @@ spec fn with_clicks(level: F64, clicks: [Click], frame: Int) -> F64 {
   earlier + sounds.click(last.is_high)[frame - last.frame]
 }
 
+proof fn others_add_nothing(level: F64, clicks: [Click], kept: Int, frame: Int) {
+  require 0 <= kept <= clicks.size
+  require every i in kept..clicks.size {
+    not (clicks[i].frame <= frame < clicks[i].frame + sounds.click_length)
+  }
+
+  claim identical(with_clicks(level, clicks, frame), with_clicks(level, clicks[..kept], frame))
+}
+
 spec fn holds_side(levels: [F64], hits: [Hit], clicks: [Click], foot: Foot, from: Int) -> Bool {
   every i in 0..levels.size {
     identical(levels[i], with_clicks(level_at(hits, foot, from + i), clicks, from + i))
@@ -353,5 +410,70 @@ proof fn heard_in_order(dance: [Judged], swing: Swing) {
     }
   } by {
     any_two_keep_order(dance, swing, i, j)
+  }
+}
+
+// `length` is the frame of a round's last count's end, which is `beats` after the beat `start`.
+proof fn hits_end_in_time(
+  hits: [Hit],
+  dance: [Judged],
+  round: Round,
+  start: Int,
+  beats: Int,
+  length: Int,
+) {
+  spec heard = dance.filter(judged => is_heard(judged))
+  spec timing = round.timing
+
+  require is_on_beat(length, beats, timing.tempo), hits.size == heard.size
+  require every judged in dance { judged.strike.count.beat < start + beats }
+  require every i in 0..heard.size {
+    count = heard[i].strike.count
+    is_nearest(
+      hits[i].frame - round.origin,
+      count.beat - start,
+      timing.swing.offset(count),
+      timing.tempo,
+    )
+  }
+
+  claim every i in 0..hits.size { hits[i].frame <= round.origin + length } by {
+    nearest_keeps_order(
+      hits[i].frame - round.origin,
+      heard[i].strike.count.beat - start,
+      timing.swing.offset(heard[i].strike.count),
+      length,
+      beats,
+      Offset { part: 0, parts: 1 },
+      timing.tempo,
+    )
+  }
+}
+
+// The first click is `first` beats into the round.
+proof fn clicks_end_in_time(clicks: [Click], round: Round, first: Int, beats: Int, length: Int) {
+  spec tempo = round.timing.tempo
+
+  require is_on_beat(length, beats, tempo), first + clicks.size <= beats
+  require every i in 0..clicks.size { is_on_beat(clicks[i].frame - round.origin, first + i, tempo) }
+
+  claim every i in 0..clicks.size {
+    clicks[i].frame + sounds.click_length <= round.origin + length
+  } by {
+    beats_are_apart(clicks[i].frame - round.origin, first + i, length, beats, tempo)
+  }
+
+  claim are_in_order(clicks)
+
+  prove every i in 0..clicks.size {
+    every j in i + 1..clicks.size { clicks[i].frame <= clicks[j].frame }
+  } by {
+    beats_are_apart(
+      clicks[i].frame - round.origin,
+      first + i,
+      clicks[j].frame - round.origin,
+      first + j,
+      tempo,
+    )
   }
 }

@@ -95,6 +95,10 @@ pub spec fn is_nearest(frame: Int, beats: Int, offset: Offset, tempo: Int) -> Bo
   -unit <= 2 * (frame * unit - exact) <= unit
 }
 
+pub spec fn is_on_beat(frame: Int, beats: Int, tempo: Int) -> Bool {
+  is_nearest(frame, beats, Offset { part: 0, parts: 1 }, tempo)
+}
+
 // Each frame is worked out from the start and rounded once, which is why a routine can't drift.
 fn Timing.frame_after(self, beats: Int, offset: Offset) -> Int {
   require beats >= 0
@@ -107,6 +111,8 @@ fn Timing.frame_after(self, beats: Int, offset: Offset) -> Int {
 
 // Returns the frame that's a whole number of beats into a recording.
 pub fn Timing.beat_frame(self, beats: Int) -> Int {
+  claim is_on_beat(result, beats, @tempo) and result >= 0
+
   @frame_after(beats, Offset { part: 0, parts: 1 })
 }
 
@@ -125,7 +131,7 @@ proof fn rounding_keeps_order(first: Int, a: Int, b: Int, second: Int, c: Int, d
   claim first <= second
 }
 
-proof fn nearest_keeps_order(
+pub proof fn nearest_keeps_order(
   first: Int,
   beats: Int,
   early: Offset,
@@ -166,4 +172,12 @@ pub proof fn frames_keep_order(timing: Timing, early: Count, late: Count, start:
       timing.tempo,
     )
   }
+}
+
+// At the fastest tempo, a beat is 2,646 frames, and rounding can take one of them.
+pub proof fn beats_are_apart(first: Int, beats: Int, second: Int, later_beats: Int, tempo: Tempo) {
+  require beats < later_beats,
+    is_on_beat(first, beats, tempo),
+    is_on_beat(second, later_beats, tempo)
+  claim first + 2645 <= second
 }
