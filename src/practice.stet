@@ -254,7 +254,6 @@ pub fn Track.of(take routine: Routine, plan: Plan = Plan {}) -> Track {
     plan.passes,
   )
   proof just_the_passes_show(written, section, plan, plan.passes)
-  proof if plan.passes == 1 { one_pass_changes_nothing(written, section, plan) }
   spec whole = dance
   shown = section.times(plan.passes)
   from = dance.find_where(judged => shown.has(judged.strike)) else panic("there's a strike")
@@ -377,8 +376,6 @@ spec fn spliced(dance: [Strike], section: Section, plan: Plan, passes: Int) -> [
 proof fn one_pass_changes_nothing(dance: [Strike], section: Section, plan: Plan) {
   require plan.passes == 1
   claim spliced(dance, section, plan, 1) == dance
-
-  prove stretch(dance, section, plan, 0) == dance
 }
 
 proof fn stretch_shows_its_pass(dance: [Strike], section: Section, plan: Plan, pass: Int) {

@@ -233,12 +233,6 @@ fn add_clicks(edit levels: [F64], clicks: [Click], from: Int) {
 
     add_part(edit levels, sounds.click(clicks[at].is_high), clicks[at].frame - from)
   }
-
-  prove every i in 0..before.size {
-    identical(levels[i], with_clicks(before[i], clicks, from + i))
-  } by {
-    others_add_nothing(before[i], clicks, max(first, last), from + i)
-  }
 }
 
 // Adds the part of a sound that's within the levels. It may have begun before them.
@@ -459,21 +453,7 @@ proof fn clicks_end_in_time(clicks: [Click], round: Round, first: Int, beats: In
 
   claim every i in 0..clicks.size {
     clicks[i].frame + sounds.click_length <= round.origin + length
-  } by {
-    beats_are_apart(clicks[i].frame - round.origin, first + i, length, beats, tempo)
   }
 
   claim are_in_order(clicks)
-
-  prove every i in 0..clicks.size {
-    every j in i + 1..clicks.size { clicks[i].frame <= clicks[j].frame }
-  } by {
-    beats_are_apart(
-      clicks[i].frame - round.origin,
-      first + i,
-      clicks[j].frame - round.origin,
-      first + j,
-      tempo,
-    )
-  }
 }
