@@ -1,4 +1,5 @@
-import ./practice { Bars, Plan, Tempos }
+import ./drawn as generated { DrawnRoutine }
+import ./practice { Bars, CountIn, Plan, Tempos }
 import ./routine { Routine }
 import ./strikes { Kind, Transfer, can_transfer }
 
@@ -180,4 +181,22 @@ test "a click is the same on both sides, and never makes the recording longer" {
 test "clicks are mixed whole, under the strikes and across blocks" {
   read = routine.parse("tempo {each(301, 317, 1000)}\nroutine\n1e&a: heel spank ball! heel-drop x4")
   expect is_mixed_plainly(Recording.of(Track.of(read, Plan { count_in: 2, clicks: true })))
+}
+
+test "a second round at one tempo is the first again, a bar later" (
+  drawn: DrawnRoutine,
+  count_in: CountIn?,
+) {
+  written = drawn.written() else return
+  read = routine.parse(written.text)
+  plan = Plan { count_in, clicks: true }
+  once = Recording.of(Track.of(read, plan))
+  twice = Recording.of(Track.of(read, Plan { ..plan, tempos: Tempos { list: [120, 120] } }))
+  start =
+    min(written.score.notes[0].tick.floor_div(generated.ticks_per_beat), 1 - (count_in else 0))
+  gap = (written.score.beats + 1 - start + 8) * 22_050
+  expect twice.hits == once.hits + once.hits.map(hit => Hit { ..hit, frame: hit.frame + gap })
+  expect twice.clicks
+    == once.clicks + once.clicks.map(click => Click { ..click, frame: click.frame + gap })
+  expect twice.frames == once.frames + gap
 }
