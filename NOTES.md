@@ -40,4 +40,4 @@ None.
 - Without `--bars`, a pass is just the routine's counts, even if they end partway through a bar. The click follows the routine's own counts, so it's high as each pass begins.
 - The count-in is numbered back from the first pass, and is high wherever that gives a count 1.
 - `--alternate` does nothing to a single pass, and `--count-in` and `--click` change only the WAV.
-- In the picture, a pickup has its own bar's row, above the pass that it leads into.
+- In the picture, a pickup has its own bar's row, above the pass that it leads into. Passes and their pickups are labeled only if there are several.

@@ -6,6 +6,7 @@ Turns a written tap routine into sound, with each foot on its own side. It follo
     tmp/main examples/shim-sham.tap --wav /tmp/shim-sham.wav --svg /tmp/shim-sham.svg
     tmp/main examples/waltz-clog.tap --tempo 70 --mirror
     tmp/main examples/mistakes.tap
+    tmp/main examples/shim-sham.tap --bars 2 --loop 4 --alternate --count-in 4 --tempo 80,100,120 --wav /tmp/drill.wav
 
 It prints the count sheet, once any files have been saved. `--wav` saves the sound, and `--svg` saves the sheet as a picture. `--tempo` replaces the routine's tempo, and `--mirror` puts the whole routine on the other side.
 
@@ -57,6 +58,27 @@ A line can't count back: it's refused if its first number is lower than the last
 
 **Repeats** end a line, as in `mirror basic x2` or `&1: flap x4`. A line of steps moves on by the counts that it numbers, and its feet are inferred again each time.
 
+## Practice tracks
+
+These options work alone or together, after any `--mirror`.
+
+| Option | What it does |
+|-|-|
+| `--bars 3-4`, `--bars 3` | takes those bars whole, even if the routine ends partway through the last |
+| `--loop N` | dances the bars, or else the routine's counts, 1 to 100 times without a break |
+| `--alternate` | mirrors every second pass |
+| `--count-in N` | clicks on the 1 to 16 counts before the first pass, under any pickup |
+| `--click` | clicks on every count of the passes, higher on a bar's count 1 |
+| `--tempo 80,100,120` | gives each of up to 20 tempos a round: the count-in, then every pass |
+
+**Bars.** A strike goes with the bar that it falls in, except for pickups. Syllables that lead into a number go with that number, and what comes before a phrase's or the routine's count 1 goes with that count 1. A step is never cut, and goes with its last strike.
+
+**Passes.** Each pass's pickup falls in the end of the pass before, and feet aren't inferred again. Strikes are judged as if you danced the whole routine, with the passes in place of the bars. So weight carries in, and from pass to pass, and a final hop can be landed by what follows. Only the passes are shown, heard and counted.
+
+**Rounds.** A round begins on the earliest of its first click, its pickup's beat and its first count. Each but the last is followed by one empty bar at its own tempo, while you return to your starting weight. Both sheets show one round, with the routine's own bars and counts.
+
+It exits with 2, and prints and saves nothing, for bars that run backwards, aren't in the routine or have no strike, and for a loop whose next pass wouldn't start after the last strike, both as written and as swung. A round has at most a million strikes and a million counts.
+
 ## What's proved, and what's only tested
 
 **Weight.** Proved for every list of strikes:
@@ -76,19 +98,29 @@ That one foot doesn't make two sounds at once is checked on every run. It's prov
 
 These are only tested: reading the notation (including `mirror`, `x4` and step definitions), that a count's strikes are always in one run, which other lines are refused and with what message, that the rest are accepted, and which foot counts as the last one down when the weight is on both or neither. Besides examples, generated routines with pickups, repeats, mirrors and phrases within phrases are compared with a model.
 
-**Sound.** Proved for every routine that's accepted:
+**Bars and passes.** Proved:
+- Every strike of a step goes with the count of the step's last strike, or with the next count if that's on a syllable that leads into it. Nothing goes with a count before its phrase's or the routine's count 1.
+- Bars are taken whole. They're refused just when they run backwards, aren't in the routine, have no strike or make more than a million counts.
+- Every pass has just the strikes that go with those bars, on the same counts and feet, apart from mirroring. They're judged by the rules of weight above, in the whole routine with the passes in place of the bars. Danced once, they have just the marks that they have on the whole sheet.
+- The check on a loop fails just when its passes overlap, as written or as swung, or make more than a million strikes or counts. In a loop that's accepted, no strike is heard before the one that it follows.
+
+These are only tested: reading the options and passing them on, which syllables lead into a number, the starting weight, and the messages.
+
+**Sound.** Proved for every routine and track that's accepted:
 - Swing puts the "&" at just the ratio given, and the "e" and "a" halfway to it and from it. Finer halves keep their place in proportion. Beats, triplets, fifths, sixths and all other fractions don't move.
-- Every strike that can be danced is scheduled once, including `hop!`, and only a plain `hop` and the impossible strikes are left out. Each is scheduled on the audio frame nearest to its exact swung time, however late in the routine it comes.
-- On every frame, the mix's left side is the sum of the left foot's sounds that are ringing then, and its right side is the sum of the right foot's. No sound is cut short, by another or by the end of the recording.
+- Every strike that can be danced is scheduled once in each pass of each round, including `hop!`, and only a plain `hop` and the impossible strikes are left out. Each is scheduled on the audio frame nearest to its exact swung time, however late in the round it comes.
+- Each count of the count-in has one click, on its nearest frame, and so does each count of the passes with `--click`. There are no others.
+- Each round after the first is timed from the frame nearest to the end of the empty bar before it.
+- On every frame, the mix's left side is the sum of the left foot's sounds that are ringing then, and its right side is the sum of the right foot's. Any click is added to both. No sound or click is cut short, by another or by the end of the recording.
 - Each frame is encoded with its left sample first, and silence stays silent.
 
-These are only tested: the beat that the recording starts on, the sounds themselves, how loud levels are limited, the WAV's header, and that the encoded frames reach the file. One test checks every strike of a ten-minute recording against exact fractions. That swing keeps the strikes in their written order is checked on every run.
+These are only tested: the beat that a round starts on, which clicks are high, the sounds themselves, how loud levels are limited, the WAV's header, and that the encoded frames reach the file. One test checks every strike of a ten-minute recording against exact fractions, and another checks every strike and click of some practice tracks. That swing keeps the strikes in their written order is checked on every run.
 
 **The sheets.** Proved:
-- The sound and both sheets each start from the judgment of every strike in the routine that they're given.
+- The sound and both sheets each start from the judgment of every strike in the passes. Without `--bars` or `--loop`, that's every strike in the routine that they're given.
 - The printed sheet's table has one row for each strike, with its foot, and with a mark just if it's impossible. The verdict says that every strike can be danced just when that's so.
 - The picture's symbol for a strike is given the style for impossible ones just if it's impossible.
 
-These are only tested, by reading both sheets back for generated routines: turning the table into text, the bars and counts, the number of impossible strikes, that each symbol is drawn once and in the right place, and the picture's crosses and notes. The exit code, the phrase and step names, and the weight's column and shading are only tested by examples.
+These are only tested, by reading both sheets back for generated routines and tracks: turning the table into text, the passes, bars and counts, the number of impossible strikes, that each symbol is drawn once and in the right place, and the picture's crosses and notes. The exit code, the headings, the phrase and step names, the pickups' labels, and the weight's column and shading are only tested by examples.
 
 **Your routine's file.** Before each output is saved, the system is asked whether it's the routine's file, so this rule is checked on every run. It's proved that nothing is saved unless the answer was no, and that the program changes files in no other way. That links to the routine are recognized is only tested.
