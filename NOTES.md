@@ -1,7 +1,7 @@
 # Notes
 
 ## Open questions
-None.
+- **What should `--nonstop` do when the rounds wouldn't all have the same impossible strikes?** With no empty bar, I can't return to my starting weight, so a strike that's fine in the first round can be impossible in the second, or the other way about. The sheets show one round, so they couldn't then keep rules 1, 2 and 9. For now such a run is refused, and the message names the round and the strike. The other way would be to save it, with marks that say which rounds they're for.
 
 ## Rules that must always hold
 1. A foot that bears all my weight never brushes, unless a hop or a transfer has freed it.
@@ -14,6 +14,8 @@ None.
 8. Every pass has just the strikes of my bars, on the same counts and feet, apart from mirroring. Danced once, they have just the marks that they have on the whole sheet.
 9. Across every join, weight is judged as strictly as in a routine, and every strike and click is on its exact time.
 10. With no practice options, and at one tempo, I get the whole routine once, with nothing added to its sheet, picture or sound.
+11. Through every change of tempo with `--nonstop`, the counts follow one another with none added or lost.
+12. Without `--nonstop`, or at one tempo, nothing of it shows in my sheet, picture or sound.
 
 ## Other rules
 - A phrase keeps its side. Its feet are inferred once, with the right foot free at its start, and only `mirror` changes them.
@@ -41,3 +43,6 @@ None.
 - The count-in is numbered back from the first pass, and is high wherever that gives a count 1.
 - `--alternate` does nothing to a single pass, and `--count-in` and `--click` change only the WAV.
 - In the picture, a pickup has its own bar's row, above the pass that it leads into. Passes and their pickups are labeled only if there are several.
+- With `--nonstop`, a pickup that's longer than a round reaches back through more than one, and each of its strikes keeps the tempo of the count that it falls in.
+- With `--nonstop`, every round begins with an unmirrored pass, even after an odd number of passes with `--alternate`.
+- With `--nonstop`, the sheets are those of the first tempo alone, apart from the line with the tempos. A later round may start on another weight than they show, so long as it has the same marks.
