@@ -21,10 +21,11 @@ pub type Recording { hits: List<Hit>, clicks: List<Click> = [], frames: wav.Fram
 
 pub data TooLong {}
 
-// One time through the track, at one tempo. It's timed from the frame `origin`.
-data Round { origin: Int, timing: Timing }
+// One time through the track, at one tempo. It's timed from its beat `start`, which is on the frame
+// `origin`.
+data Round { start: Int, origin: Int, timing: Timing }
 
-fn Round.beat_frame(self, beats: Int) -> Int { @origin + @timing.beat_frame(beats) }
+fn Round.beat_frame(self, beat: Int) -> Int { @origin + @timing.beat_frame(beat - @start) }
 
 fn is_heard(judged: Judged) -> Bool {
   claim if judged.fault is not none { not result }
@@ -38,8 +39,9 @@ fn is_heard(judged: Judged) -> Bool {
   judged.fault is none and not judged.strike.move.is_takeoff()
 }
 
-fn schedule(dance: [Judged], round: Round, start: Int) -> List<Hit> {
+fn schedule(dance: [Judged], round: Round) -> List<Hit> {
   spec timing = round.timing
+  spec start = round.start
 
   // There's one hit for each strike that's heard, on its own foot and its nearest frame.
   spec heard = dance.filter(judged => is_heard(judged))
@@ -73,12 +75,12 @@ fn schedule(dance: [Judged], round: Round, start: Int) -> List<Hit> {
 
   dance.filter(judged => is_heard(judged)).map(judged => {
     strike = judged.strike
-    frame = round.origin + round.timing.frame(strike.count, start)
+    frame = round.origin + round.timing.frame(strike.count, round.start)
     Hit { frame, foot: strike.foot, move: strike.move }
   })
 }
 
-fn schedule_clicks(track: Track, round: Round, start: Int) -> List<Click> {
+fn schedule_clicks(track: Track, round: Round) -> List<Click> {
   // There's one click for each count of the count-in, and of the passes if that was asked for. Each
   // is on its nearest frame.
   spec count_in = track.plan.count_in else 0
@@ -87,7 +89,7 @@ fn schedule_clicks(track: Track, round: Round, start: Int) -> List<Click> {
   claim every i in 0..result.size {
     beat = track.section.first - count_in + i
     result[i].is_high == track.is_count_one(beat)
-      and is_on_beat(result[i].frame - round.origin, beat - start, round.timing.tempo)
+      and is_on_beat(result[i].frame - round.origin, beat - round.start, round.timing.tempo)
   }
 
   claim every click in result { click.frame >= round.origin }
@@ -95,16 +97,17 @@ fn schedule_clicks(track: Track, round: Round, start: Int) -> List<Click> {
   clicked = track.clicked()
   List.filled_by(clicked.beats, at => {
     beat = clicked.first + at
-    Click { frame: round.beat_frame(beat - start), is_high: track.is_count_one(beat) }
+    Click { frame: round.beat_frame(beat), is_high: track.is_count_one(beat) }
   })
 }
 
-// Each round begins on the beat `start`, and is followed by an empty bar at its own tempo.
-fn rounds_of(track: Track, start: Int) -> List<Round> {
+// Each round is followed by an empty bar at its own tempo.
+fn rounds_of(track: Track) -> List<Round> {
   spec tempos = track.tempos().list
   claim result.size == tempos.size and result[0].origin == 0
   claim every i in 0..tempos.size {
     result[i].timing == Timing { tempo: tempos[i], swing: track.routine.timing.swing }
+      and result[i].start == track.round_start()
   }
 
   claim every i in 1..tempos.size {
@@ -113,17 +116,18 @@ fn rounds_of(track: Track, start: Int) -> List<Round> {
       track.section.first
         + track.plan.passes * track.section.beats
         + track.routine.bar_size
-        - start,
+        - result[i - 1].start,
       tempos[i - 1],
     )
   }
 
-  beats = track.all_passes().end() - start + track.routine.bar_size
+  next_start = track.all_passes().end() + track.routine.bar_size
   var rounds = List<Round>(), origin = 0
   for tempo in track.tempos().list {
     timing = Timing { ..track.routine.timing, tempo }
-    rounds.push(Round { origin, timing })
-    origin += timing.beat_frame(beats)
+    round = Round { start: track.round_start(), origin, timing }
+    rounds.push(round)
+    origin = round.beat_frame(next_start)
   }
 
   rounds
@@ -136,37 +140,36 @@ pub fn Recording.of(track: Track) -> Recording {
   require every judged in track.dance { judged.strike.count.beat < track.all_passes().end() }
 
   // It holds every round's whole schedule, and is long enough for every count and every sound.
-  spec first = track.round_start()
-  spec all_rounds = rounds_of(track, first)
+  spec all_rounds = rounds_of(track)
   claim if succeeds {
-    result.hits == hits_of(track.dance, all_rounds, first)
-      and result.frames
-        >= all_rounds[all_rounds.size - 1].beat_frame(track.all_passes().end() - first)
+    result.hits == hits_of(track.dance, all_rounds)
+      and result.frames >= all_rounds[all_rounds.size - 1].beat_frame(track.all_passes().end())
       and every hit in result.hits { hit.frame + sounds.length <= result.frames }
   }
 
   claim if succeeds {
-    result.clicks == clicks_of(track, all_rounds, first)
+    result.clicks == clicks_of(track, all_rounds)
       and every click in result.clicks { click.frame + sounds.click_length <= result.frames }
   }
 
-  start = track.round_start()
-  rounds = rounds_of(track, start)
-  beats = track.all_passes().end() - start
-  var frames = fitted(rounds[rounds.size - 1].beat_frame(beats))
+  rounds = rounds_of(track)
+  end = track.all_passes().end()
+  var frames = fitted(rounds[rounds.size - 1].beat_frame(end))
   var hits = List<Hit>(), clicks = List<Click>()
 
   // No round's sounds start after its last count, and the next round begins later than that.
   spec var done = 0
   for at, round in rounds {
-    invariant hits == hits_of(track.dance, rounds[..at], start) and is_in_order(hits)
-    invariant clicks == clicks_of(track, rounds[..at], start) and are_in_order(clicks)
+    invariant hits == hits_of(track.dance, rounds[..at]) and is_in_order(hits)
+    invariant clicks == clicks_of(track, rounds[..at]) and are_in_order(clicks)
     invariant every hit in hits { hit.frame <= done }
     invariant every click in clicks { click.frame + sounds.click_length <= done }
     invariant done <= if at < rounds.size { rounds[at].origin } else { frames }
 
-    next_hits = schedule(track.dance, round, start)
-    next_clicks = schedule_clicks(track, round, start)
+    next_hits = schedule(track.dance, round)
+    next_clicks = schedule_clicks(track, round)
+    spec start = round.start
+    spec beats = end - start
     spec length = round.timing.beat_frame(beats)
     proof hits_end_in_time(next_hits, track.dance, round, start, beats, length)
     proof clicks_end_in_time(next_clicks, round, track.clicked().first - start, beats, length)
@@ -293,14 +296,14 @@ pub fn Recording.write<E>(self, add: fn([u8]) fails E) {
 
 // The rest of this file says what the mix should be, without blocks, and why the hits are in order.
 
-spec fn hits_of(dance: [Judged], rounds: [Round], start: Int) -> [Hit] {
+spec fn hits_of(dance: [Judged], rounds: [Round]) -> [Hit] {
   last = rounds.last() else return []
-  hits_of(dance, rounds[..rounds.size - 1], start) + schedule(dance, last, start)
+  hits_of(dance, rounds[..rounds.size - 1]) + schedule(dance, last)
 }
 
-spec fn clicks_of(track: Track, rounds: [Round], start: Int) -> [Click] {
+spec fn clicks_of(track: Track, rounds: [Round]) -> [Click] {
   last = rounds.last() else return []
-  clicks_of(track, rounds[..rounds.size - 1], start) + schedule_clicks(track, last, start)
+  clicks_of(track, rounds[..rounds.size - 1]) + schedule_clicks(track, last)
 }
 
 spec fn are_in_order(clicks: [Click]) -> Bool {
