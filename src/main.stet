@@ -25,6 +25,7 @@ data Options {
   alternate: Bool,  // mirror every second pass
   count_in: CountIn?,  // click on this many counts before the first pass
   click: Bool,  // click on every count
+  nonstop: Bool,  // run each tempo's round straight into the next
 }
 
 Options is cli.Cli {
@@ -69,7 +70,8 @@ fn save(input: Path, output: Path, fill: fn(fn([u8]) fails io.Error) fails io.Er
 }
 
 fn too_long(track: Track) -> Str {
-  if track.tempos().list.size == 1 and Plan { ..track.plan, tempos: none } == Plan {} {
+  if track.tempos().list.size == 1
+      and Plan { ..track.plan, tempos: none, nonstop: false } == Plan {} {
     "at this tempo, the routine is too long for a WAV file"
   } else {
     "the track is too long for a WAV file, so change --tempo, --loop or --bars"
@@ -97,6 +99,7 @@ fn run(options: Options) -> Int {
     tempos: options.tempo,
     count_in: options.count_in,
     clicks: options.click,
+    nonstop: options.nonstop,
   }
 
   track = Track.of(loaded, plan) catch e { fail Failure.bad_input(e.message) }

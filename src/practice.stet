@@ -52,7 +52,13 @@ pub data Plan {
   tempos: Tempos? = none,
   count_in: CountIn? = none,
   clicks: Bool = false,
+  nonstop: Bool = false,
 }
+
+fn Plan.rounds(self) -> Int { @tempos?.list.size else 1 }
+
+// Whether there are several rounds, and each runs straight into the next.
+pub fn Plan.joins_rounds(self) -> Bool { @nonstop and @rounds() > 1 }
 
 // Passes are numbered from 0 here, and from 1 on the sheets.
 pub fn Plan.mirrors(self, pass: Int) -> Bool { @alternates and pass % 2 == 1 }
@@ -123,8 +129,27 @@ fn section_of(routine: Routine, chosen: Bars?) -> Section {
   section
 }
 
-fn later(count: Count, beats: Size) -> Count {
+pub fn later(count: Count, beats: Size) -> Count {
   count.later_by(beats) else panic("a round's counts are limited")
+}
+
+// Checks that what runs from `first` to `last` can begin again `beats` later.
+fn check_join(first: Count, last: Count, beats: Size, swing: Swing, option: Str, what: Str) {
+  claim succeeds
+    == (can_repeat(first, last, beats, Swing {}) and can_repeat(first, last, beats, swing))
+
+  next = later(first, beats)
+  if not last.is_before(next) {
+    fail Refusal {
+      message: "{option} would start the next {what} on {next.spelling()}, but there's already a strike on {last.spelling()}",
+    }
+  }
+
+  if not swing.is_heard_before(last, next) {
+    fail Refusal {
+      message: "{option} would start the next {what} on '{next.syllable()}', which with this swing no longer comes after '{last.syllable()}'",
+    }
+  }
 }
 
 fn check_loop(chosen: [Strike], beats: Size, passes: Passes, swing: Swing) {
@@ -145,19 +170,7 @@ fn check_loop(chosen: [Strike], beats: Size, passes: Passes, swing: Swing) {
     fail Refusal { message: "--loop {passes} makes more than {max_strikes.with_commas()} strikes" }
   }
 
-  last = chosen[chosen.size - 1].count
-  next = later(chosen[0].count, beats)
-  if not last.is_before(next) {
-    fail Refusal {
-      message: "--loop would start the next pass on {next.spelling()}, but there's already a strike on {last.spelling()}",
-    }
-  }
-
-  if not swing.is_heard_before(last, next) {
-    fail Refusal {
-      message: "--loop would start the next pass on '{next.syllable()}', which with this swing no longer comes after '{last.syllable()}'",
-    }
-  }
+  check_join(chosen[0].count, chosen[chosen.size - 1].count, beats, swing, "--loop", "pass")
 }
 
 // What's before the section is danced along with the first pass, and what's after it with the last.
@@ -257,6 +270,13 @@ pub fn Track.of(take routine: Routine, plan: Plan = Plan {}) -> Track {
   spec whole = dance
   shown = section.times(plan.passes)
   from = dance.find_where(judged => shown.has(judged.strike)) else panic("there's a strike")
+  if plan.joins_rounds() {
+    to = dance.find_last_where(judged => shown.has(judged.strike)) else panic("there's a strike")
+    first = dance[from].strike.count
+    last = dance[to].strike.count
+    check_join(first, last, shown.beats, routine.timing.swing, "--nonstop", "round")
+  }
+
   starting_weight = if from == 0 { Weight.both } else { dance[from - 1].weight_after }
   dance.retain(judged => shown.has(judged.strike))
   prove dance == whole.filter(judged => is_within(judged.strike, section, plan.passes))
@@ -271,9 +291,12 @@ pub fn Track.of(take routine: Routine, plan: Plan = Plan {}) -> Track {
 // Returns the first count, or the beat that a pickup starts in.
 pub fn Track.first_beat(self) -> Int { min(@dance[0].strike.count.beat, @section.first) }
 
-// Returns the beats that are clicked: the count-in's, and then the passes' if they were asked for.
-pub fn Track.clicked(self) -> Section {
-  count_in = @plan.count_in else 0
+// Whether the round before runs straight into this one. Rounds are numbered from 0.
+fn Track.is_run_into(self, round: Int) -> Bool { @plan.nonstop and round > 0 }
+
+// Returns the beats that are clicked: any count-in's, and then the passes' if they were asked for.
+pub fn Track.clicked(self, round: Int) -> Section {
+  count_in = if @is_run_into(round) { 0 } else { @plan.count_in else 0 }
   beats = count_in + if @plan.clicks { @all_passes().beats } else { 0 }
   Section { first: @section.first - count_in, beats, is_whole: false }
 }
@@ -289,8 +312,10 @@ pub fn Track.is_count_one(self, beat: Int) -> Bool {
   number_of(own, @routine.bar_size) == 1
 }
 
-// Returns the beat that a round begins on.
-pub fn Track.round_start(self) -> Int { min(@first_beat(), @clicked().first) }
+// Returns the beat that a round begins on. One that's run into leaves its pickup to the one before.
+pub fn Track.round_start(self, round: Int) -> Int {
+  if @is_run_into(round) { @section.first } else { min(@first_beat(), @clicked(round).first) }
+}
 
 // Each tempo gets a round of all the passes.
 pub fn Track.tempos(self) -> Tempos { @plan.tempos else Tempos { list: [@routine.timing.tempo] } }
@@ -439,13 +464,12 @@ proof fn chosen_keep_order(dance: [Strike], section: Section, swing: Swing) {
 // Whether a pass's last strike is heard before the first of the next.
 spec fn is_joined(chosen: [Strike], beats: Int, swing: Swing) -> Bool {
   first = chosen.first() else return true
-  last = chosen[chosen.size - 1]
-  is_earlier(
-    last.count.beat,
-    swing.offset(last.count),
-    first.count.beat + beats,
-    swing.offset(first.count),
-  )
+  can_repeat(first.count, chosen[chosen.size - 1].count, beats, swing)
+}
+
+// Whether `last` is heard before `first` comes again, `beats` later.
+pub spec fn can_repeat(first: Count, last: Count, beats: Int, swing: Swing) -> Bool {
+  is_earlier(last.beat, swing.offset(last), first.beat + beats, swing.offset(first))
 }
 
 proof fn passes_keep_order(

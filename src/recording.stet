@@ -1,5 +1,6 @@
 // Turns a track into sound, with each foot on its own channel, and clicks on both.
-import ./practice { Track }
+import ./counts { Count }
+import ./practice { Track, later }
 import ./sounds { Sound }
 import ./strikes { Foot, Move }
 import ./timing {
@@ -27,6 +28,17 @@ data Round { start: Int, origin: Int, timing: Timing }
 
 fn Round.beat_frame(self, beat: Int) -> Int { @origin + @timing.beat_frame(beat - @start) }
 
+// Returns the frame of a count in the last of some rounds, whose passes take `beats` each time. A
+// pickup that's before its round's start falls in the round before, and is timed as part of that.
+fn frame_in(rounds: [Round], count: Count, beats: Size) -> Int {
+  round = rounds[rounds.size - 1]
+  if count.beat < round.start {
+    return frame_in(rounds[..rounds.size - 1], later(count, beats), beats)
+  }
+
+  round.origin + round.timing.frame(count, round.start)
+}
+
 fn is_heard(judged: Judged) -> Bool {
   claim if judged.fault is not none { not result }
   claim if judged.fault is none and judged.strike.move.kind != :hop { result }
@@ -39,7 +51,9 @@ fn is_heard(judged: Judged) -> Bool {
   judged.fault is none and not judged.strike.move.is_takeoff()
 }
 
-fn schedule(dance: [Judged], round: Round) -> List<Hit> {
+// Returns the hits of the last of some rounds.
+fn schedule(dance: [Judged], rounds: [Round], beats: Size) -> List<Hit> {
+  spec round = rounds[rounds.size - 1]
   spec timing = round.timing
   spec start = round.start
 
@@ -75,15 +89,14 @@ fn schedule(dance: [Judged], round: Round) -> List<Hit> {
 
   dance.filter(judged => is_heard(judged)).map(judged => {
     strike = judged.strike
-    frame = round.origin + round.timing.frame(strike.count, round.start)
-    Hit { frame, foot: strike.foot, move: strike.move }
+    Hit { frame: frame_in(rounds, strike.count, beats), foot: strike.foot, move: strike.move }
   })
 }
 
-fn schedule_clicks(track: Track, round: Round) -> List<Click> {
+fn schedule_clicks(track: Track, round: Round, at: Int) -> List<Click> {
   // There's one click for each count of the count-in, and of the passes if that was asked for. Each
   // is on its nearest frame.
-  spec count_in = track.plan.count_in else 0
+  spec count_in = if track.plan.nonstop and at > 0 { 0 } else { track.plan.count_in else 0 }
   claim result.size
     == count_in + if track.plan.clicks { track.plan.passes * track.section.beats } else { 0 }
   claim every i in 0..result.size {
@@ -94,20 +107,20 @@ fn schedule_clicks(track: Track, round: Round) -> List<Click> {
 
   claim every click in result { click.frame >= round.origin }
 
-  clicked = track.clicked()
-  List.filled_by(clicked.beats, at => {
-    beat = clicked.first + at
+  clicked = track.clicked(at)
+  List.filled_by(clicked.beats, i => {
+    beat = clicked.first + i
     Click { frame: round.beat_frame(beat), is_high: track.is_count_one(beat) }
   })
 }
 
-// Each round is followed by an empty bar at its own tempo.
+// Each round is followed by an empty bar at its own tempo, unless it runs into the next.
 fn rounds_of(track: Track) -> List<Round> {
   spec tempos = track.tempos().list
   claim result.size == tempos.size and result[0].origin == 0
   claim every i in 0..tempos.size {
     result[i].timing == Timing { tempo: tempos[i], swing: track.routine.timing.swing }
-      and result[i].start == track.round_start()
+      and result[i].start == track.round_start(i)
   }
 
   claim every i in 1..tempos.size {
@@ -115,17 +128,18 @@ fn rounds_of(track: Track) -> List<Round> {
       result[i].origin - result[i - 1].origin,
       track.section.first
         + track.plan.passes * track.section.beats
-        + track.routine.bar_size
+        + (if track.plan.nonstop { 0 } else { track.routine.bar_size })
         - result[i - 1].start,
       tempos[i - 1],
     )
   }
 
-  next_start = track.all_passes().end() + track.routine.bar_size
+  next_start = track.all_passes().end()
+    + if track.plan.nonstop { 0 } else { track.routine.bar_size }
   var rounds = List<Round>(), origin = 0
-  for tempo in track.tempos().list {
+  for at, tempo in track.tempos().list {
     timing = Timing { ..track.routine.timing, tempo }
-    round = Round { start: track.round_start(), origin, timing }
+    round = Round { start: track.round_start(at), origin, timing }
     rounds.push(round)
     origin = round.beat_frame(next_start)
   }
@@ -142,7 +156,7 @@ pub fn Recording.of(track: Track) -> Recording {
   // It holds every round's whole schedule, and is long enough for every count and every sound.
   spec all_rounds = rounds_of(track)
   claim if succeeds {
-    result.hits == hits_of(track.dance, all_rounds)
+    result.hits == hits_of(track, all_rounds)
       and result.frames >= all_rounds[all_rounds.size - 1].beat_frame(track.all_passes().end())
       and every hit in result.hits { hit.frame + sounds.length <= result.frames }
   }
@@ -160,19 +174,19 @@ pub fn Recording.of(track: Track) -> Recording {
   // No round's sounds start after its last count, and the next round begins later than that.
   spec var done = 0
   for at, round in rounds {
-    invariant hits == hits_of(track.dance, rounds[..at]) and is_in_order(hits)
+    invariant hits == hits_of(track, rounds[..at]) and is_in_order(hits)
     invariant clicks == clicks_of(track, rounds[..at]) and are_in_order(clicks)
     invariant every hit in hits { hit.frame <= done }
     invariant every click in clicks { click.frame + sounds.click_length <= done }
     invariant done <= if at < rounds.size { rounds[at].origin } else { frames }
 
-    next_hits = schedule(track.dance, round)
-    next_clicks = schedule_clicks(track, round)
+    next_hits = schedule(track.dance, rounds[..at + 1], track.all_passes().beats)
+    next_clicks = schedule_clicks(track, round, at)
     spec start = round.start
     spec beats = end - start
     spec length = round.timing.beat_frame(beats)
     proof hits_end_in_time(next_hits, track.dance, round, start, beats, length)
-    proof clicks_end_in_time(next_clicks, round, track.clicked().first - start, beats, length)
+    proof clicks_end_in_time(next_clicks, round, track.clicked(at).first - start, beats, length)
     proof if at + 1 < rounds.size {
       beats_are_apart(
         length,
@@ -296,14 +310,15 @@ pub fn Recording.write<E>(self, add: fn([u8]) fails E) {
 
 // The rest of this file says what the mix should be, without blocks, and why the hits are in order.
 
-spec fn hits_of(dance: [Judged], rounds: [Round]) -> [Hit] {
-  last = rounds.last() else return []
-  hits_of(dance, rounds[..rounds.size - 1]) + schedule(dance, last)
+spec fn hits_of(track: Track, rounds: [Round]) -> [Hit] {
+  if rounds.is_empty() { return [] }
+  hits_of(track, rounds[..rounds.size - 1])
+    + schedule(track.dance, rounds, track.all_passes().beats)
 }
 
 spec fn clicks_of(track: Track, rounds: [Round]) -> [Click] {
   last = rounds.last() else return []
-  clicks_of(track, rounds[..rounds.size - 1]) + schedule_clicks(track, last)
+  clicks_of(track, rounds[..rounds.size - 1]) + schedule_clicks(track, last, rounds.size - 1)
 }
 
 spec fn are_in_order(clicks: [Click]) -> Bool {

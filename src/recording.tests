@@ -200,3 +200,42 @@ test "a second round at one tempo is the first again, a bar later" (
     == once.clicks + once.clicks.map(click => Click { ..click, frame: click.frame + gap })
   expect twice.frames == once.frames + gap
 }
+
+fn nonstop(tempos: [timing.Tempo], plan: Plan = Plan {}) -> Plan {
+  Plan { ..plan, tempos: Tempos { list: copy tempos }, nonstop: true }
+}
+
+fn recorded(text: Str, plan: Plan) -> Recording {
+  Recording.of(Track.of(routine.parse(text), plan))
+}
+
+test "a nonstop round's pickup keeps the tempo of the round before" {
+  sham = "phrase sham\n0&1: brush spank ball!\n2 3: toe heel-drop\n4: rest"
+  drill = recorded(
+    "swing 2:1\ncounts 4\n{sham}\nroutine\nsham\nmirror sham\nsham",
+    nonstop([80, 130], Plan { bars: Bars { first: 2, last: 3 }, count_in: 4, clicks: true }),
+  )
+  expect drill.hits[10..14].map(hit => hit.frame) == [363_825, 385_875, 396_900, 417_254]
+  expect drill.hits.size == 20 and drill.frames == 559_731
+  expect drill.clicks.size == 20 and drill.clicks[12] == Click { frame: 396_900, is_high: true }
+
+  flaps = recorded("counts 4\nroutine\n&1: brush ball! x4", nonstop([120, 100]))
+  expect flaps.hits[8..11].map(hit => hit.frame) == [99_225, 110_250, 123_480]
+  expect flaps.frames == 216_090 and is_mixed_plainly(flaps)
+}
+
+test "a pickup can reach back through more than one round" {
+  drill = recorded("routine\n&0 1: R toe R toe rest", nonstop([60, 120, 30, 60]))
+
+  // The rounds' only counts begin 2, 3, 3.5 and 5.5 seconds in.
+  expect drill.hits.map(hit => F64(hit.frame) / 44_100.0)
+    == [0.5, 1.0, 1.5, 2.0, 2.5, 3.0, 3.25, 3.5]
+  expect drill.frames == 13 * 22_050
+}
+
+test "a nonstop track has one count-in, and the click carries on" {
+  text = "counts 2\nroutine\n3: toe"
+  expect clicks_in(text, nonstop([60, 120, 30], Plan { count_in: 2 })) == "0! 1"
+  expect clicks_in(text, nonstop([60, 120, 30], Plan { count_in: 1, clicks: true }))
+    == "0 1! 2 3! 4! 4.5 5! 5.5! 7.5 9.5!"
+}

@@ -15,7 +15,8 @@ pub fn subtitle(track: Track) -> Text {
   swing = track.routine.timing.swing
   feel = if swing.before == swing.after { "straight" } else { "swing {swing.before}:{swing.after}" }
   tempos = track.tempos().list.map(tempo => "{tempo}").join(", ")
-  "{track.all_passes().beats.with_noun("count")} at {tempos} a minute, {feel}"
+  nonstop = if track.plan.joins_rounds() { ", nonstop" } else { "" }
+  "{track.all_passes().beats.with_noun("count")} at {tempos} a minute, {feel}{nonstop}"
 }
 
 // Returns the line that follows the subtitle, if bars were chosen.
