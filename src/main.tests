@@ -653,6 +653,20 @@ test "nonstop rounds that would overlap are refused" with scenarios {
   })
 }
 
+test "nonstop rounds are refused if the weight would change their marks" with scenarios {
+  options = "--tempo 80,100 --nonstop"
+  with_tool(() => {
+    expect refusal_of(sham, "--bars 2 {options}")
+      == "--nonstop would make the left foot's brush (line 6) impossible in round 2: it bears all the weight"
+    expect refusal_of("counts 2\nroutine\n1: ball!\n3 4: R brush L ball!", "--bars 2 {options}")
+      == "--nonstop would make the right foot's brush (line 4) possible in round 2, though the sheet marks it"
+
+    // Each round begins with an unmirrored pass.
+    expect practice_of(sham, "--bars 2 --loop 2 --alternate {options}").exit_code == 0
+    expect refusal_of(sham, "--bars 2 --loop 3 --alternate {options}").contains("in round 2")
+  })
+}
+
 const examples = embed "../examples/"
 
 test "the examples can be danced on both sides, apart from the one with mistakes" with scenarios {

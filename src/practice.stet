@@ -4,7 +4,7 @@ import ./routine { BarSize, Routine, is_heard_in_order }
 import ./steps { max_strikes }
 import ./strikes { Strike }
 import ./timing { Swing, Tempo, is_earlier }
-import ./weight { Judged, Weight }
+import ./weight { Fault, Judged, Weight }
 
 // Bars as they were asked for. The routine may not have them.
 pub data Bars { first: Int, last: Int }
@@ -55,7 +55,7 @@ pub data Plan {
   nonstop: Bool = false,
 }
 
-fn Plan.rounds(self) -> Int { @tempos?.list.size else 1 }
+fn Plan.rounds(self) -> Passes { @tempos?.list.size else 1 }
 
 // Whether there are several rounds, and each runs straight into the next.
 pub fn Plan.joins_rounds(self) -> Bool { @nonstop and @rounds() > 1 }
@@ -175,10 +175,10 @@ fn check_loop(chosen: [Strike], beats: Size, passes: Passes, swing: Swing) {
 
 // What's before the section is danced along with the first pass, and what's after it with the last.
 // Going by each strike, and not by slices, allows for one that's between a pickup and its count.
-fn is_danced_with(strike: Strike, section: Section, plan: Plan, pass: Int) -> Bool {
-  claim result == belongs(strike, section, plan, pass)
+fn is_danced_with(strike: Strike, section: Section, passes: Passes, pass: Int) -> Bool {
+  claim result == belongs(strike, section, passes, pass)
 
-  section.has(strike) or pass == if strike.home() < section.first { 0 } else { plan.passes - 1 }
+  section.has(strike) or pass == if strike.home() < section.first { 0 } else { passes - 1 }
 }
 
 fn in_pass(strike: Strike, section: Section, plan: Plan, pass: Size) -> Strike {
@@ -201,7 +201,7 @@ fn with_passes(dance: [Strike], section: Section, plan: Plan) -> List<Strike> {
       invariant whole
         == spliced(dance, section, plan, pass) + stretch(dance[..at], section, plan, pass)
 
-      if is_danced_with(strike, section, plan, pass) {
+      if is_danced_with(strike, section, plan.passes, pass) {
         whole.push(in_pass(strike, section, plan, pass))
       }
     }
@@ -229,6 +229,51 @@ fn judge_whole(routine: Routine, section: Section, plan: Plan) -> List<Judged> {
   prove chosen == own
   check_loop(chosen, section.beats, plan.passes, routine.timing.swing)
   weight.follow(with_passes(written, section, plan))
+}
+
+// Returns the next strike after a nonstop round that could land a hop, on that round's own counts.
+// One that's past the last count that can be danced is too late for any.
+fn landing_after(whole: [Judged], shown: Section, rounds: Passes, round: Int) -> Strike? {
+  for next in round + 1..rounds {
+    Judged { strike, .. } = whole.first_where(judged => {
+      weight.is_landing(judged.strike.move) and is_danced_with(judged.strike, shown, rounds, next)
+    }) else continue
+
+    return Strike { ..strike, count: try strike.count.later_by((next - round) * shown.beats) }
+  }
+
+  none
+}
+
+fn changed_mark(strike: Strike, fault: Fault?, round: Int) -> Refusal {
+  name = "the {strike.foot.name} foot's {strike.move.spelling()} (line {strike.source.line})"
+  message = match fault {
+    some(found) => "--nonstop would make {name} impossible in round {round + 1}: {found.reason}"
+    none => "--nonstop would make {name} possible in round {round + 1}, though the sheet marks it"
+  }
+
+  Refusal { message }
+}
+
+// Nonstop rounds leave no time to return to the starting weight, so it's followed through them as
+// through passes. One round's marks stand for them all, so each has to have those of `whole`.
+// Twenty rounds can be too long to hold at once, so they're judged one at a time.
+fn check_marks(whole: [Judged], shown: Section, rounds: Passes) {
+  var carried = Weight.both
+  for round in 0..rounds {
+    danced = whole.filter(judged => is_danced_with(judged.strike, shown, rounds, round))
+    var strikes = danced.map(judged => judged.strike)
+    if landing_after(whole, shown, rounds, round) is some(landing) { strikes.push(landing) }
+    timely = weight.timely_landings(strikes)
+    for at, on_sheet in danced {
+      Judged { strike, fault, weight_after } = weight.judge(carried, on_sheet.strike, timely[at])
+      if shown.has(strike) and (fault is none) != (on_sheet.fault is none) {
+        fail changed_mark(strike, fault, round)
+      }
+
+      carried = weight_after
+    }
+  }
 }
 
 pub fn Track.of(take routine: Routine, plan: Plan = Plan {}) -> Track {
@@ -275,6 +320,7 @@ pub fn Track.of(take routine: Routine, plan: Plan = Plan {}) -> Track {
     first = dance[from].strike.count
     last = dance[to].strike.count
     check_join(first, last, shown.beats, routine.timing.swing, "--nonstop", "round")
+    check_marks(dance, shown, plan.rounds())
   }
 
   starting_weight = if from == 0 { Weight.both } else { dance[from - 1].weight_after }
@@ -379,17 +425,17 @@ spec fn repeated(chosen: [Strike], section: Section, plan: Plan, passes: Int) ->
     + chosen.map(strike => moved(strike, section, plan, passes - 1))
 }
 
-spec fn belongs(strike: Strike, section: Section, plan: Plan, pass: Int) -> Bool {
+spec fn belongs(strike: Strike, section: Section, passes: Int, pass: Int) -> Bool {
   is_within(strike, section, 1)
     or (pass == 0 and strike.home() < section.first)
-    or (pass == plan.passes - 1 and strike.home() >= section.first + section.beats)
+    or (pass == passes - 1 and strike.home() >= section.first + section.beats)
 }
 
 // A pass, with the routine's earlier strikes if it's the first, and its later ones if it's the
 // last.
 spec fn stretch(dance: [Strike], section: Section, plan: Plan, pass: Int) -> [Strike] {
   dance
-    .filter(strike => belongs(strike, section, plan, pass))
+    .filter(strike => belongs(strike, section, plan.passes, pass))
     .map(strike => moved(strike, section, plan, pass))
 }
 
@@ -412,7 +458,7 @@ proof fn stretch_shows_its_pass(dance: [Strike], section: Section, plan: Plan, p
   if dance.last() is some(last) {
     stretch_shows_its_pass(dance[..dance.size - 1], section, plan, pass)
     prove 0 <= pass * section.beats <= (plan.passes - 1) * section.beats
-    prove if belongs(last, section, plan, pass) {
+    prove if belongs(last, section, plan.passes, pass) {
       is_within(moved(last, section, plan, pass), section, plan.passes)
         == is_within(last, section, 1)
     }

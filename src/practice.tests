@@ -67,6 +67,40 @@ test "bars can be looped however long the rest of the routine is" {
   expect track_of(text, Plan { bars: Bars { first: 1, last: 5000 }, passes: 100 }).dance.size == 300
 }
 
+fn nonstop(rounds: Int, plan: Plan = Plan {}) -> Plan {
+  Plan { ..plan, tempos: Tempos { list: List.filled(rounds, 100) }, nonstop: true }
+}
+
+test "a nonstop round's last hop has to be landed by the next round" {
+  text = "counts 2\nroutine\n1 2&: ball! rest hop spank\n3: ball!"
+  expect danced(track_of(text, nonstop(3, bar(1)))) == "1R 2&R 2&L"
+  expect track_of(
+    "counts 2\nroutine\n2&: ball! hop spank\n3: ball!",
+    nonstop(2, bar(1)),
+  ) fails Refusal {
+    message: "--nonstop would make the right foot's hop (line 3) impossible in round 1: nothing lands it within a count",
+  }
+
+  // Nothing lands the last round's hop, but the first round's is landed.
+  expect track_of("routine\n1 2&: ball! rest hop spank", nonstop(2)) fails Refusal {
+    message: "--nonstop would make the right foot's hop (line 2) possible in round 1, though the sheet marks it",
+  }
+}
+
+test "only the last nonstop round has the next bar's pickup in it" {
+  // The pickup to bar 2 puts the weight on the left foot, which frees the right to brush.
+  text =
+    "counts 2\nphrase up\n&: ball!\nroutine\n1 2: R toe R stamp!\nmirror up\na: R brush\n3: rest"
+  expect danced(track_of(text, bar(1))) == "1R 2R 2aR"
+  expect track_of(text, nonstop(2, bar(1))) fails Refusal {
+    message: "--nonstop would make the right foot's brush (line 7) impossible in round 1: it bears all the weight",
+  }
+}
+
+test "nonstop rounds can together have more counts than one may" {
+  expect track_of("routine\n1 1000000: ball! ball!", nonstop(20)).dance.size == 2
+}
+
 // The rest of this file compares generated tracks with a model, which keeps time in ticks.
 
 type Few = Int where 0 <= it <= 2
@@ -102,7 +136,7 @@ fn is_in_order(early: Int, late: Int) -> Bool {
 // Returns the rows of a track, or the option that it's refused for.
 type Modeled = rows(List<Row>) | refused(Text)
 
-fn modeled(score: Score, written: [Strike], size: Int, plan: Plan) -> Modeled {
+fn modeled(score: Score, written: [Strike], size: Int, plan: Plan, rounds: Int = 1) -> Modeled {
   var from = 1, beats = score.beats
   if plan.bars is some(bars) {
     if bars.last > score.beats.ceil_div(size) { return :refused("--bars") }
@@ -110,27 +144,32 @@ fn modeled(score: Score, written: [Strike], size: Int, plan: Plan) -> Modeled {
     beats = bars.last * size + 1 - from
   }
 
-  // Each strike of the whole routine, by its pass and its place in the text.
+  // Each strike of the whole routine, by its pass and its place in the text. Nonstop rounds are
+  // just more passes.
+  passes = plan.passes * rounds
   var order = List<(Int, Int, Bool)>(), chosen = List<Note>()
   for at, note in score.notes {
     if plan.bars is none or from <= note.home < from + beats {
       chosen.push(note)
-      for pass in 0..plan.passes { order.push((pass, at, true)) }
+      for pass in 0..passes { order.push((pass, at, true)) }
     } else {
-      order.push((if note.home < from { 0 } else { plan.passes - 1 }, at, false))
+      order.push((if note.home < from { 0 } else { passes - 1 }, at, false))
     }
   }
 
   last = chosen.last() else return :refused("--bars")
-  if plan.passes > 1 and not is_in_order(last.tick, chosen[0].tick + beats * ticks_per_beat) {
-    return :refused("--loop")
+  if passes > 1 and not is_in_order(last.tick, chosen[0].tick + beats * ticks_per_beat) {
+    return :refused(if plan.passes > 1 { "--loop" } else { "--nonstop" })
   }
 
   order.sort()
   whole = order.map(((pass, at, is_shown)) => {
     var strike = written[at]
     strike.count.beat += pass * beats
-    if is_shown and plan.alternates and pass == 1 { strike.foot = strike.foot.other() }
+    if is_shown and plan.alternates and pass % plan.passes == 1 {
+      strike.foot = strike.foot.other()
+    }
+
     strike
   })
 
@@ -140,7 +179,12 @@ fn modeled(score: Score, written: [Strike], size: Int, plan: Plan) -> Modeled {
     beat = score.notes[at].tick.floor_div(ticks_per_beat)
     is_left = judged.strike.foot == :left
     if is_shown {
-      rows.push(Row { pass: pass + 1, beat, is_left, is_marked: judged.fault is not none })
+      rows.push(Row {
+        pass: pass % plan.passes + 1,
+        beat,
+        is_left,
+        is_marked: judged.fault is not none,
+      })
     }
   }
 
@@ -193,6 +237,33 @@ test "both sheets of a track match a model" (
   read = routine.parse("counts {size}\n{written.text}")
   plan = drawn_plan.plan()
   expected = modeled(written.score, read.dance.strikes, size, plan)
+  track = Track.of(read, plan) catch e {
+    expect expected == :refused(e.message.cut(' ').0)
+    return
+  }
+
+  expect expected == :rows(printed_rows(track))
+  expect expected == :rows(pictured_rows(track))
+}
+
+type Rounds = Int where 2 <= it <= 4
+
+test "a nonstop track is taken just when its sheet is true of every round" (
+  drawn_routine: DrawnRoutine,
+  size: SmallBar,
+  drawn_plan: DrawnPlan,
+  rounds: Rounds,
+) {
+  written = drawn_routine.written() else return
+  read = routine.parse("counts {size}\n{written.text}")
+  plan = nonstop(rounds, drawn_plan.plan())
+  once = modeled(written.score, read.dance.strikes, size, plan)
+  expected: Modeled = match modeled(written.score, read.dance.strikes, size, plan, rounds) {
+    :refused(option) => :refused(option)
+    :rows(all) if once is :rows(rows) and all.chunks(rows.size).all(round => round == rows) => once
+    :rows(_) => :refused("--nonstop")
+  }
+
   track = Track.of(read, plan) catch e {
     expect expected == :refused(e.message.cut(' ').0)
     return

@@ -39,7 +39,7 @@ pub fn Weight.after(self, foot: Foot, move: Move) -> Weight {
   }
 }
 
-fn is_landing(move: Move) -> Bool { move.kind.motion == :tap and move.transfer != :nothing }
+pub fn is_landing(move: Move) -> Bool { move.kind.motion == :tap and move.transfer != :nothing }
 
 // Returns, for each strike, whether a later one that could land a hop comes within a count of it.
 pub fn timely_landings(routine: [Strike]) -> List<Bool> {
