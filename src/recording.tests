@@ -1,4 +1,4 @@
-import ./drawn as generated { DrawnRoutine }
+import ./drawn as generated { DrawnRoutine, Score }
 import ./practice { Bars, CountIn, Plan, Tempos }
 import ./routine { Routine }
 import ./strikes { Kind, Transfer, can_transfer }
@@ -238,4 +238,55 @@ test "a nonstop track has one count-in, and the click carries on" {
   expect clicks_in(text, nonstop([60, 120, 30], Plan { count_in: 2 })) == "0! 1"
   expect clicks_in(text, nonstop([60, 120, 30], Plan { count_in: 1, clicks: true }))
     == "0 1! 2 3! 4! 4.5 5! 5.5! 7.5 9.5!"
+}
+
+test "the WAV's limit is for all the nonstop rounds, with no bar between them" {
+  expect recorded("routine\n202: toe", nonstop([1, 1])).frames == 404 * 60 * 44_100
+  expect recorded("routine\n203: toe", nonstop([1, 1])) fails TooLong {}
+}
+
+type SeveralTempos = List<timing.Tempo> where 2 <= it.size <= 4
+
+// The length of `part / parts` beats, to the nearest frame.
+fn frames_for(part: Int, parts: Int, tempo: Int) -> Int {
+  (2 * part * 60 * 44_100 + parts * tempo) / (2 * parts * tempo)
+}
+
+test "a nonstop track is danced to one unbroken run of counts" (
+  drawn: DrawnRoutine,
+  count_in: CountIn?,
+  tempos: SeveralTempos,
+) {
+  written = drawn.written() else return
+  read = routine.parse(written.text)
+
+  // practice.tests has a model of which tracks are refused.
+  track = Track.of(read, nonstop(tempos, Plan { count_in, clicks: true })) catch _ { return }
+  Score { notes, beats, .. } = written.score
+  start = min(notes[0].tick.floor_div(generated.ticks_per_beat), 1 - (count_in else 0))
+
+  // Each beat from `start` on: its round's first frame and tempo, and its place in that round.
+  var run = List<(Int, Int, Int)>(), origin = 0
+  for at, tempo in tempos {
+    length = if at == 0 { beats + 1 - start } else { beats }
+    for place in 0..length { run.push((origin, tempo, place)) }
+    origin += frames_for(length, 1, tempo)
+  }
+
+  var hits = List<Int>()
+  for round in 0..tempos.size {
+    for judged in track.dance.filter(judged => is_heard(judged)) {
+      (from, tempo, place) = run[judged.strike.count.beat + round * beats - start]
+      Offset { part, parts } = read.timing.swing.offset(judged.strike.count)
+      hits.push(from + frames_for(place * parts + part, parts, tempo))
+    }
+  }
+
+  if wav.Frames.of(origin + sounds.length) is none { return }
+  recording = Recording.of(track)
+  expect recording.hits.map(hit => hit.frame) == hits and hits.is_sorted()
+  expect recording.clicks.map(click => click.frame) == run[1 - (count_in else 0) - start..].map(
+    ((from, tempo, place)) => from + frames_for(place, 1, tempo)
+  )
+  expect recording.frames == max(origin, hits.last().map(last => last + sounds.length) else 0)
 }

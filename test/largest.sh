@@ -12,6 +12,10 @@ printf 'tempo 1000\nstep p = heel spank ball! heel-drop\nroutine\n1e&a: p x25000
 [ "$(head -n 1 out)" = '250,000 counts at 1000 a minute, straight' ]
 [ "$(grep -o '<circle' full.svg | wc -l)" -eq 1000000 ]
 
+# The weight is followed through twenty nonstop rounds of a million strikes.
+"$PROGRAM" full --tempo "$(seq -s , 981 1000)" --nonstop > out
+head -n 1 out | grep -q '^250,000 counts at 981, .*, 1000 a minute, straight, nonstop$'
+
 # Twenty rounds of a million clicks are refused before they're made.
 printf 'routine\n1000000: toe\n' > long
 code=0
