@@ -276,6 +276,19 @@ fn check_marks(whole: [Judged], shown: Section, rounds: Passes) {
   }
 }
 
+fn check_rounds(whole: [Judged], shown: Section, rounds: Passes, swing: Swing) {
+  spec dance = whole.filter(judged => shown.has(judged.strike))
+  claim if succeeds {
+    can_run_on(dance, shown.beats, Swing {}) and can_run_on(dance, shown.beats, swing)
+  }
+
+  first = whole.first_where(judged => shown.has(judged.strike)) else panic("there's a strike")
+  last = whole.last_where(judged => shown.has(judged.strike)) else panic("there's a strike")
+  prove dance.first() == first and dance.last() == last
+  check_join(first.strike.count, last.strike.count, shown.beats, swing, "--nonstop", "round")
+  check_marks(whole, shown, rounds)
+}
+
 pub fn Track.of(take routine: Routine, plan: Plan = Plan {}) -> Track {
   spec written = (old routine).dance.strikes
   spec swing = (old routine).timing.swing
@@ -303,6 +316,12 @@ pub fn Track.of(take routine: Routine, plan: Plan = Plan {}) -> Track {
     }
   }
 
+  // Each nonstop round starts after the last strike of the one before, as written and as swung.
+  claim if succeeds and plan.joins_rounds() {
+    beats = plan.passes * result.section.beats
+    can_run_on(result.dance, beats, Swing {}) and can_run_on(result.dance, beats, swing)
+  }
+
   section = section_of(routine, plan.bars)
   var dance = judge_whole(routine, section, plan)
   proof judging_keeps_strikes(
@@ -316,11 +335,7 @@ pub fn Track.of(take routine: Routine, plan: Plan = Plan {}) -> Track {
   shown = section.times(plan.passes)
   from = dance.find_where(judged => shown.has(judged.strike)) else panic("there's a strike")
   if plan.joins_rounds() {
-    to = dance.find_last_where(judged => shown.has(judged.strike)) else panic("there's a strike")
-    first = dance[from].strike.count
-    last = dance[to].strike.count
-    check_join(first, last, shown.beats, routine.timing.swing, "--nonstop", "round")
-    check_marks(dance, shown, plan.rounds())
+    check_rounds(dance, shown, plan.rounds(), routine.timing.swing)
   }
 
   starting_weight = if from == 0 { Weight.both } else { dance[from - 1].weight_after }
@@ -387,6 +402,12 @@ pub fn Track.own_count(self, at: Int) -> Count {
 pub spec fn Track.is_judged_in_place(self) -> Bool {
   whole = spliced(@routine.dance.strikes, @section, @plan, @plan.passes)
   @dance == weight.follow(whole).filter(judged => is_within(judged.strike, @section, @plan.passes))
+}
+
+// Whether a round's last strike is heard before the first of one that follows with no break.
+pub spec fn can_run_on(dance: [Judged], beats: Int, swing: Swing) -> Bool {
+  first = dance.first() else return true
+  can_repeat(first.strike.count, dance[dance.size - 1].strike.count, beats, swing)
 }
 
 // Whether a strike goes with one of the counts of a section that's danced some times over.
@@ -514,7 +535,7 @@ spec fn is_joined(chosen: [Strike], beats: Int, swing: Swing) -> Bool {
 }
 
 // Whether `last` is heard before `first` comes again, `beats` later.
-pub spec fn can_repeat(first: Count, last: Count, beats: Int, swing: Swing) -> Bool {
+spec fn can_repeat(first: Count, last: Count, beats: Int, swing: Swing) -> Bool {
   is_earlier(last.beat, swing.offset(last), first.beat + beats, swing.offset(first))
 }
 

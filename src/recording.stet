@@ -4,8 +4,7 @@ import ./practice { Track, later }
 import ./sounds { Sound }
 import ./strikes { Foot, Move }
 import ./timing {
-  Offset, Swing, Timing, beats_are_apart, frames_keep_order, is_nearest, is_on_beat,
-  nearest_keeps_order,
+  Offset, Swing, Timing, frames_keep_order, is_earlier, is_on_beat, nearest_frame, no_offset,
 }
 import ./wav
 import ./weight { Judged }
@@ -31,6 +30,12 @@ fn Round.beat_frame(self, beat: Int) -> Int { @origin + @timing.beat_frame(beat 
 // Returns the frame of a count in the last of some rounds, whose passes take `beats` each time. A
 // pickup that's before its round's start falls in the round before, and is timed as part of that.
 fn frame_in(rounds: [Round], count: Count, beats: Size) -> Int {
+  require not rounds.is_empty()
+  spec swing = rounds[0].timing.swing
+  claim if have_swing(rounds, swing) {
+    result == frame_of(rounds, count.beat, swing.offset(count), beats)
+  }
+
   round = rounds[rounds.size - 1]
   if count.beat < round.start {
     return frame_in(rounds[..rounds.size - 1], later(count, beats), beats)
@@ -53,38 +58,19 @@ fn is_heard(judged: Judged) -> Bool {
 
 // Returns the hits of the last of some rounds.
 fn schedule(dance: [Judged], rounds: [Round], beats: Size) -> List<Hit> {
-  spec round = rounds[rounds.size - 1]
-  spec timing = round.timing
-  spec start = round.start
+  require not rounds.is_empty()
+  spec swing = rounds[0].timing.swing
 
   // There's one hit for each strike that's heard, on its own foot and its nearest frame.
   spec heard = dance.filter(judged => is_heard(judged))
   claim result.size == heard.size
   claim every i in 0..heard.size {
     strike = heard[i].strike
-    offset = timing.swing.offset(strike.count)
     result[i].foot == strike.foot
       and result[i].move == strike.move
-      and is_nearest(
-        result[i].frame - round.origin,
-        strike.count.beat - start,
-        offset,
-        timing.tempo,
-      )
-  }
-
-  claim if keeps_order(dance, timing.swing) { is_in_order(result) }
-  claim every hit in result { hit.frame >= round.origin }
-
-  proof if keeps_order(dance, timing.swing) { heard_in_order(dance, timing.swing) }
-  prove every i in 0..heard.size {
-    every j in i..heard.size {
-      if keeps_order(dance, timing.swing) and -100 <= start <= heard[i].strike.count.beat {
-        timing.frame(heard[i].strike.count, start) <= timing.frame(heard[j].strike.count, start)
+      and if have_swing(rounds, swing) {
+        result[i].frame == frame_of(rounds, strike.count.beat, swing.offset(strike.count), beats)
       }
-    }
-  } by {
-    frames_keep_order(timing, heard[i].strike.count, heard[j].strike.count, start)
   }
 
   dance.filter(judged => is_heard(judged)).map(judged => {
@@ -120,7 +106,8 @@ fn rounds_of(track: Track) -> List<Round> {
   claim result.size == tempos.size and result[0].origin == 0
   claim every i in 0..tempos.size {
     result[i].timing == Timing { tempo: tempos[i], swing: track.routine.timing.swing }
-      and result[i].start == track.round_start(i)
+      and result[i].start
+        == if track.plan.nonstop and i > 0 { track.section.first } else { track.round_start(0) }
   }
 
   claim every i in 1..tempos.size {
@@ -134,14 +121,22 @@ fn rounds_of(track: Track) -> List<Round> {
     )
   }
 
-  next_start = track.all_passes().end()
-    + if track.plan.nonstop { 0 } else { track.routine.bar_size }
+  claim are_laid_out(result, track.all_passes().end(), track.all_passes().beats)
+
+  end = track.all_passes().end()
+  gap = if track.plan.nonstop { 0 } else { track.routine.bar_size }
   var rounds = List<Round>(), origin = 0
   for at, tempo in track.tempos().list {
+    invariant origin >= 0 and are_laid_out(rounds, end, track.all_passes().beats)
+    invariant if rounds.last() is some(last) { end_of(last, end) <= origin }
+
     timing = Timing { ..track.routine.timing, tempo }
     round = Round { start: track.round_start(at), origin, timing }
     rounds.push(round)
-    origin = round.beat_frame(next_start)
+    origin = round.beat_frame(end + gap)
+    proof if gap > 0 {
+      frames_keep_order(end - round.start, no_offset, end + gap - round.start, no_offset, tempo)
+    }
   }
 
   rounds
@@ -151,6 +146,13 @@ fn rounds_of(track: Track) -> List<Round> {
 // looped, or longer if a sound is still ringing then.
 pub fn Recording.of(track: Track) -> Recording {
   proved require keeps_order(track.dance, track.routine.timing.swing)
+  proved require not track.plan.joins_rounds()
+    or practice.can_run_on(
+      track.dance,
+      track.plan.passes * track.section.beats,
+      track.routine.timing.swing,
+    )
+  require not track.dance.is_empty()
   require every judged in track.dance { judged.strike.count.beat < track.all_passes().end() }
 
   // It holds every round's whole schedule, and is long enough for every count and every sound.
@@ -171,33 +173,60 @@ pub fn Recording.of(track: Track) -> Recording {
   var frames = fitted(rounds[rounds.size - 1].beat_frame(end))
   var hits = List<Hit>(), clicks = List<Click>()
 
-  // No round's sounds start after its last count, and the next round begins later than that.
+  // No round's sounds start after its last count, and the next round begins no sooner than that.
+  spec swing = track.routine.timing.swing
+  spec beats = track.all_passes().beats
+  spec first_count = track.dance[0].strike.count
+  spec last_count = track.dance[track.dance.size - 1].strike.count
   spec var done = 0
   for at, round in rounds {
     invariant hits == hits_of(track, rounds[..at]) and is_in_order(hits)
     invariant clicks == clicks_of(track, rounds[..at]) and are_in_order(clicks)
-    invariant every hit in hits { hit.frame <= done }
+    invariant every hit in hits {
+      at > 0
+        and hit.frame <= strike_frame(track.dance[track.dance.size - 1], rounds[..at], swing, beats)
+    }
+
     invariant every click in clicks { click.frame + sounds.click_length <= done }
     invariant done <= if at < rounds.size { rounds[at].origin } else { frames }
 
     next_hits = schedule(track.dance, rounds[..at + 1], track.all_passes().beats)
     next_clicks = schedule_clicks(track, round, at)
-    spec start = round.start
-    spec beats = end - start
-    spec length = round.timing.beat_frame(beats)
-    proof hits_end_in_time(next_hits, track.dance, round, start, beats, length)
-    proof clicks_end_in_time(next_clicks, round, track.clicked(at).first - start, beats, length)
-    proof if at + 1 < rounds.size {
-      beats_are_apart(
-        length,
+    proof hits_are_in_order(next_hits, track.dance, rounds[..at + 1], swing, end, beats)
+    proof if at > 0 {
+      prove rounds[..at + 1][..at] == rounds[..at]
+      rounds_keep_order(
+        rounds[..at + 1],
+        first_count.beat,
+        swing.offset(first_count),
+        last_count.beat,
+        swing.offset(last_count),
+        end,
         beats,
-        rounds[at + 1].origin - round.origin,
-        beats + track.routine.bar_size,
-        round.timing.tempo,
       )
     }
 
-    spec done = round.origin + length
+    proof clicks_end_in_time(
+      next_clicks,
+      round,
+      track.clicked(at).first - round.start,
+      end - round.start,
+      end_of(round, end) - round.origin,
+    )
+    spec done = end_of(round, end)
+    spec earliest = strike_frame(track.dance[0], rounds[..at + 1], swing, beats)
+    spec latest = strike_frame(track.dance[track.dance.size - 1], rounds[..at + 1], swing, beats)
+    proof strikes_keep_order(
+      track.dance,
+      rounds[..at + 1],
+      swing,
+      end,
+      beats,
+      0,
+      track.dance.size - 1,
+    )
+    prove every hit in hits { hit.frame <= earliest }
+    prove every hit in next_hits { earliest <= hit.frame <= latest }
     hits.append(next_hits)
     clicks.append(next_clicks)
   }
@@ -310,6 +339,47 @@ pub fn Recording.write<E>(self, add: fn([u8]) fails E) {
 
 // The rest of this file says what the mix should be, without blocks, and why the hits are in order.
 
+spec fn have_swing(rounds: [Round], swing: Swing) -> Bool {
+  every round in rounds { round.timing.swing == swing }
+}
+
+// The frame of a moment in the last of some rounds. The beats before a round's start are the last
+// ones of the round before, and have its tempo.
+spec fn frame_of(rounds: [Round], beat: Int, offset: Offset, beats: Int) -> Int {
+  round = rounds.last() else return 0
+  if beat < round.start {
+    return frame_of(rounds[..rounds.size - 1], beat + beats, offset, beats)
+  }
+
+  round.origin + nearest_frame(beat - round.start, offset, round.timing.tempo)
+}
+
+// Returns how many frames there are from a count of a nonstop round to the next count that's
+// danced, which may be the next round's first.
+spec fn count_length(rounds: [Round], at: Int, beat: Int, first: Int, beats: Int) -> Int {
+  if not (0 <= at < rounds.size) { return 0 }
+  next = if beat + 1 == first + beats and at + 1 < rounds.size {
+    frame_of(rounds[..at + 2], first, no_offset, beats)
+  } else {
+    frame_of(rounds[..at + 1], beat + 1, no_offset, beats)
+  }
+
+  next - frame_of(rounds[..at + 1], beat, no_offset, beats)
+}
+
+// The harm that a change of tempo could do is to add time or to lose it. But every count of a
+// nonstop round lasts one beat at that round's tempo, to within a frame.
+pub proof fn no_count_is_added_or_lost(track: Track, at: Int, beat: Int) {
+  spec first = track.section.first
+  spec beats = track.plan.passes * track.section.beats
+
+  require track.plan.nonstop, first <= beat < first + beats
+
+  claim if rounds_of(track) returns rounds and track.tempos().list.get(at) is some(tempo) {
+    -tempo <= count_length(rounds, at, beat, first, beats) * tempo - 60 * 44_100 <= tempo
+  }
+}
+
 spec fn hits_of(track: Track, rounds: [Round]) -> [Hit] {
   if rounds.is_empty() { return [] }
   hits_of(track, rounds[..rounds.size - 1])
@@ -399,66 +469,159 @@ spec fn keeps_order(dance: [Judged], swing: Swing) -> Bool {
   }
 }
 
-proof fn any_two_keep_order(dance: [Judged], swing: Swing, i: Int, j: Int) {
-  require keeps_order(dance, swing), 0 <= i <= j < dance.size
-  claim swing.keeps_order(dance[i].strike.count, dance[j].strike.count)
-
-  if i < j { any_two_keep_order(dance, swing, i, j - 1) }
+// The frame where a round's last count ends, which is on the beat `end`.
+spec fn end_of(round: Round, end: Int) -> Int {
+  round.origin + nearest_frame(end - round.start, no_offset, round.timing.tempo)
 }
 
-proof fn heard_in_order(dance: [Judged], swing: Swing) {
-  require keeps_order(dance, swing)
+// Whether each round starts by its first count, and no sooner than the one before it ends.
+spec fn are_laid_out(rounds: [Round], end: Int, beats: Int) -> Bool {
+  beats >= 0
+    and every round in rounds { round.origin >= 0 and round.start + beats <= end }
+    and every i in 1..rounds.size { end_of(rounds[i - 1], end) <= rounds[i].origin }
+}
 
-  spec heard = dance.filter(judged => is_heard(judged))
-  claim every i in 0..heard.size {
-    every j in i..heard.size {
-      swing.keeps_order(heard[i].strike.count, heard[j].strike.count)
+proof fn is_over_in_time(rounds: [Round], beat: Int, offset: Offset, end: Int, beats: Int) {
+  require are_laid_out(rounds, end, beats), beat < end
+  claim if rounds.last() is some(round) {
+    frame_of(rounds, beat, offset, beats) <= end_of(round, end)
+  }
+
+  if rounds.last() is some(round) {
+    if beat < round.start {
+      is_over_in_time(rounds[..rounds.size - 1], beat + beats, offset, end, beats)
+    } else {
+      frames_keep_order(
+        beat - round.start,
+        offset,
+        end - round.start,
+        no_offset,
+        round.timing.tempo,
+      )
     }
+  }
+}
+
+// A change of tempo never swaps two moments.
+proof fn moments_keep_order(
+  rounds: [Round],
+  beat: Int,
+  early: Offset,
+  later_beat: Int,
+  late: Offset,
+  end: Int,
+  beats: Int,
+) {
+  require are_laid_out(rounds, end, beats), is_earlier(beat, early, later_beat, late)
+  claim frame_of(rounds, beat, early, beats) <= frame_of(rounds, later_beat, late, beats)
+
+  prove beat <= later_beat
+
+  if rounds.last() is some(round) {
+    spec before = rounds[..rounds.size - 1]
+    if later_beat < round.start {
+      moments_keep_order(before, beat + beats, early, later_beat + beats, late, end, beats)
+    } else if beat < round.start {
+      is_over_in_time(before, beat + beats, early, end, beats)
+    } else {
+      frames_keep_order(
+        beat - round.start,
+        early,
+        later_beat - round.start,
+        late,
+        round.timing.tempo,
+      )
+    }
+  }
+}
+
+// A round's first strike isn't heard before the last strike of the round before.
+proof fn rounds_keep_order(
+  rounds: [Round],
+  first_beat: Int,
+  first: Offset,
+  last_beat: Int,
+  last: Offset,
+  end: Int,
+  beats: Int,
+) {
+  require are_laid_out(rounds, end, beats), rounds.size > 1, last_beat < end
+  require rounds[rounds.size - 1].start <= first_beat
+    or is_earlier(last_beat, last, first_beat + beats, first)
+
+  spec before = rounds[..rounds.size - 1]
+  claim frame_of(before, last_beat, last, beats) <= frame_of(rounds, first_beat, first, beats)
+
+  if first_beat < rounds[rounds.size - 1].start {
+    moments_keep_order(before, last_beat, last, first_beat + beats, first, end, beats)
+  } else {
+    is_over_in_time(before, last_beat, last, end, beats)
+  }
+}
+
+spec fn strike_frame(judged: Judged, rounds: [Round], swing: Swing, beats: Int) -> Int {
+  frame_of(rounds, judged.strike.count.beat, swing.offset(judged.strike.count), beats)
+}
+
+proof fn strikes_keep_order(
+  dance: [Judged],
+  rounds: [Round],
+  swing: Swing,
+  end: Int,
+  beats: Int,
+  i: Int,
+  j: Int,
+) {
+  require are_laid_out(rounds, end, beats), keeps_order(dance, swing), 0 <= i <= j < dance.size
+  claim strike_frame(dance[i], rounds, swing, beats) <= strike_frame(dance[j], rounds, swing, beats)
+
+  if i < j {
+    strikes_keep_order(dance, rounds, swing, end, beats, i, j - 1)
+    spec early = dance[j - 1].strike.count
+    spec late = dance[j].strike.count
+    if early != late {
+      moments_keep_order(
+        rounds,
+        early.beat,
+        swing.offset(early),
+        late.beat,
+        swing.offset(late),
+        end,
+        beats,
+      )
+    }
+  }
+}
+
+// A round's hits are in order, from its first strike's frame to its last's.
+proof fn hits_are_in_order(
+  hits: [Hit],
+  dance: [Judged],
+  rounds: [Round],
+  swing: Swing,
+  end: Int,
+  beats: Int,
+) {
+  spec heard = dance.filter(judged => is_heard(judged))
+
+  require are_laid_out(rounds, end, beats), keeps_order(dance, swing), hits.size == heard.size
+  require every i in 0..heard.size {
+    hits[i].frame == strike_frame(heard[i], rounds, swing, beats)
+  }
+
+  claim is_in_order(hits)
+  claim every hit in hits {
+    strike_frame(dance[0], rounds, swing, beats)
+      <= hit.frame
+      <= strike_frame(dance[dance.size - 1], rounds, swing, beats)
   }
 
   prove every i in 0..dance.size {
     every j in i..dance.size {
-      swing.keeps_order(dance[i].strike.count, dance[j].strike.count)
+      strike_frame(dance[i], rounds, swing, beats) <= strike_frame(dance[j], rounds, swing, beats)
     }
   } by {
-    any_two_keep_order(dance, swing, i, j)
-  }
-}
-
-// `length` is the frame of a round's last count's end, which is `beats` after the beat `start`.
-proof fn hits_end_in_time(
-  hits: [Hit],
-  dance: [Judged],
-  round: Round,
-  start: Int,
-  beats: Int,
-  length: Int,
-) {
-  spec heard = dance.filter(judged => is_heard(judged))
-  spec timing = round.timing
-
-  require is_on_beat(length, beats, timing.tempo), hits.size == heard.size
-  require every judged in dance { judged.strike.count.beat < start + beats }
-  require every i in 0..heard.size {
-    count = heard[i].strike.count
-    is_nearest(
-      hits[i].frame - round.origin,
-      count.beat - start,
-      timing.swing.offset(count),
-      timing.tempo,
-    )
-  }
-
-  claim every i in 0..hits.size { hits[i].frame <= round.origin + length } by {
-    nearest_keeps_order(
-      hits[i].frame - round.origin,
-      heard[i].strike.count.beat - start,
-      timing.swing.offset(heard[i].strike.count),
-      length,
-      beats,
-      Offset { part: 0, parts: 1 },
-      timing.tempo,
-    )
+    strikes_keep_order(dance, rounds, swing, end, beats, i, j)
   }
 }
 

@@ -96,13 +96,25 @@ pub spec fn is_nearest(frame: Int, beats: Int, offset: Offset, tempo: Int) -> Bo
 }
 
 pub spec fn is_on_beat(frame: Int, beats: Int, tempo: Int) -> Bool {
-  is_nearest(frame, beats, Offset { part: 0, parts: 1 }, tempo)
+  is_nearest(frame, beats, no_offset, tempo)
+}
+
+pub const no_offset = Offset { part: 0, parts: 1 }
+
+// A moment that's halfway between two frames goes to the later one.
+pub spec fn nearest_frame(beats: Int, offset: Offset, tempo: Tempo) -> Int {
+  claim is_nearest(result, beats, offset, tempo)
+  claim if beats >= 0 { result >= 0 }
+
+  unit = tempo * offset.parts
+  (2 * (beats * offset.parts + offset.part) * 60 * 44_100 + unit).floor_div(2 * unit)
 }
 
 // Each frame is worked out from the start and rounded once, which is why a routine can't drift.
 fn Timing.frame_after(self, beats: Int, offset: Offset) -> Int {
   require beats >= 0
   claim is_nearest(result, beats, offset, @tempo)
+  claim result == nearest_frame(beats, offset, @tempo)
 
   unit = @tempo * offset.parts
   exact = (beats * offset.parts + offset.part) * 60 * frame_rate
@@ -112,8 +124,9 @@ fn Timing.frame_after(self, beats: Int, offset: Offset) -> Int {
 // Returns the frame that's a whole number of beats into a recording.
 pub fn Timing.beat_frame(self, beats: Int) -> Int {
   claim is_on_beat(result, beats, @tempo) and result >= 0
+  claim result == nearest_frame(beats, no_offset, @tempo)
 
-  @frame_after(beats, Offset { part: 0, parts: 1 })
+  @frame_after(beats, no_offset)
 }
 
 // Returns the frame of a count, in a recording that begins on the beat `start`.
@@ -121,6 +134,7 @@ pub fn Timing.frame(self, count: Count, start: Int) -> Int {
   require -100 <= start <= count.beat
   claim result >= 0
   claim is_nearest(result, count.beat - start, @swing.offset(count), @tempo)
+  claim result == nearest_frame(count.beat - start, @swing.offset(count), @tempo)
 
   @frame_after(count.beat - start, @swing.offset(count))
 }
@@ -131,7 +145,7 @@ proof fn rounding_keeps_order(first: Int, a: Int, b: Int, second: Int, c: Int, d
   claim first <= second
 }
 
-pub proof fn nearest_keeps_order(
+proof fn nearest_keeps_order(
   first: Int,
   beats: Int,
   early: Offset,
@@ -157,21 +171,21 @@ pub proof fn nearest_keeps_order(
 }
 
 // Rounding to frames never swaps two strikes.
-pub proof fn frames_keep_order(timing: Timing, early: Count, late: Count, start: Int) {
-  require -100 <= start <= early.beat, timing.swing.keeps_order(early, late)
-  claim timing.frame(early, start) <= timing.frame(late, start)
+pub proof fn frames_keep_order(
+  beats: Int,
+  early: Offset,
+  later_beats: Int,
+  late: Offset,
+  tempo: Tempo,
+) {
+  spec first = nearest_frame(beats, early, tempo)
+  spec second = nearest_frame(later_beats, late, tempo)
 
-  if early != late {
-    nearest_keeps_order(
-      timing.frame(early, start),
-      early.beat - start,
-      timing.swing.offset(early),
-      timing.frame(late, start),
-      late.beat - start,
-      timing.swing.offset(late),
-      timing.tempo,
-    )
-  }
+  require is_earlier(beats, early, later_beats, late)
+
+  claim first <= second
+
+  nearest_keeps_order(first, beats, early, second, later_beats, late, tempo)
 }
 
 // At the fastest tempo, a beat is 2,646 frames, and rounding can take one of them.
