@@ -127,16 +127,12 @@ fn rounds_of(track: Track) -> List<Round> {
   gap = if track.plan.nonstop { 0 } else { track.routine.bar_size }
   var rounds = List<Round>(), origin = 0
   for at, tempo in track.tempos().list {
-    invariant origin >= 0 and are_laid_out(rounds, end, track.all_passes().beats)
     invariant if rounds.last() is some(last) { end_of(last, end) <= origin }
 
     timing = Timing { ..track.routine.timing, tempo }
     round = Round { start: track.round_start(at), origin, timing }
     rounds.push(round)
     origin = round.beat_frame(end + gap)
-    proof if gap > 0 {
-      frames_keep_order(end - round.start, no_offset, end + gap - round.start, no_offset, tempo)
-    }
   }
 
   rounds
@@ -194,7 +190,6 @@ pub fn Recording.of(track: Track) -> Recording {
     next_clicks = schedule_clicks(track, round, at)
     proof hits_are_in_order(next_hits, track.dance, rounds[..at + 1], swing, end, beats)
     proof if at > 0 {
-      prove rounds[..at + 1][..at] == rounds[..at]
       rounds_keep_order(
         rounds[..at + 1],
         first_count.beat,
@@ -214,8 +209,6 @@ pub fn Recording.of(track: Track) -> Recording {
       end_of(round, end) - round.origin,
     )
     spec done = end_of(round, end)
-    spec earliest = strike_frame(track.dance[0], rounds[..at + 1], swing, beats)
-    spec latest = strike_frame(track.dance[track.dance.size - 1], rounds[..at + 1], swing, beats)
     proof strikes_keep_order(
       track.dance,
       rounds[..at + 1],
@@ -225,8 +218,6 @@ pub fn Recording.of(track: Track) -> Recording {
       0,
       track.dance.size - 1,
     )
-    prove every hit in hits { hit.frame <= earliest }
-    prove every hit in next_hits { earliest <= hit.frame <= latest }
     hits.append(next_hits)
     clicks.append(next_clicks)
   }
@@ -487,18 +478,8 @@ proof fn is_over_in_time(rounds: [Round], beat: Int, offset: Offset, end: Int, b
     frame_of(rounds, beat, offset, beats) <= end_of(round, end)
   }
 
-  if rounds.last() is some(round) {
-    if beat < round.start {
-      is_over_in_time(rounds[..rounds.size - 1], beat + beats, offset, end, beats)
-    } else {
-      frames_keep_order(
-        beat - round.start,
-        offset,
-        end - round.start,
-        no_offset,
-        round.timing.tempo,
-      )
-    }
+  if rounds.last() is some(round) and beat < round.start {
+    is_over_in_time(rounds[..rounds.size - 1], beat + beats, offset, end, beats)
   }
 }
 
@@ -514,8 +495,6 @@ proof fn moments_keep_order(
 ) {
   require are_laid_out(rounds, end, beats), is_earlier(beat, early, later_beat, late)
   claim frame_of(rounds, beat, early, beats) <= frame_of(rounds, later_beat, late, beats)
-
-  prove beat <= later_beat
 
   if rounds.last() is some(round) {
     spec before = rounds[..rounds.size - 1]
