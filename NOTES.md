@@ -15,7 +15,6 @@
 9. Across every join, weight is judged as strictly as in a routine, and every strike and click is on its exact time.
 10. With no practice options, and at one tempo, I get the whole routine once, with nothing added to its sheet, picture or sound.
 11. Through every change of tempo with `--nonstop`, the counts follow one another with none added or lost.
-12. Without `--nonstop`, or at one tempo, nothing of it shows in my sheet, picture or sound.
 
 ## Other rules
 - A phrase keeps its side. Its feet are inferred once, with the right foot free at its start, and only `mirror` changes them.
@@ -45,4 +44,4 @@
 - In the picture, a pickup has its own bar's row, above the pass that it leads into. Passes and their pickups are labeled only if there are several.
 - With `--nonstop`, a pickup that's longer than a round reaches back through more than one, and each of its strikes keeps the tempo of the count that it falls in.
 - With `--nonstop`, every round begins with an unmirrored pass, even after an odd number of passes with `--alternate`.
-- With `--nonstop`, the sheets are those of the first tempo alone, apart from the line with the tempos. A later round may start on another weight than they show, so long as it has the same marks.
+- With `--nonstop`, the sheets are the same as without it, apart from the line with the tempos. A later round may start on another weight than they show, so long as it has the same marks.

@@ -70,14 +70,19 @@ These options work alone or together, after any `--mirror`.
 | `--count-in N` | clicks on the 1 to 16 counts before the first pass, under any pickup |
 | `--click` | clicks on every count of the passes, higher on a bar's count 1 |
 | `--tempo 80,100,120` | gives each of up to 20 tempos a round: the count-in, then every pass |
+| `--nonstop` | runs each of several rounds straight into the next, with no empty bar and just one count-in |
 
 **Bars.** A strike goes with the bar that it falls in, except for pickups. Syllables that lead into a number go with that number, and what comes before a phrase's or the routine's count 1 goes with that count 1. A step is never cut, and goes with its last strike.
 
 **Passes.** Each pass's pickup falls in the end of the pass before, and feet aren't inferred again. Strikes are judged as if you danced the whole routine, with the passes in place of the bars. So weight carries in, and from pass to pass, and a final hop can be landed by what follows. Only the passes are shown, heard and counted.
 
-**Rounds.** A round begins on the earliest of its first click, its pickup's beat and its first count. Each but the last is followed by one empty bar at its own tempo, while you return to your starting weight. Both sheets show one round, with the routine's own bars and counts.
+**Rounds.** A round begins on the earliest of its first click, its pickup's beat and its first count. Without `--nonstop`, each but the last is followed by one empty bar at its own tempo, while you return to your starting weight. Both sheets show one round, with the routine's own bars and counts.
 
 It exits with 2, and prints and saves nothing, for bars that run backwards, aren't in the routine or have no strike, and for a loop whose next pass wouldn't start after the last strike, both as written and as swung. A round has at most a million strikes and a million counts.
+
+**Nonstop.** The tempo changes where a round's last count ends, and the next round is timed from the frame nearest that point. Its pickup falls in the end of the round before, and keeps the tempo of the count that it falls in. The line with the tempos ends with `, nonstop`. At one tempo, the option changes nothing.
+
+A nonstop track is refused, as a loop is, if the next round wouldn't start after the last strike. It's also refused if any round would have other impossible strikes than the sheet marks, since weight carries from round to round, and the sheet shows only one. The message names the round and the strike. If your bars end on the wrong foot to begin again, try `--loop 2 --alternate`.
 
 ## What's proved, and what's only tested
 
@@ -103,18 +108,20 @@ These are only tested: reading the notation (including `mirror`, `x4` and step d
 - Bars are taken whole. They're refused just when they run backwards, aren't in the routine, have no strike or make more than a million counts.
 - Every pass has just the strikes that go with those bars, on the same counts and feet, apart from mirroring. They're judged by the rules of weight above, in the whole routine with the passes in place of the bars. Danced once, they have just the marks that they have on the whole sheet.
 - The check on a loop fails just when its passes overlap, as written or as swung, or make more than a million strikes or counts. In a loop that's accepted, no strike is heard before the one that it follows.
+- In a nonstop track that's accepted, each round starts after the last strike of the one before, as written and as swung.
 
-These are only tested: reading the options and passing them on, which syllables lead into a number, the starting weight, and the messages.
+That every nonstop round has the sheet's marks is checked on every run. That check is only tested, against a model that judges all the rounds as one routine, and so is that no other nonstop track is refused. These are only tested too: reading the options and passing them on, which syllables lead into a number, the starting weight, and the messages.
 
 **Sound.** Proved for every routine and track that's accepted:
 - Swing puts the "&" at just the ratio given, and the "e" and "a" halfway to it and from it. Finer halves keep their place in proportion. Beats, triplets, fifths, sixths and all other fractions don't move.
-- Every strike that can be danced is scheduled once in each pass of each round, including `hop!`, and only a plain `hop` and the impossible strikes are left out. Each is scheduled on the audio frame nearest to its exact swung time, however late in the round it comes.
-- Each count of the count-in has one click, on its nearest frame, and so does each count of the passes with `--click`. There are no others.
-- Each round after the first is timed from the frame nearest to the end of the empty bar before it.
+- Every strike that can be danced is scheduled once in each pass of each round, including `hop!`, and only a plain `hop` and the impossible strikes are left out. Each is scheduled on the audio frame nearest to its exact swung time, however late in the round it comes. A nonstop round's pickup is timed as part of the round that it falls in.
+- Each count of the count-in has one click, on its nearest frame, and so does each count of the passes with `--click`. With `--nonstop`, only the first round has the count-in. There are no other clicks.
+- Each round after the first is timed from the frame nearest to the end of the empty bar before it. With `--nonstop`, its first count is on the frame nearest to the end of the last count before it.
+- No count of a nonstop track is added or lost: from each count of a round to the next, even across a change of tempo, there's one beat at that round's tempo, to within a frame.
 - On every frame, the mix's left side is the sum of the left foot's sounds that are ringing then, and its right side is the sum of the right foot's. Any click is added to both. No sound or click is cut short, by another or by the end of the recording.
 - Each frame is encoded with its left sample first, and silence stays silent.
 
-These are only tested: the beat that a round starts on, which clicks are high, the sounds themselves, how loud levels are limited, the WAV's header, and that the encoded frames reach the file. One test checks every strike of a ten-minute recording against exact fractions, and another checks every strike and click of some practice tracks. That swing keeps the strikes in their written order is checked on every run.
+These are only tested: the beat that a round starts on (unless another runs into it), which clicks are high, the sounds themselves, how loud levels are limited, the WAV's header, and that the encoded frames reach the file. One test checks every strike of a ten-minute recording against exact fractions, and another checks every strike and click of some practice tracks. That swing keeps the strikes in their written order is checked on every run.
 
 **The sheets.** Proved:
 - The sound and both sheets each start from the judgment of every strike in the passes. Without `--bars` or `--loop`, that's every strike in the routine that they're given.
