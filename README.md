@@ -86,22 +86,24 @@ A nonstop track is refused, as a loop is, if the next round wouldn't start after
 
 ## What's proved, and what's only tested
 
+The proofs begin once the routine's text and the options have been read. Reading them and passing them on is only tested, as is the wording of the messages. No proof says that every good routine and track is accepted, so that's only tested too.
+
 **Weight.** Proved for every list of strikes:
 - A foot comes to bear all the weight in just three ways: by a `!`, by landing a hop with a `+`, or when the other lifts from a stance on both. From then on, its every brush, spank or scuff is found impossible, until there's a hop into the air or a transfer onto the other foot. Meanwhile, the other foot's are all allowed.
-- A strike is found impossible exactly when its foot doesn't meet the table above, or it's a plain `hop` that doesn't land in time. That means that the next toe, ball, heel or stamp that takes weight comes at most one count later, in exact fractions. So once the dancer leaves the floor, a strike that can be danced brings them down within a count.
+- A strike is found impossible exactly when its foot doesn't meet the table above, or it's a plain `hop` that doesn't land in time. To land in time, it needs a toe, ball, heel or stamp that takes weight at most one count later, as written and before any swing. So once the dancer leaves the floor, a strike that can be danced brings them down within a count.
 
 The reason that's given for each impossible strike is only tested.
 
-**Counts and feet.** Proved for every line that's accepted, once its counts and steps have been read:
+**Counts and feet.** Proved for every line that's accepted:
 - No number on the line is lower than the last count used before it, even if only a rest used that count.
 - Each sound goes on the next of its line's counts, and each repeat moves on by the counts that the line numbers. Each step is on the foot that was written, or else on the one that's inferred after all the strikes before it in that phrase or routine.
-- In the routine's own lines, a step's first strike is never found impossible because the wrong foot was inferred, even after another mistake. For a phrase, that's proved as if it were danced alone from both feet, and only up to a plain `hop` that's less than a count before its last strike. A phrase keeps its feet, so it can still be marked where it's used.
+- When the routine is danced once, no step in its own lines starts on an inferred foot that can't make the strike, even after another mistake. The same goes for a phrase that's danced alone from both feet, until any plain `hop` less than a count before its last strike. Feet aren't inferred again, so an inferred foot can still be wrong where a phrase is used, in a loop, or in a later nonstop round.
 - A phrase starts on the next unused count, in the routine or in another phrase. Each repeat follows the last, with its pickup before it and the same feet. Strikes that were already placed don't move.
 - Mirroring a phrase changes every strike's foot, and none of its counts or sounds. Mirroring it twice restores it exactly.
 
-That one foot doesn't make two sounds at once is checked on every run. It's proved that the routine and every phrase that's kept, used or not, pass this check, and that it fails just when a run of strikes on one count has two sounds by the same foot.
+That one foot doesn't make two sounds at once is checked on every run. It's proved that the routine and every phrase, used or not, have passed this check. It's proved too that the check fails just when one foot sounds twice among neighboring strikes on one count.
 
-These are only tested: reading the notation (including `mirror`, `x4` and step definitions), that a count's strikes are always in one run, which other lines are refused and with what message, that the rest are accepted, and which foot counts as the last one down when the weight is on both or neither. Besides examples, generated routines with pickups, repeats, mirrors and phrases within phrases are compared with a model.
+These are only tested: reading `mirror`, `x4` and step definitions, that strikes on one count are always neighbors, which other lines are refused, and which foot counts as the free one when the weight is on both or neither. Besides examples, generated routines with pickups, repeats, mirrors and phrases within phrases are compared with a model.
 
 **Bars and passes.** Proved:
 - Every strike of a step goes with the count of the step's last strike, or with the next count if that's on a syllable that leads into it. Nothing goes with a count before its phrase's or the routine's count 1.
@@ -110,24 +112,24 @@ These are only tested: reading the notation (including `mirror`, `x4` and step d
 - The check on a loop fails just when its passes overlap, as written or as swung, or make more than a million strikes or counts. In a loop that's accepted, no strike is heard before the one that it follows.
 - In a nonstop track that's accepted, each round starts after the last strike of the one before, as written and as swung.
 
-That every nonstop round has the sheet's marks is checked on every run. That check is only tested, against a model that judges all the rounds as one routine, and so is that no other nonstop track is refused. These are only tested too: reading the options and passing them on, which syllables lead into a number, the starting weight, and the messages.
+Nothing is proved about weight from one nonstop round into the next. On every run, the program checks that each round has just the impossible strikes that the sheet marks. That check is only tested, against a model that judges all the rounds as one routine. These are only tested too: which syllables lead into a number, and the starting weight.
 
 **Sound.** Proved for every routine and track that's accepted:
 - Swing puts the "&" at just the ratio given, and the "e" and "a" halfway to it and from it. Finer halves keep their place in proportion. Beats, triplets, fifths, sixths and all other fractions don't move.
-- Every strike that can be danced is scheduled once in each pass of each round, including `hop!`, and only a plain `hop` and the impossible strikes are left out. Each is scheduled on the audio frame nearest to its exact swung time, however late in the round it comes. A nonstop round's pickup is timed as part of the round that it falls in.
+- Every strike on the sheet is scheduled once in each round, including `hop!`. Only a plain `hop` and the marked strikes are left out. Each is scheduled on the audio frame nearest to its exact swung time, however late in the round it comes. A nonstop round's pickup is timed as part of the round that it falls in.
 - Each count of the count-in has one click, on its nearest frame, and so does each count of the passes with `--click`. With `--nonstop`, only the first round has the count-in. There are no other clicks.
 - Each round after the first is timed from the frame nearest to the end of the empty bar before it. With `--nonstop`, its first count is on the frame nearest to the end of the last count before it.
 - No count of a nonstop track is added or lost: from each count of a round to the next, even across a change of tempo, there's one beat at that round's tempo, to within a frame.
 - On every frame, the mix's left side is the sum of the left foot's sounds that are ringing then, and its right side is the sum of the right foot's. Any click is added to both. No sound or click is cut short, by another or by the end of the recording.
 - Each frame is encoded with its left sample first, and silence stays silent.
 
-These are only tested: the beat that a round starts on (unless another runs into it), which clicks are high, the sounds themselves, how loud levels are limited, the WAV's header, and that the encoded frames reach the file. One test checks every strike of a ten-minute recording against exact fractions, and another checks every strike and click of some practice tracks. That swing keeps the strikes in their written order is checked on every run.
+These are only tested: the beat that each round begins on (apart from later nonstop rounds), which clicks are high, the sounds themselves, how loud levels are limited, the WAV's header, and that the encoded frames reach the file. One test checks every strike of a ten-minute recording against exact fractions, and another checks every strike and click of some practice tracks. That swing keeps the strikes in their written order is checked on every run.
 
 **The sheets.** Proved:
-- The sound and both sheets each start from the judgment of every strike in the passes. Without `--bars` or `--loop`, that's every strike in the routine that they're given.
-- The printed sheet's table has one row for each strike, with its foot, and with a mark just if it's impossible. The verdict says that every strike can be danced just when that's so.
+- The sound and both sheets start from the same strikes and marks: those of one round's passes. Without `--bars` or `--loop`, that's the whole routine.
+- The printed sheet's table has one row for each strike, with its foot, and with a mark just if it's impossible. The verdict is "Every strike can be danced" just when none of those strikes is impossible. With `--bars`, it says nothing about the other bars.
 - The picture's symbol for a strike is given the style for impossible ones just if it's impossible.
 
 These are only tested, by reading both sheets back for generated routines and tracks: turning the table into text, the passes, bars and counts, the number of impossible strikes, that each symbol is drawn once and in the right place, and the picture's crosses and notes. The exit code, the headings, the phrase and step names, the pickups' labels, and the weight's column and shading are only tested by examples.
 
-**Your routine's file.** Before each output is saved, the system is asked whether it's the routine's file, so this rule is checked on every run. It's proved that nothing is saved unless the answer was no, and that the program changes files in no other way. That links to the routine are recognized is only tested.
+**Your routine's file.** Before each output is saved, the system is asked whether it's the routine's file, so this rule is checked on every run. It's proved that nothing is saved unless the answer was no, and that the program changes files in no other way. That links to the routine are recognized is only tested. If you pipe the routine in, the program can't tell which file it came from, and doesn't protect that file.
