@@ -667,6 +667,16 @@ test "nonstop rounds are refused if the weight would change their marks" with sc
   })
 }
 
+test "a setting in a phrase, or partway through the routine, is refused" with scenarios {
+  slow = "phrase slow\n  tempo 60\n  1 2: stamp! stamp!\nroutine\n  1 2: stamp! stamp!\n  slow\n"
+  swung = "routine\n  1&2: stamp! stamp! stamp!\n  swing 2:1\n  3&4: stamp! stamp! stamp!\n"
+  advice = "is for the whole routine, so it goes above the first 'phrase' or 'routine' line"
+  with_tool(() => {
+    expect refusal_of(slow, "") == "line 2: 'tempo' {advice}"
+    expect refusal_of(swung, "") == "line 3: 'swing' {advice}"
+  })
+}
+
 const examples = embed "../examples/"
 
 test "the examples can be danced on both sides, apart from the one with mistakes" with scenarios {
