@@ -196,6 +196,13 @@ fn Reader.read_keyword(edit self, keyword: Keyword, words: [Str]) {
 }
 
 fn Reader.read_line(edit self, text: Str, line: Int) {
+  // Once there can be counts above it, no line changes how they're timed or barred.
+  claim if succeeds and (old self).open is not none {
+    @open is not none
+      and @routine.timing == (old self).routine.timing
+      and @routine.bar_size == (old self).routine.bar_size
+  }
+
   code = text.cut('#').0
   words = code.words().list()
   [first, ..] = words else return

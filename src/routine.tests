@@ -24,6 +24,23 @@ test "settings are read, around comments, blank lines and a byte-order mark" {
   expect read.timing == Timing { tempo: 90, swing: Swing { before: 3, after: 2 } }
 }
 
+test "a title can go anywhere, and other settings just above the first phrase or routine" {
+  dance = each("routine\n&1: flap", "phrase p\n&1: flap\nphrase q\np\nroutine\nq\n2: toe")
+  whole = "# Flaps\nstep flap = brush ball!\n{dance}"
+  body = whole.lines()
+  setting = each("title Late", "tempo 60", "swing 2:1", "counts 3")
+  at = each(0..=body.size)
+  text = (body[..at] + [setting] + body[at..]).join("\n")
+  if at <= 2 or setting == "title Late" {
+    read = parse(text)
+    usual = parse("{setting}\n{whole}")
+    expect read.title == usual.title and read.timing == usual.timing
+    expect read.bar_size == usual.bar_size
+  } else {
+    expect refusal(text).starts_with("{at + 1}: '{setting.cut(' ').0}' is for the whole routine")
+  }
+}
+
 test "a title keeps a first word that touches the keyword" {
   expect parse("title#1 Waltz\nroutine\n1: toe").title == "#1 Waltz"
 }
