@@ -15,6 +15,7 @@
 9. Across every join, weight is judged as strictly as in a routine, and every strike and click is on its exact time.
 10. With no practice options, and at one tempo, I get the whole routine once, with nothing added to its sheet, picture or sound.
 11. Through every change of tempo with `--nonstop`, the counts follow one another with none added or lost.
+12. No tempo, swing or bar length ever changes counts that I wrote above it.
 
 ## Other rules
 - A phrase keeps its side. Its feet are inferred once, with the right foot free at its start, and only `mirror` changes them.

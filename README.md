@@ -35,7 +35,7 @@ routine
   &9: flap x4
 ```
 
-The four settings are optional. Without them, a routine is straight, at 120, in bars of 8. Define each step and phrase before you use it, and put `routine` last. A `#` starts a comment, except in a title.
+The four settings are optional. Without them, a routine is straight, at 120, in bars of 8. `tempo`, `swing` and `counts` are for the whole routine, and are refused after the first `phrase` or `routine` line. A `title` can go anywhere. Define each step and phrase before you use it, and put `routine` last. A `#` starts a comment, except in a title.
 
 **Steps** are made of basic strikes and earlier steps. `!` after a strike takes all the weight onto its foot, and `+` shares it between both feet. `other` gives the next strike or step to the other foot.
 

@@ -159,6 +159,12 @@ fn Reader.begin(edit self, name: Str) {
 }
 
 fn Reader.read_keyword(edit self, keyword: Keyword, words: [Str]) {
+  if keyword is :tempo | :swing | :counts and @open is not none {
+    fail mistake(
+      "'{keyword.name}' is for the whole routine, so it goes above the first 'phrase' or 'routine' line"
+    )
+  }
+
   if keyword is :title | :tempo | :swing | :counts {
     if @settings_given.has(keyword) { fail mistake("'{keyword.name}' has been set already") }
     @settings_given.add(keyword)

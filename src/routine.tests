@@ -207,6 +207,10 @@ test "each mistake names its line" {
     ("routine\n1: rest", "2: expected a 'routine' line, and steps after it"),
     ("tempo 0", "1: expected a tempo from 1 to 1000"),
     ("tempo 90\ntempo 90", "2: 'tempo' has been set already"),
+    (
+      "tempo 90\nroutine\ntempo 60",
+      "3: 'tempo' is for the whole routine, so it goes above the first 'phrase' or 'routine' line",
+    ),
     ("swing 2", "1: expected two numbers from 1 to 100, as in 'swing 2:1'"),
     ("counts 17", "1: expected a number of counts from 1 to 16"),
     ("step flap brush", "1: expected a step, as in 'step flap = brush ball!'"),
