@@ -677,6 +677,49 @@ test "a setting in a phrase, or partway through the routine, is refused" with sc
   })
 }
 
+test "a loose \"&\" before a later count is refused" with scenarios {
+  with_tool(() => {
+    expect refusal_of("routine\n  1 2: stamp! stamp!\n  & 5: brush ball!\n", "")
+      == "line 3: '&' could follow 2 or lead into 5, so join it to its number, or give it its own line"
+  })
+}
+
+test "a late title, a loose \"&\" before the next count and a hop before a rest are read"
+    with scenarios {
+  text = """
+    step flap = brush ball!
+    tempo 90
+    routine
+      title As before
+      1 2: stamp! stamp!
+      & 3: flap
+      &5: flap
+      6 & 8: stamp! flap
+      9 10: hop rest ball!
+    """
+  stdout = """
+    As before
+    10 counts at 90 a minute, straight
+
+    bar  count  phrase  step    foot  strike  weight
+      1  1              stamp!  R     stamp!  R
+         2              stamp!  L     stamp!  L
+         2&             flap    R     brush   L
+         3                      R     ball!   R
+         4&             flap    L     brush   R
+         5                      L     ball!   L
+         6              stamp!  R     stamp!  R
+         6&             flap    L     brush   R
+         8                      L     ball!   L
+      2  1              hop     L     hop     air
+         2              ball!   R     ball!   R
+
+    Every strike can be danced.
+
+    """
+  with_tool(() => { expect practice_of(text, "") == CommandResult { stdout } })
+}
+
 const examples = embed "../examples/"
 
 test "the examples can be danced on both sides, apart from the one with mistakes" with scenarios {
