@@ -114,6 +114,11 @@ pub fn Arrangement.add_steps(edit self, counted: Counted, items: [Item], times: 
     }
   }
 
+  // Whatever comes before the line's first number is less than a count before it.
+  claim if succeeds {
+    every count in counted.counts { count.beat >= counted.first - 1 }
+  }
+
   // The phrase lasts through the last count that it numbers.
   claim if succeeds { @beats == counted.first - 1 + times * span_of(counted) }
 

@@ -183,6 +183,10 @@ fn Score.add_steps(edit self, words: [Word], names: [(Name, Side)], times: Int, 
   }
 
   if numbers.any(number => number < @beats) or not ticks.is_sorted() { fail Refused { line } }
+  if words[0].advance == :unspoken and numbers.first() is some(first) and first > @beats + 1 {
+    fail Refused { line }
+  }
+
   var last = numbers.last() else @beats
   length = last - (numbers.first() else last) + 1
   for _ in 0..times {

@@ -130,6 +130,21 @@ test "a line can number the last count used, if it starts after the strike befor
     == "7: this starts on 7&, but there's already a strike on 8"
 }
 
+test "a space before a line's first number never moves a strike" {
+  (above, used) = each(("routine", 0), ("routine\n1 2: toe toe", 2), ("routine\ntwo x2", 4))
+  (first, second) = each(("e", "&"), ("(1/5)", "(2/5)"), ("trip", "let"))
+  (gap, last_gap) = each((" ", " "), ("", " "), (" ", ""))
+  number = used + each(1..=3)
+  ending = "{number}: toe toe toe{each("", " x2")}"
+  spaced = "{above}\n{first}{gap}{second}{last_gap}{ending}"
+  if number == used + 1 {
+    expect danced(spaced) == danced("{above}\n{first}{second}{ending}")
+  } else {
+    expect refusal(prelude + spaced)
+      == "{(prelude + spaced).lines().size}: '{first}' could follow {used} or lead into {number}, so join it to its number, or give it its own line"
+  }
+}
+
 test "after a hop that nothing lands, a step starts on the foot that's really free" {
   // The pullback's `ball` has lost its `!`, so the left foot's spank puts the weight on the right.
   expect danced("step pullback = hop spank ball\nroutine\na1 &2: pullback flap")
