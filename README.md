@@ -52,6 +52,8 @@ A foot is free unless it bears all the weight. `hop!` is an ordinary hop, heard 
 
 A line can't count back: it's refused if its first number is lower than the last count used so far, by a strike, a rest, a repeat or a phrase. It can number that last count again, since a pickup falls there, as in `8&9` or `&8` after `8: rest`.
 
+A word with no number follows the latest count, and a fraction isn't a number. A line that starts with such a word is refused if its first number is above the next unused count. So after count 2, `& 3` is fine, but `& 5` is refused: write `&5` for the "&" of 4, or give the `&` its own line for the "&" of 2.
+
 **Feet** are inferred. A step starts on the free foot, or on the standing one if it starts with a hop or a drop. To choose, write `R shuffle` or `L flap`.
 
 **Phrases** start with the right foot free, and keep their feet wherever they're used, until you `mirror` them. A phrase lasts through its last numbered count, so end it with `8: rest` if need be. Its count 1 falls on the next unused count. Phrases can use earlier phrases.

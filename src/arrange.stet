@@ -129,8 +129,16 @@ pub fn Arrangement.add_steps(edit self, counted: Counted, items: [Item], times: 
     }
   }
 
-  needed = items.sum(item => item.counts_needed())
   [first, ..] = counted.counts else fail Mistake { message: "expected counts before the ':'" }
+
+  // A first word with no number follows the last count used, but may have been meant as a pickup.
+  if first.beat + 1 < counted.first {
+    fail Mistake {
+      message: "'{first.syllable()}' could follow {first.beat} or lead into {counted.first}, so join it to its number, or give it its own line",
+    }
+  }
+
+  needed = items.sum(item => item.counts_needed())
   if needed != counted.counts.size {
     given = counted.counts.size.with_noun("count")
     fail Mistake { message: "this line has {given}, but its steps take {needed}" }
