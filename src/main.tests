@@ -720,6 +720,79 @@ test "a late title, a loose \"&\" before the next count and a hop before a rest 
   with_tool(() => { expect practice_of(text, "") == CommandResult { stdout } })
 }
 
+test "six even strikes can be written in a swung beat" with scenarios {
+  text = """
+    tempo 60
+    swing 2:1
+    routine
+      1 (1/6) (2/6) (3/6) (4/6) (5/6): ball! ball! ball! ball! ball! ball!
+      2 (2/4): ball! ball!
+    """
+  stdout = """
+    2 counts at 60 a minute, swing 2:1
+
+    bar  count   phrase  step   foot  strike  weight
+      1  1               ball!  R     ball!   R
+         1(1/6)          ball!  L     ball!   L
+         1trip           ball!  R     ball!   R
+         1(3/6)          ball!  L     ball!   L
+         1let            ball!  R     ball!   R
+         1(5/6)          ball!  L     ball!   L
+         2               ball!  R     ball!   R
+         2&              ball!  L     ball!   L
+
+    Every strike can be danced.
+
+    """
+  with_tool(() => {
+    expect practice_of(text, "--wav r.wav") == CommandResult { stdout }
+  })
+}
+
+test "a fraction that doesn't swing keeps its spelling in phrases and passes" with scenarios {
+  text = """
+    tempo 60
+    swing 3:2
+    counts 2
+    phrase p
+      (3/6)1 (3/12) &: brush ball! toe heel
+      2: rest
+    routine
+      p
+      mirror p
+    """
+  stdout = """
+    4 counts at 60 a minute, swing 3:2
+    bar 2, starting weight R
+
+    pass  bar  count    phrase    step   foot  strike  weight
+       1    1  2(3/6)   mirror p  brush  L     brush   R
+            2  1                  ball!  L     ball!   L
+               1(3/12)            toe    R     toe     L
+               1&                 heel   R     heel    L
+       2    1  2(3/6)   p         brush  R     brush   L
+            2  1                  ball!  R     ball!   R
+               1(3/12)            toe    L     toe     R
+               1&                 heel   L     heel    R
+
+    Every strike can be danced.
+
+    """
+  with_tool(() => {
+    expect practice_of(text, "--bars 2 --loop 2 --alternate --wav r.wav --svg r.svg")
+      == CommandResult { stdout }
+    svg = read_file("r.svg") else panic("it was saved")
+    expect svg.count(">(3/6)<") == 2 and svg.count(">(3/12)<") == 2 and svg.count(">&amp;<") == 2
+  })
+}
+
+test "strikes that are written together but heard apart are refused" with scenarios {
+  with_tool(() => {
+    expect refusal_of("swing 2:1\nroutine\n  1 (3/6) &: ball! ball! ball!\n", "")
+      == "line 3: with this swing, '(3/6)' and '&' are written together, but heard apart"
+  })
+}
+
 const examples = embed "../examples/"
 
 test "the examples can be danced on both sides, apart from the one with mistakes" with scenarios {

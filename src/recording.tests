@@ -209,6 +209,23 @@ fn recorded(text: Str, plan: Plan) -> Recording {
   Recording.of(Track.of(routine.parse(text), plan))
 }
 
+test "sixths and twelfths are heard where they're written, under a swing" {
+  sixths = "1 (1/6) (2/6) (3/6) (4/6) (5/6): ball! ball! ball! ball! ball! ball!"
+  even = recorded("tempo 60\nswing 2:1\nroutine\n{sixths}\n2 (2/4): ball! ball!", Plan {})
+  expect even.hits.map(hit => hit.frame)
+    == [0, 7350, 14_700, 22_050, 29_400, 36_750, 44_100, 73_500]
+
+  phrase = "phrase p\n(3/6)1 (3/12) &: brush ball! toe heel\n2: rest"
+  looped = recorded("tempo 60\nswing 3:2\ncounts 2\n{phrase}\nroutine\np\nmirror p", Plan {
+    bars: Bars { first: 2, last: 2 },
+    passes: 2,
+    alternates: true,
+  })
+
+  expect looped.hits.map(hit => hit.frame)
+    == [22_050, 44_100, 55_125, 70_560, 110_250, 132_300, 143_325, 158_760]
+}
+
 test "a nonstop round's pickup keeps the tempo of the round before" {
   sham = "phrase sham\n0&1: brush spank ball!\n2 3: toe heel-drop\n4: rest"
   drill = recorded(
