@@ -283,3 +283,79 @@ test "a step goes with its last strike" {
   expect homes("routine\n0 2: flap") == [2, 2]
   expect homes("routine\n4 5: spring ball!") == [5, 5, 5]
 }
+
+// The rest of this file compares fractions with a model that never reduces them.
+
+// A fraction as it's written.
+data Fraction { top: Int, bottom: Int }
+
+fn Fraction.word(self) -> Text { "({@top}/{@bottom})" }
+
+fn Fraction.is_halved(self) -> Bool { [2, 4, 8, 16, 32, 64, 128, 256, 512].has(@bottom) }
+
+// Returns -1, 0 or 1, as it's before, with or after the other.
+fn Fraction.against(self, other: Fraction) -> Int {
+  (@top * other.bottom - other.top * @bottom).sign()
+}
+
+fn Fraction.heard(self, swing: Swing) -> Fraction {
+  if not @is_halved() { return self }
+  bottom = @bottom * (swing.before + swing.after)
+  if 2 * @top <= @bottom { return Fraction { top: 2 * @top * swing.before, bottom } }
+  Fraction { top: bottom - 2 * (@bottom - @top) * swing.after, bottom }
+}
+
+fn Fraction.spelling(self, swing: Swing) -> Text {
+  common = @top.gcd(@bottom)
+  lowest = Fraction { top: @top / common, bottom: @bottom / common }
+  if swing.before != swing.after and lowest.is_halved() and not @is_halved() { return @word() }
+  match (lowest.top, lowest.bottom) {
+    (1, 4) => "e"
+    (1, 2) => "&"
+    (3, 4) => "a"
+    (1, 3) => "trip"
+    (2, 3) => "let"
+    else => lowest.word()
+  }
+}
+
+fn fractions(bottoms: [Int]) -> List<Fraction> {
+  bottoms.flat_map(bottom => List.filled_by(bottom - 1, at => Fraction { top: at + 1, bottom }))
+}
+
+fn check_fractions(bottoms: [Int], swing: Swing) {
+  for written in fractions(bottoms) {
+    read = parse("swing {swing.before}:{swing.after}\nroutine\n{written.word()}1: toe rest")
+    count = read.dance.strikes[0].count
+    offset = read.timing.swing.offset(count)
+    expect Fraction { top: offset.part, bottom: offset.parts }.against(written.heard(swing)) == 0
+    expect count.syllable() == written.spelling(swing)
+  }
+}
+
+test "a fraction swings just if it's written in halves, quarters, eighths and so on" (
+  swing: Swing,
+) {
+  check_fractions(List.filled_by(23, at => at + 2), swing)
+}
+
+test "the finest fractions swing by the same rule" {
+  check_fractions([512, 768, 1000], Swing { before: each(1, 2), after: 1 })
+}
+
+test "two fractions are taken just if they're in order, or together, both as written and as heard" {
+  (before, after) = each((1, 1), (2, 2), (2, 1), (3, 2), (3, 1), (1, 2))
+  swing = Swing { before, after }
+  second_foot = each("L", "R")
+  all = fractions([2, 3, 4, 6, 8, 12])
+  for first in all {
+    for second in all {
+      written = first.against(second)
+      is_taken = written == first.heard(swing).against(second.heard(swing))
+        and (written < 0 or (written == 0 and second_foot == "L"))
+      line = "1 {first.word()} {second.word()}: rest R toe {second_foot} toe"
+      expect refusal("swing {before}:{after}\nroutine\n{line}").cut(':').0
+        == if is_taken { "accepted" } else { "3" }
+    }
+  }
+}

@@ -11,11 +11,14 @@ from fractions import Fraction
 OFFBEATS = {
     "": Fraction(0), "e": Fraction(1, 4), "&": Fraction(1, 2), "a": Fraction(3, 4),
     "trip": Fraction(1, 3), "let": Fraction(2, 3), "(3/7)": Fraction(3, 7), "(5/8)": Fraction(5, 8),
+    "(2/4)": Fraction(1, 2), "(3/6)": Fraction(1, 2), "(3/12)": Fraction(1, 4),
 }
+SWUNG = {"e", "&", "a", "(5/8)", "(2/4)"}
 
 
-def swung(part, before, after):
-    if part.denominator not in (2, 4, 8):
+def swung(word, before, after):
+    part = OFFBEATS[word]
+    if word not in SWUNG:
         return part
     half, middle = Fraction(1, 2), Fraction(before, before + after)
     return part / half * middle if part <= half else middle + (part - half) / half * (1 - middle)
@@ -40,7 +43,7 @@ def check(tempo, before, after, repeats, rng):
 
     for repeat in range(repeats):
         for i, (beat, word) in enumerate(steps):
-            beats = 16 * repeat + beat - 1 + swung(OFFBEATS[word], before, after)
+            beats = 16 * repeat + beat - 1 + swung(word, before, after)
             frame = math.floor(beats * 60 * 44100 / tempo + Fraction(1, 2))
             own = left if i % 2 else right
             assert own[frame] > 1000, f"no strike on frame {frame} at tempo {tempo}"
