@@ -16,13 +16,15 @@
 10. With no practice options, and at one tempo, I get the whole routine once, with nothing added to its sheet, picture or sound.
 11. Through every change of tempo with `--nonstop`, the counts follow one another with none added or lost.
 12. No tempo, swing or bar length ever changes counts that I wrote above it.
+13. A fraction that I didn't write in halves, quarters, eighths and so on sounds exactly where I wrote it, under any swing.
 
 ## Other rules
 - A phrase keeps its side. Its feet are inferred once, with the right foot free at its start, and only `mirror` changes them.
 - An impossible strike is silent, and moves no weight.
 - A hop has to land within one count, as written and before any swing. `hop!` has already landed, so it frees nothing.
 - Strikes on one count are judged in their written order, so a jump needs no written hop. `1 2 2: ball! ball+ ball+` can be danced.
-- Swing leaves triplets alone. It moves only halves, quarters, eighths and so on of a beat.
+- A swing with equal sides, such as 2:2, is straight, so there `(3/6)` is spelled "&".
+- In a swung routine, `(3/6)` and `(6/12)` are one count. The printed sheet spells each as written, and the picture labels them with the first.
 - The dancer starts on both feet. Lifting one of two standing feet shifts all the weight to the other.
 - From both feet, the foot that took weight less recently counts as the free one.
 - A hop that nothing lands has no say in the feet after it. But a phrase can't see what follows it, so its feet are inferred as if a hop that's less than a count before its last strike does land.
@@ -30,7 +32,7 @@
 - A line or a phrase has to start after the strike before it, so a pickup that overlaps is refused.
 - A line that counts back is refused with its first number and the next unused count, ahead of any other mistake in how its counts fit. Only a word that can't be read is reported sooner.
 - A line with no number and a phrase's pickup can fall on rests.
-- A swing that would carry an "e", "&" or "a" onto or past a neighboring triplet is refused.
+- Swing is checked against the strikes that the routine dances, so a rest or a phrase that isn't used is never refused for it.
 - The WAV is 16-bit at 44,100 frames a second. It starts with its first round, and runs to the end of the last count or the last sound. The sheet puts the routine's pickup in bar 0.
 - A tempo is a whole number from 1 to 1,000, each side of a swing is from 1 to 100, a bar has up to 16 counts, and a beat has up to 1,000 parts.
 - A step, a phrase, a routine or a round has at most a million strikes and a million counts. A round's counts are those of its passes, without the count-in or a pickup. A WAV holds about 6 hours and 45 minutes, and a longer track is refused if `--wav` is given.

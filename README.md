@@ -54,6 +54,8 @@ A line can't count back: it's refused if its first number is lower than the last
 
 A word with no number follows the latest count, and a fraction isn't a number. A line that starts with such a word is refused if its first number is above the next unused count. So after count 2, `& 3` is fine, but `& 5` is refused: write `&5` for the "&" of 4, or give the `&` its own line for the "&" of 2.
 
+**Swing** moves "e", "&" and "a", and a fraction whose bottom number, as written, is 2, 4, 8 and so on. So `(2/4)` is the "&", but `(3/6)`, `(3/12)` and triplets don't move. Both sheets put a fraction in its lowest terms, except that a swung routine keeps it as written if those would swing, as in `1(3/6)`. A routine is refused if its swing would carry a strike onto or past its neighbor, or would part two neighbors that are equal as written, as in `(3/6) &`.
+
 **Feet** are inferred. A step starts on the free foot, or on the standing one if it starts with a hop or a drop. To choose, write `R shuffle` or `L flap`.
 
 **Phrases** start with the right foot free, and keep their feet wherever they're used, until you `mirror` them. A phrase lasts through its last numbered count, so end it with `8: rest` if need be. Its count 1 falls on the next unused count. Phrases can use earlier phrases.
@@ -117,7 +119,7 @@ These are only tested: reading `mirror`, `x4` and step definitions, that strikes
 Nothing is proved about weight from one nonstop round into the next. On every run, the program checks that each round has just the impossible strikes that the sheet marks. That check is only tested, against a model that judges all the rounds as one routine. These are only tested too: which syllables lead into a number, and the starting weight.
 
 **Sound.** Proved for every routine and track that's accepted:
-- Swing puts the "&" at just the ratio given, and the "e" and "a" halfway to it and from it. Finer halves keep their place in proportion. Beats, triplets, fifths, sixths and all other fractions don't move.
+- Swing puts the "&" at just the ratio given, and the "e" and "a" halfway to it and from it. Finer halves keep their place in proportion. Beats, triplets, fifths, sixths and all other fractions don't move, whatever their lowest terms are. That the reader knows whether the routine is swung, and how fractions are spelled, are only tested.
 - Every strike on the sheet is scheduled once in each round, including `hop!`. Only a plain `hop` and the marked strikes are left out. Each is scheduled on the audio frame nearest to its exact swung time, however late in the round it comes. A nonstop round's pickup is timed as part of the round that it falls in.
 - Each count of the count-in has one click, on its nearest frame, and so does each count of the passes with `--click`. With `--nonstop`, only the first round has the count-in. There are no other clicks.
 - Each round after the first is timed from the frame nearest to the end of the empty bar before it. With `--nonstop`, its first count is on the frame nearest to the end of the last count before it.
@@ -125,7 +127,7 @@ Nothing is proved about weight from one nonstop round into the next. On every ru
 - On every frame, the mix's left side is the sum of the left foot's sounds that are ringing then, and its right side is the sum of the right foot's. Any click is added to both. No sound or click is cut short, by another or by the end of the recording.
 - Each frame is encoded with its left sample first, and silence stays silent.
 
-These are only tested: the beat that each round begins on (apart from later nonstop rounds), which clicks are high, the sounds themselves, how loud levels are limited, the WAV's header, and that the encoded frames reach the file. One test checks every strike of a ten-minute recording against exact fractions, and another checks every strike and click of some practice tracks. That swing keeps the strikes in their written order is checked on every run.
+These are only tested: the beat that each round begins on (apart from later nonstop rounds), which clicks are high, the sounds themselves, how loud levels are limited, the WAV's header, and that the encoded frames reach the file. One test checks every strike of a ten-minute recording against exact fractions, and another checks every strike and click of some practice tracks. That swing keeps the strikes in their written order, and those on one moment together, is checked on every run.
 
 **The sheets.** Proved:
 - The sound and both sheets start from the same strikes and marks: those of one round's passes. Without `--bars` or `--loop`, that's the whole routine.

@@ -146,7 +146,7 @@ fn draw_bar(track: Track, pass: Int, bar: Int, from: Int, to: Int) -> List<Html>
       if not is_crowded { name_end = x + 7 * strike.source.step.char_count() }
     }
 
-    is_new_count = at == from or dance[at - 1].strike.count != strike.count
+    is_new_count = at == from or not dance[at - 1].strike.count.is_with(strike.count)
     if is_new_count and strike.count.part != 0 {
       marks.push(label("count", x, 62, strike.count.syllable()))
     }

@@ -18,6 +18,11 @@ test "strikes are in their foot's lane, where they're heard" {
   expect not svg.contains("class='strike bad")
 }
 
+test "two feet on one moment have one label, however they're spelled" {
+  svg = drawn("swing 2:1\nroutine\n1 (3/6) (6/12): rest R toe L toe")
+  expect svg.count("class='count'") == 1 and svg.contains("x='140' y='62'>(3/6)<")
+}
+
 test "an impossible strike is marked and explained" {
   svg = drawn("routine\n1 &10: ball! R brush toe")
   expect svg.count("class='strike bad") == 1

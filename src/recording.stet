@@ -514,6 +514,16 @@ proof fn moments_keep_order(
   }
 }
 
+proof fn moments_stay_together(rounds: [Round], beat: Int, one: Offset, other: Offset, beats: Int) {
+  require one.part * other.parts == other.part * one.parts
+  claim frame_of(rounds, beat, one, beats) == frame_of(rounds, beat, other, beats)
+
+  if rounds.last() is some(round) {
+    moments_stay_together(rounds[..rounds.size - 1], beat + beats, one, other, beats)
+    timing.one_moment_has_one_frame(beat - round.start, one, other, round.timing.tempo)
+  }
+}
+
 // A round's first strike isn't heard before the last strike of the round before.
 proof fn rounds_keep_order(
   rounds: [Round],
@@ -558,7 +568,9 @@ proof fn strikes_keep_order(
     strikes_keep_order(dance, rounds, swing, end, beats, i, j - 1)
     spec early = dance[j - 1].strike.count
     spec late = dance[j].strike.count
-    if early != late {
+    if early.is_with(late) and swing.is_heard_with(early, late) {
+      moments_stay_together(rounds, early.beat, swing.offset(early), swing.offset(late), beats)
+    } else {
       moments_keep_order(
         rounds,
         early.beat,

@@ -78,7 +78,8 @@ fn parse_items(words: [Str], vocabulary: Vocabulary) -> List<Item> {
 
 fn Reader.read_steps(edit self, counts_text: Str, words: [Str], line: Int) {
   edit open = @open else fail mistake("counts have to come after a 'phrase' or 'routine' line")
-  counted = counts.parse(counts_text, open.beats) catch bad {
+  is_swung = not @routine.timing.swing.is_straight()
+  counted = counts.parse(counts_text, open.beats, is_swung) catch bad {
     fail mistake("can't read the counts '{bad.word}'")
   }
 
@@ -114,7 +115,7 @@ spec fn has_one_sound_each(dance: [Strike]) -> Bool {
       if is_sound(dance[early])
           and is_sound(dance[late])
           and dance[early].foot == dance[late].foot {
-        any at in early..late { dance[at].count != dance[late].count }
+        any at in early..late { not dance[at].count.is_with(dance[late].count) }
       }
     }
   }
@@ -127,7 +128,7 @@ fn check_one_sound_each(dance: [Strike]) {
   for at, strike in dance {
     if strike.move.is_takeoff() { continue }
     for earlier in reverse dance[..at] {
-      if earlier.count != strike.count { break }
+      if not earlier.count.is_with(strike.count) { break }
       if earlier.foot == strike.foot and not earlier.move.is_takeoff() {
         fail BadRoutine {
           line: strike.source.line,
@@ -227,24 +228,37 @@ pub spec fn is_heard_in_order(dance: [Strike], swing: Swing) -> Bool {
   every at in 1..dance.size { swing.keeps_order(dance[at - 1].count, dance[at].count) }
 }
 
+// Whether neighbors that are written on one moment are heard on one.
+spec fn stays_together(dance: [Strike], swing: Swing) -> Bool {
+  every at in 1..dance.size {
+    if dance[at - 1].count.is_with(dance[at].count) {
+      swing.is_heard_with(dance[at - 1].count, dance[at].count)
+    }
+  }
+}
+
 // The weight is followed in the written order, so that has to be the order that's heard.
 fn check_swing(dance: [Strike], swing: Swing) {
-  claim succeeds == is_heard_in_order(dance, swing)
+  claim succeeds == (is_heard_in_order(dance, swing) and stays_together(dance, swing))
 
   for at in 1..dance.size {
     early = dance[at - 1].count
     late = dance[at].count
-    if early != late and not swing.is_heard_before(early, late) {
-      fail BadRoutine {
-        line: dance[at].source.line,
-        message: "with this swing, '{late.syllable()}' no longer comes after '{early.syllable()}'",
-      }
+    problem = if early.is_with(late) {
+      if swing.is_heard_with(early, late) { continue }
+      "'{early.syllable()}' and '{late.syllable()}' are written together, but heard apart"
+    } else {
+      if swing.is_heard_before(early, late) { continue }
+      "'{late.syllable()}' no longer comes after '{early.syllable()}'"
     }
+
+    fail BadRoutine { line: dance[at].source.line, message: "with this swing, {problem}" }
   }
 }
 
 pub fn parse(text: Str) -> Routine {
   claim if succeeds { is_heard_in_order(result.dance.strikes, result.timing.swing) }
+  claim if succeeds { stays_together(result.dance.strikes, result.timing.swing) }
   claim if succeeds { has_one_sound_each(result.dance.strikes) }
 
   var reader = Reader {}

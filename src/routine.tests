@@ -213,6 +213,8 @@ test "a swing that would change the order of strikes is refused" {
   expect refusal("swing 2:1\nroutine\n1&let: toe toe toe")
     == "3: with this swing, 'let' no longer comes after '&'"
   expect refusal("swing 3:2\nroutine\n1&let: toe toe toe") == "accepted"
+  expect refusal("swing 2:1\nroutine\n1(3/8): toe toe\n(3/6): toe")
+    == "4: with this swing, '(3/6)' no longer comes after '(3/8)'"
 }
 
 test "each mistake names its line" {

@@ -13,7 +13,7 @@ pub fn spoken(count: Count, size: BarSize) -> Text {
 
 pub fn subtitle(track: Track) -> Text {
   swing = track.routine.timing.swing
-  feel = if swing.before == swing.after { "straight" } else { "swing {swing.before}:{swing.after}" }
+  feel = if swing.is_straight() { "straight" } else { "swing {swing.before}:{swing.after}" }
   tempos = track.tempos().list.map(tempo => "{tempo}").join(", ")
   nonstop = if track.plan.joins_rounds() { ", nonstop" } else { "" }
   "{track.all_passes().beats.with_noun("count")} at {tempos} a minute, {feel}{nonstop}"

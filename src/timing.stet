@@ -1,5 +1,5 @@
 // When a count sounds: swing, tempo and the audio frame that it falls on.
-import ./counts { Count }
+import ./counts { Count, is_halved }
 
 pub const frame_rate = 44_100
 
@@ -14,16 +14,7 @@ pub data Offset { part: Int, parts: Int } where 0 <= part < parts <= 200_000
 
 pub data Timing { tempo: Tempo = 120, swing: Swing = Swing {} }
 
-// Only counts that come from halving the beat swing. Triplets and the like are already uneven.
-fn swings(count: Count) -> Bool {
-  claim result == is_halved(count)
-
-  512 % count.parts == 0
-}
-
-spec fn is_halved(count: Count) -> Bool {
-  count.parts is 1 | 2 | 4 | 8 | 16 | 32 | 64 | 128 | 256 | 512
-}
+pub fn Swing.is_straight(self) -> Bool { @before == @after }
 
 // Stretches the first half of the beat, and squeezes the second half to fit.
 pub fn Swing.offset(self, count: Count) -> Offset {
@@ -60,11 +51,20 @@ pub fn Swing.offset(self, count: Count) -> Offset {
   // Triplets, fifths, sixths and all the rest are left alone.
   claim if not is_halved(count) { result.part == count.part and result.parts == count.parts }
 
-  if not swings(count) { return Offset { part: count.part, parts: count.parts } }
+  if not count.swings() { return Offset { part: count.part, parts: count.parts } }
   parts = count.parts * (@before + @after)
   past_half = 2 * count.part - count.parts
   if past_half <= 0 { return Offset { part: 2 * count.part * @before, parts } }
   Offset { part: count.parts * @before + past_half * @after, parts }
+}
+
+// The harm that a swing could do is to move a fraction that wasn't written in halves, whatever its
+// lowest terms are.
+pub proof fn other_fractions_stay_put(written: Count, swing: Swing) {
+  require not is_halved(written)
+
+  spec heard = swing.offset(written.simplified(not swing.is_straight()))
+  claim heard.part * written.parts == written.part * heard.parts
 }
 
 // Returns whether one count is still heard before another, once both have been swung.
@@ -77,6 +77,10 @@ pub fn Swing.is_heard_before(self, early: Count, late: Count) -> Bool {
   first.part * second.parts < second.part * first.parts
 }
 
+pub fn Swing.is_heard_with(self, one: Count, other: Count) -> Bool {
+  not @is_heard_before(one, other) and not @is_heard_before(other, one)
+}
+
 // Whether one moment comes before another, in exact fractions of a beat.
 pub spec fn is_earlier(beat: Int, offset: Offset, later_beat: Int, later: Offset) -> Bool {
   (beat * offset.parts + offset.part) * later.parts
@@ -85,7 +89,7 @@ pub spec fn is_earlier(beat: Int, offset: Offset, later_beat: Int, later: Offset
 
 // Whether a strike on `late` may be written after one on `early`.
 pub spec fn Swing.keeps_order(self, early: Count, late: Count) -> Bool {
-  early == late or @is_heard_before(early, late)
+  (early.is_with(late) and @is_heard_with(early, late)) or @is_heard_before(early, late)
 }
 
 // Whether `frame` is within half a frame of the moment that's `beats + offset` beats in.
@@ -186,6 +190,28 @@ pub proof fn frames_keep_order(
   claim first <= second
 
   nearest_keeps_order(first, beats, early, second, later_beats, late, tempo)
+}
+
+proof fn equal_fractions_round_alike(a: Int, b: Int, c: Int, d: Int) {
+  require b > 0, d > 0, a * d == c * b
+  claim a.floor_div(b) == c.floor_div(d)
+
+  spec whole = a.floor_div(b)
+  prove whole * b * d <= a * d < (whole + 1) * b * d
+  prove whole * d <= c < (whole + 1) * d
+}
+
+// One moment has one frame, whatever terms it's given in.
+pub proof fn one_moment_has_one_frame(beats: Int, one: Offset, other: Offset, tempo: Tempo) {
+  require one.part * other.parts == other.part * one.parts
+  claim nearest_frame(beats, one, tempo) == nearest_frame(beats, other, tempo)
+
+  equal_fractions_round_alike(
+    2 * (beats * one.parts + one.part) * 60 * 44_100 + tempo * one.parts,
+    2 * (tempo * one.parts),
+    2 * (beats * other.parts + other.part) * 60 * 44_100 + tempo * other.parts,
+    2 * (tempo * other.parts),
+  )
 }
 
 // At the fastest tempo, a beat is 2,646 frames, and rounding can take one of them.

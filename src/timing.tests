@@ -1,5 +1,6 @@
 fn frames(text: Str, timing: Timing) -> List<Int> {
-  counts.parse(text, 0).counts.map(count => timing.frame(count, 1))
+  counts.parse(text, 0, is_swung: not timing.swing.is_straight()).counts
+    .map(count => timing.frame(count, 1))
 }
 
 test "straight counts divide the beat evenly" {
@@ -17,8 +18,9 @@ test "swing moves eighths, but not fifths or sixths" {
   expect frames("1(1/8)(5/8)(7/8)", timing) == [0, 7350, 33_075, 40_425]
   expect frames("1(1/6)(1/5)(4/5)(5/6)", timing) == [0, 7350, 8820, 35_280, 36_750]
 
-  // A fraction swings by its value, however it's written.
-  expect frames("1(3/12)(3/6)(6/8)", timing) == frames("1e&a", timing)
+  // A fraction swings by its bottom number, as it's written.
+  expect frames("1(2/8)(2/4)(6/8)", timing) == frames("1e&a", timing)
+  expect frames("1(3/12)(3/6)(9/12)", timing) == [0, 11_025, 22_050, 33_075]
 }
 
 test "a tempo whose beat isn't a whole number of frames doesn't drift" {
