@@ -793,6 +793,28 @@ test "strikes that are written together but heard apart are refused" with scenar
   })
 }
 
+test "a long title and crowded names are on both sheets" with scenarios {
+  title = "Intermediate adults, spring term: time steps and the Shim Sham break"
+  text = "title {title}\ncounts 4\nswing 2:1\nroutine\n  1&a2: ball! heel-drop toe-drop heel-drop\n"
+  stdout = """
+    {title}
+    2 counts at 120 a minute, swing 2:1
+
+    bar  count  phrase  step       foot  strike     weight
+      1  1              ball!      R     ball!      R
+         1&             heel-drop  R     heel-drop  R
+         1a             toe-drop   R     toe-drop   R
+         2              heel-drop  R     heel-drop  R
+
+    Every strike can be danced.
+
+    """
+  with_tool(() => {
+    expect practice_of(text, "--svg r.svg") == CommandResult { stdout }
+    expect read_file("r.svg") is some(svg) and svg.contains(">{title}<")
+  })
+}
+
 const examples = embed "../examples/"
 
 test "the examples can be danced on both sides, apart from the one with mistakes" with scenarios {

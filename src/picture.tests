@@ -131,3 +131,23 @@ test "the picture lists the tempos, and is wide enough for them" {
   expect svg.contains(">1 count at {"100, ".repeat(19)}100 a minute")
     and svg.contains("width='1099'")
 }
+
+const crowded = """
+  title Intermediate adults, spring term: time steps and the Shim Sham break
+  counts 4
+  swing 2:1
+  routine
+    1&a2: ball! heel-drop toe-drop heel-drop
+  """
+
+// Returns the whole number that follows a marker.
+fn number_after(text: Str, marker: Str) -> Int {
+  rest = text.cut_text(marker).1 else panic("it has the marker")
+  rest[..rest.skip(0, ascii_set("-0123456789"))].to_int() else panic("it has a number")
+}
+
+test "three names that are close together each have a line" {
+  names = drawn(crowded).split_text("<text class='step'").list()[2..]
+  expect names.map(name => number_after(name, " x='")) == [153, 176, 200]
+  expect Set.of(names.map(name => number_after(name, " y='"))).size == 3
+}
