@@ -151,3 +151,136 @@ test "three names that are close together each have a line" {
   expect names.map(name => number_after(name, " x='")) == [153, 176, 200]
   expect Set.of(names.map(name => number_after(name, " y='"))).size == 3
 }
+
+// Letters that generated names are made of, with their real widths in DejaVu Sans, which is among
+// the widest fonts that a viewer may choose. These are in hundredths of the font's size.
+table Letter | spelling: Str | regular: Int | bold: Int {
+  thin       | "i"           | 28           | 35
+  round      | "o"           | 62           | 69
+  capital    | "O"           | 79           | 86
+  wide       | "W"           | 99           | 111
+  cyrillic   | "Щ"           | 110          | 133
+  emoji      | "👞"          | 125          | 125
+}
+
+type Length = Int where 0 <= it <= 60
+data Run { letter: Letter, length: Length }
+
+fn Run.text(self) -> Text { @letter.spelling.repeat(@length) }
+
+// A piece of text in the picture, and the box that it covers. `start` is where it's anchored.
+data Words { class: Text, text: Text, start: Int, left: Int, right: Int, top: Int, bottom: Int }
+
+fn Words.is_name(self) -> Bool {
+  @class == "step"
+    or (@class == "phrase" and @text is not "L" | "R" and not @text.starts_with("pass "))
+}
+
+fn Words.touches(self, other: Words) -> Bool {
+  @left < other.right and other.left < @right and @top < other.bottom and other.top < @bottom
+}
+
+// The size and the weight of each class in picture-style.html.
+table font_of(class: Str) -> (Int, Bool) {
+  "title"  => (24, true)
+  "beat"   => (15, true)
+  "phrase" => (13, true)
+  "count"  => (11, false)
+  else     => (12, false)
+}
+
+// Reads every label. A letter that isn't in the table is taken to be half as wide as it's high.
+fn words_in(svg: Str) -> List<Words> {
+  var found = List<Words>()
+  for line in svg.lines() {
+    shift = if line.starts_with("<g ") { number_after(line, "translate(0 ") } else { 0 }
+    for element in line.split_text("<text class='").list()[1..] {
+      class = element.cut('\'').0
+      escaped = element.cut('>').1 else panic("it has text")
+      text = escaped.cut('<').0.replace("&amp;", "&").replace("&#39;", "'")
+      (size, is_bold) = font_of(class)
+      hundredths = text.char_list().sum(char => {
+        letter = Letter.all.first_where(each => each.spelling == "{char}") else return 50
+        if is_bold { letter.bold } else { letter.regular }
+      })
+
+      width = hundredths * size / 100
+      start = number_after(element, " x='")
+      left = if class is "beat" | "count" { start - width / 2 } else { start }
+      y = shift + number_after(element, " y='")
+      found.push(Words {
+        class,
+        text,
+        start,
+        left,
+        right: left + width,
+        top: y - size,
+        bottom: y + size / 4,
+      })
+    }
+  }
+
+  found
+}
+
+// Returns where the middle of each strike's symbol is.
+fn symbols_in(svg: Str) -> List<(Int, Int)> {
+  svg.lines().flat_map(line => {
+    line.split_text("<g class='strike ").list()[1..].map(symbol => {
+      x = number_after(symbol, "translate(")
+      (x, number_after(line, "translate(0 ") + number_after(symbol, "translate({x} "))
+    })
+  })
+}
+
+fn Words.is_inside(self, svg: Str) -> Bool {
+  0 <= @left
+    and @right <= number_after(svg, " width='")
+    and 0 <= @top
+    and @bottom <= number_after(svg, " height='")
+}
+
+test "every name is whole, inside the picture, clear of all else and above its strike" (
+  drawn_routine: DrawnRoutine,
+  size: BarSize,
+  step: Run,
+  phrase: Run,
+  is_looped: Bool,
+) {
+  written = drawn_routine.written() else return
+  text = "counts {size}\n{written.text}"
+    .replace("flap", "flap{step.text()}")
+    .replace("p0", "p0{phrase.text()}")
+    .replace("p1", "p1{phrase.text()}")
+  plan = Plan { passes: if is_looped { 2 } else { 1 }, alternates: true }
+
+  // practice.tests has a model of which loops are refused.
+  track = Track.of(routine.parse(text), plan) catch practice.Refusal(_) { return }
+  svg = drawn(text, plan)
+  all = words_in(svg)
+  symbols = symbols_in(svg)
+  for class in ["step", "phrase"] {
+    var expected = List<(Text, Int, Int)>()
+    for at, judged in track.dance {
+      name = if class == "step" {
+        judged.strike.source.step
+      } else {
+        sheet.heading(track, at) else ""
+      }
+
+      if not name.is_empty() { expected.push((name, symbols[at].0, symbols[at].1)) }
+    }
+
+    names = all.filter(words => words.is_name() and words.class == class)
+    expect names.size == expected.size
+    for at, name in names {
+      (whole, x, y) = expected[at]
+      expect name.text == whole and name.start == x - 10 and name.is_inside(svg)
+      expect all.count(other => other.touches(name)) == 1
+
+      // It's above its own strike, and below every strike of the rows before.
+      expect name.bottom < y - 21
+      expect symbols.all(((_, other)) => other >= y - 42 or other + 22 < name.top)
+    }
+  }
+}
