@@ -44,6 +44,7 @@
 - Without `--bars`, a pass is just the routine's counts, even if they end partway through a bar. The click follows the routine's own counts, so it's high as each pass begins.
 - The count-in is numbered back from the first pass, and is high wherever that gives a count 1.
 - `--alternate` does nothing to a single pass, and `--count-in` and `--click` change only the WAV.
+- In the picture, a name that would run into another goes on the lowest line above it that has room, and the row grows to fit. Phrase names are above step names. The picture widens for a name that would run past its edge.
 - In the picture, a pickup has its own bar's row, above the pass that it leads into. Passes and their pickups are labeled only if there are several.
 - With `--nonstop`, a pickup that's longer than a round reaches back through more than one, and each of its strikes keeps the tempo of the count that it falls in.
 - With `--nonstop`, every round begins with an unmirrored pass, even after an odd number of passes with `--alternate`.

@@ -2,6 +2,7 @@
 import markup
 import printf
 import ./counts { Count }
+import ./lettering { Names }
 import ./practice { Track, bar_of }
 import ./routine { Routine }
 import ./sheet
@@ -14,6 +15,9 @@ const header_height = 130
 const line_height = 20
 const pass_label_height = 40
 const bar_height = 180
+const name_height = 16
+const step_y = 40    // the lowest line of step names
+const phrase_y = 10  // the lowest line of phrase names, unless the steps' lines push it up
 
 const style: Html = embed "picture-style.html"
 
@@ -104,9 +108,59 @@ fn shaded_span(track: Track, pass: Int, bar: Int) -> (Int, Int) {
   )
 }
 
-// Draws the bar of a pass that holds `track.dance[from..to]`.
-fn draw_bar(track: Track, pass: Int, bar: Int, from: Int, to: Int) -> List<Html> {
+// The bar of a pass that holds `track.dance[from..to]`.
+data Row { pass: Int, bar: Int, from: Int, to: Int }
+
+fn rows_of(track: Track) -> List<Row> {
+  size = track.routine.bar_size
+  var rows = List<Row>(), from = 0
+  for pass in 0..track.plan.passes {
+    pass_end = (pass + 1) * track.strikes_per_pass()
+    for bar in bar_of(track.first_beat(), size)..=bar_of(track.section.end() - 1, size) {
+      var to = from
+      while to < pass_end and bar_of(track.own_count(to).beat, size) <= bar { to += 1 }
+      rows.push(Row { pass, bar, from, to })
+      from = to
+    }
+  }
+
+  rows
+}
+
+// The names above a row's strikes. Those of the phrases are above those of the steps.
+type Captions { steps: Names, phrases: Names }
+
+fn Captions.of(track: Track, row: Row) -> Captions {
+  var steps = Names.new(:plain), phrases = Names.new(:bold)
+  for at in row.from..row.to {
+    x = position(track.routine, track.own_count(at), row.bar) - 10
+    step = track.dance[at].strike.source.step
+    if not step.is_empty() { steps.add(step, x) }
+    if sheet.heading(track, at) is some(name) { phrases.add(name, x) }
+  }
+
+  Captions { steps, phrases }
+}
+
+fn Captions.phrases_y(self) -> Int { min(phrase_y, step_y - @steps.lines * name_height) }
+
+// Returns how much the row has to grow at its top.
+fn Captions.headroom(self) -> Int {
+  highest = @phrases_y() - (@phrases.lines - 1) * name_height
+  max(phrase_y - highest, 0)
+}
+
+fn draw_names(names: Names, class: Str, y: Int) -> List<Html> {
+  names.placed.map(name => label(class, name.x, y - name.line * name_height, name.words))
+}
+
+fn Captions.draw(self) -> List<Html> {
+  draw_names(@phrases, "phrase", @phrases_y()) + draw_names(@steps, "step", step_y)
+}
+
+fn draw_bar(track: Track, row: Row) -> List<Html> {
   Track { routine, dance, .. } = track
+  Row { pass, bar, from, to } = row
   end = margin + routine.bar_size * beat_width
   var grid = List<Html>(), marks = List<Html>()
   grid.push(label("quiet", 14, 62, "bar {bar}"))
@@ -127,7 +181,7 @@ fn draw_bar(track: Track, pass: Int, bar: Int, from: Int, to: Int) -> List<Html>
 
   (shade_from, shade_to) = shaded_span(track, pass, bar)
   var weight = if from == 0 { track.starting_weight } else { dance[from - 1].weight_after }
-  var band_start = shade_from, name_end = 0
+  var band_start = shade_from
   for at in from..to {
     judged = dance[at]
     strike = judged.strike
@@ -136,14 +190,6 @@ fn draw_bar(track: Track, pass: Int, bar: Int, from: Int, to: Int) -> List<Html>
       grid.append(weight_bands(weight, band_start, x))
       weight = judged.weight_after
       band_start = x
-    }
-
-    if sheet.heading(track, at) is some(name) { marks.push(label("phrase", x - 10, 10, name)) }
-    if not strike.source.step.is_empty() {
-      // A name that would run into the one before it goes a line higher.
-      is_crowded = x < name_end
-      marks.push(label("step", x - 10, if is_crowded { 26 } else { 40 }, strike.source.step))
-      if not is_crowded { name_end = x + 7 * strike.source.step.char_count() }
     }
 
     is_new_count = at == from or not dance[at - 1].strike.count.is_with(strike.count)
@@ -196,39 +242,40 @@ fn draw_header(track: Track) -> List<Html> {
 pub fn write<E>(track: Track, add: fn([u8]) fails E) {
   Track { routine, dance, .. } = track
   size = routine.bar_size
-  first_bar = bar_of(track.first_beat(), size)
-  last_bar = bar_of(track.section.end() - 1, size)
+  rows = rows_of(track)
   bars_top = header_height + bars_line_height(track)
   has_passes = track.plan.passes > 1
-  label_height = if has_passes { pass_label_height } else { 0 }
-  pass_height = label_height + (last_bar - first_bar + 1) * bar_height
-  notes_top = bars_top + track.plan.passes * pass_height
+  var height = bars_top + sheet.count_faults(dance) * line_height + 10
+  if has_passes { height += track.plan.passes * pass_label_height }
 
-  // A long list of tempos can be wider than a bar.
-  width = max(max(2 * margin + size * beat_width, 720), 7 * summary(track).size)
-  height = notes_top + sheet.count_faults(dance) * line_height + 10
+  // A long list of tempos can be wider than a bar, and so can a name.
+  var width = max(max(2 * margin + size * beat_width, 720), 7 * summary(track).size)
+  for row in rows {
+    captions = Captions.of(track, row)
+    width = max(width, max(captions.steps.right, captions.phrases.right))
+    height += captions.headroom() + bar_height
+  }
+
   add(
     "<svg xmlns='http://www.w3.org/2000/svg' width='{width}' height='{height}' viewBox='0 0 {width} {height}'>\n"
   )
   top: Html = "{style}<rect width='100%' height='100%' fill='#fffdf8'/>{draw_header(track)}\n"
   add(top.text())
 
-  var from = 0
-  for pass in 0..track.plan.passes {
-    pass_top = bars_top + pass * pass_height
-    if has_passes { add(draw_pass_label(track, pass, pass_top).text()) }
-    pass_end = (pass + 1) * track.strikes_per_pass()
-    for bar in first_bar..=last_bar {
-      var to = from
-      while to < pass_end and bar_of(track.own_count(to).beat, size) <= bar { to += 1 }
-      y = pass_top + label_height + (bar - first_bar) * bar_height
-      row: Html = "<g transform='translate(0 {y})'>{draw_bar(track, pass, bar, from, to)}</g>\n"
-      add(row.text())
-      from = to
+  var y = bars_top
+  for row in rows {
+    if has_passes and row.bar == rows[0].bar {
+      add(draw_pass_label(track, row.pass, y).text())
+      y += pass_label_height
     }
+
+    captions = Captions.of(track, row)
+    y += captions.headroom()
+    group: Html = "<g transform='translate(0 {y})'>{draw_bar(track, row)}{captions.draw()}</g>\n"
+    add(group.text())
+    y += bar_height
   }
 
-  var y = notes_top
   for at, judged in dance {
     why = sheet.complaint(judged) else continue
     count = track.own_count(at)
