@@ -152,6 +152,11 @@ test "three names that are close together each have a line" {
   expect Set.of(names.map(name => number_after(name, " y='"))).size == 3
 }
 
+test "the picture is wide enough for a long title" {
+  // In DejaVu Sans Bold, this title is 964 pixels wide, and it starts 14 in.
+  expect number_after(drawn(crowded), " width='") >= 14 + 964
+}
+
 // Letters that generated names are made of, with their real widths in DejaVu Sans, which is among
 // the widest fonts that a viewer may choose. These are in hundredths of the font's size.
 table Letter | spelling: Str | regular: Int | bold: Int {
