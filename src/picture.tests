@@ -289,3 +289,16 @@ test "every name is whole, inside the picture, clear of all else and above its s
     }
   }
 }
+
+test "all the words are inside the picture, and the title is whole" (
+  drawn_routine: DrawnRoutine,
+  size: BarSize,
+  title: List<Run>,
+) {
+  written = drawn_routine.written() else return
+  whole = "No.{title.map(run => run.text()).join("")}"
+  svg = drawn("title {whole}\ncounts {size}\n{written.text}")
+  all = words_in(svg)
+  expect all.filter(words => words.class == "title").map(words => words.text) == [whole]
+  for words in all { expect words.is_inside(svg) }
+}

@@ -14,7 +14,7 @@ if not CHROMIUM:
     print("skipped: there's no chromium to measure the pictures")
     sys.exit()
 
-# For each font and picture, this lists the names that are cut off or that touch other words.
+# For each font and picture, this lists the words that are cut off, and the names that touch others.
 MEASURE = """<pre id=out></pre><style id=font></style><script>
 const problems = [];
 let measured = 0;
@@ -24,10 +24,10 @@ for (const family of ["sans-serif", "'DejaVu Sans', Verdana, sans-serif"]) {
     const edge = svg.getBoundingClientRect();
     const all = [...svg.querySelectorAll("text")].map(text => [text, text.getBoundingClientRect()]);
     for (const [text, a] of all) {
-      if (!text.matches(".step, .phrase")) continue;
       measured++;
       if (a.left < edge.left || a.right > edge.right || a.top < edge.top || a.bottom > edge.bottom)
         problems.push(`${text.textContent} is cut off`);
+      if (!text.matches(".title, .step, .phrase")) continue;
       for (const [other, b] of all)
         if (other != text && a.left < b.right && b.left < a.right && a.top < b.bottom && b.top < a.bottom)
           problems.push(`${text.textContent} touches ${other.textContent}`);
@@ -41,11 +41,11 @@ LETTERS = [c for c in string.ascii_letters + string.digits + string.punctuation 
 LETTERS += "éßǄЩжשع踢‱👞"
 
 
-def picture(text, *options):
+def picture(text, *options, exit_code=0):
     with open("r.tap", "w", encoding="utf-8") as file:
         file.write(text)
     command = [os.environ["PROGRAM"], "r.tap", "--svg", "r.svg", *options]
-    subprocess.run(command, check=True, stdout=subprocess.DEVNULL)
+    assert subprocess.run(command, capture_output=True).returncode == exit_code
     with open("r.svg", encoding="utf-8") as file:
         return file.read()
 
@@ -60,10 +60,17 @@ def crowded(rng):
     return picture("\n".join(lines), "--loop", str(rng.randint(1, 2)))
 
 
-pictures = [picture("counts 4\nswing 2:1\nroutine\n1&a2: ball! heel-drop toe-drop heel-drop")]
+title = "title Intermediate adults, spring term: time steps and the Shim Sham break"
+marked = "\n" * 100_000 + "counts 1\nroutine\n100000 (999/1000): L ball! R heel-drop"
+pictures = [
+    picture(f"{title}\ncounts 4\nswing 2:1\nroutine\n1&a2: ball! heel-drop toe-drop heel-drop"),
+    picture("counts 1\nroutine\n1: toe", "--tempo", ",".join(["1000"] * 20)),
+    picture(marked, "--bars", "100000", "--loop", "100", exit_code=1),  # Its notes are long.
+]
 for letter in LETTERS:
-    # These names run far past the end of the bar, so they set the picture's width.
+    # These words run far past the end of the bar, so they set the picture's width.
     name = letter * 200 + "."
+    pictures.append(picture(f"title {name}\nroutine\n8: toe"))
     pictures.append(picture(f"step {name} = toe\nroutine\n8: {name}"))
     pictures.append(picture(f"phrase {name}\n8: toe\nroutine\n{name}"))
 rng = random.Random(1)
