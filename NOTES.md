@@ -17,6 +17,7 @@
 11. Through every change of tempo with `--nonstop`, the counts follow one another with none added or lost.
 12. No tempo, swing or bar length ever changes counts that I wrote above it.
 13. A fraction that I didn't write in halves, quarters, eighths and so on sounds exactly where I wrote it, under any swing.
+14. I can read my whole title and every name in the picture.
 
 ## Other rules
 - A phrase keeps its side. Its feet are inferred once, with the right foot free at its start, and only `mirror` changes them.
@@ -44,7 +45,7 @@
 - Without `--bars`, a pass is just the routine's counts, even if they end partway through a bar. The click follows the routine's own counts, so it's high as each pass begins.
 - The count-in is numbered back from the first pass, and is high wherever that gives a count 1.
 - `--alternate` does nothing to a single pass, and `--count-in` and `--click` change only the WAV.
-- In the picture, a name that would run into another goes on the lowest line above it that has room, and the row grows to fit. Phrase names are above step names. The picture widens for a name that would run past its edge.
+- In the picture, a name that would run into another goes on the lowest line above it that has room, and the row grows to fit. Phrase names are above step names. The picture widens for a title, a name or a note that would run past its edge.
 - In the picture, a pickup has its own bar's row, above the pass that it leads into. Passes and their pickups are labeled only if there are several.
 - With `--nonstop`, a pickup that's longer than a round reaches back through more than one, and each of its strikes keeps the tempo of the count that it falls in.
 - With `--nonstop`, every round begins with an unmirrored pass, even after an odd number of passes with `--alternate`.

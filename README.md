@@ -136,4 +136,6 @@ These are only tested: the beat that each round begins on (apart from later nons
 
 These are only tested, by reading both sheets back for generated routines and tracks: turning the table into text, the passes, bars and counts, the number of impossible strikes, that each symbol is drawn once and in the right place, and the picture's crosses and notes. The exit code, the headings, the phrase and step names, the pickups' labels, and the weight's column and shading are only tested by examples.
 
+That the picture's title and names are whole, inside it and clear of other words is only tested, on generated routines and in Chromium if it's installed. The viewer chooses the font, so the picture leaves room for ones as wide as DejaVu Sans.
+
 **Your routine's file.** Before each output is saved, the system is asked whether it's the routine's file, so this rule is checked on every run. It's proved that nothing is saved unless the answer was no, and that the program changes files in no other way. That links to the routine are recognized is only tested. If you pipe the routine in, the program can't tell which file it came from, and doesn't protect that file.

@@ -1,17 +1,17 @@
 // Finds room for the picture's words.
 
-// The fonts that picture-style.html gives to ordinary text and to phrases.
-pub type Font = plain | bold
+// The fonts that picture-style.html gives to ordinary text, to phrases and to the title.
+pub type Font = plain | bold | title
 
 // An SVG's viewer chooses the typeface, so these are the most pixels that each kind of character
 // takes in DejaVu Sans, which is among the widest, or in Arial.
-table Glyph | plain: Int | bold: Int {
-  narrow    | 5          | 7
-  small     | 8          | 10
-  large     | 11         | 12
-  wide      | 13         | 15
-  alphabet  | 18         | 21
-  other     | 25         | 28
+table Glyph | plain: Int | bold: Int | title: Int {
+  narrow    | 5          | 7         | 12
+  small     | 8          | 10        | 18
+  large     | 11         | 12        | 22
+  wide      | 13         | 15        | 27
+  alphabet  | 18         | 21        | 38
+  other     | 25         | 28        | 50
 }
 
 const narrow = ascii_set(" !'(),-./:;I[\\]fijlrt|")
@@ -37,6 +37,7 @@ pub fn Font.width(self, words: Str) -> Int {
     width += match self {
       :plain => glyph.plain
       :bold => glyph.bold
+      :title => glyph.title
     }
   }
 

@@ -2,7 +2,7 @@
 import markup
 import printf
 import ./counts { Count }
-import ./lettering { Names }
+import ./lettering { Font, Names }
 import ./practice { Track, bar_of }
 import ./routine { Routine }
 import ./sheet
@@ -239,17 +239,34 @@ fn draw_header(track: Track) -> List<Html> {
   ]
 }
 
+// Explains each impossible strike.
+fn notes_of(track: Track) -> List<Text> {
+  size = track.routine.bar_size
+  var notes = List<Text>()
+  for at, judged in track.dance {
+    why = sheet.complaint(judged) else continue
+    count = track.own_count(at)
+    bar_word = if track.plan.passes > 1 { "Pass {track.pass_of(at) + 1}, bar" } else { "Bar" }
+    place = "{bar_word} {bar_of(count.beat, size)}, count {sheet.spoken(count, size)}"
+    notes.push("× {place}: {why}")
+  }
+
+  notes
+}
+
 pub fn write<E>(track: Track, add: fn([u8]) fails E) {
-  Track { routine, dance, .. } = track
-  size = routine.bar_size
+  routine = track.routine
   rows = rows_of(track)
+  notes = notes_of(track)
   bars_top = header_height + bars_line_height(track)
   has_passes = track.plan.passes > 1
-  var height = bars_top + sheet.count_faults(dance) * line_height + 10
+  var height = bars_top + notes.size * line_height + 10
   if has_passes { height += track.plan.passes * pass_label_height }
 
-  // A long list of tempos can be wider than a bar, and so can a name.
-  var width = max(max(2 * margin + size * beat_width, 720), 7 * summary(track).size)
+  // A long list of tempos can be wider than a bar, and so can the title, a note or a name.
+  var width = max(max(2 * margin + routine.bar_size * beat_width, 720), 7 * summary(track).size)
+  width = max(width, 2 * 14 + Font.title.width(routine.title))
+  for note in notes { width = max(width, 14 + Font.plain.width(note)) }
   for row in rows {
     captions = Captions.of(track, row)
     width = max(width, max(captions.steps.right, captions.phrases.right))
@@ -276,12 +293,8 @@ pub fn write<E>(track: Track, add: fn([u8]) fails E) {
     y += bar_height
   }
 
-  for at, judged in dance {
-    why = sheet.complaint(judged) else continue
-    count = track.own_count(at)
-    bar_word = if has_passes { "Pass {track.pass_of(at) + 1}, bar" } else { "Bar" }
-    place = "{bar_word} {bar_of(count.beat, size)}, count {sheet.spoken(count, size)}"
-    add(label("bad", 14, y + 10, "× {place}: {why}").text())
+  for note in notes {
+    add(label("bad", 14, y + 10, note).text())
     y += line_height
   }
 
