@@ -37,3 +37,10 @@ code=0
 timeout 60 "$PROGRAM" hops > out 2> err || code=$?
 [ "$code" = 1 ]
 [ "$(tail -n 1 out)" = '524,288 impossible strikes.' ]
+
+# A million names on one count each get a line of the picture.
+{ printf 'routine\n1:'; yes ' hop' | head -n 999999 | tr -d '\n'; echo ' toe'; } > names
+code=0
+timeout 60 "$PROGRAM" names --svg names.svg > out 2> err || code=$?
+[ "$code" = 1 ]
+[ "$(grep -o "class='step' x='60' y='[-0-9]*'" names.svg | uniq | wc -l)" -eq 1000000 ]
