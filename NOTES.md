@@ -1,7 +1,7 @@
 # Notes
 
 ## Open questions
-- **What should `--nonstop` do when the rounds wouldn't all have the same impossible strikes?** With no empty bar, I can't return to my starting weight, so a strike that's fine in the first round can be impossible in the second, or the other way about. The sheets show one round, so they couldn't then keep rules 1, 2 and 9. For now such a run is refused, and the message names the round and the strike. The other way would be to save it, with marks that say which rounds they're for.
+None.
 
 ## Rules that must always hold
 1. A foot that bears all my weight never brushes, unless a hop or a transfer has freed it.
@@ -18,6 +18,7 @@
 12. No tempo, swing or bar length ever changes counts that I wrote above it.
 13. A fraction that I didn't write in halves, quarters, eighths and so on sounds exactly where I wrote it, under any swing.
 14. I can read my whole title and every name in the picture.
+15. A nonstop track whose rounds would have other marks than my sheet is refused.
 
 ## Other rules
 - A phrase keeps its side. Its feet are inferred once, with the right foot free at its start, and only `mirror` changes them.
@@ -38,14 +39,17 @@
 - A tempo is a whole number from 1 to 1,000, each side of a swing is from 1 to 100, a bar has up to 16 counts, and a beat has up to 1,000 parts.
 - A step, a phrase, a routine or a round has at most a million strikes and a million counts. A round's counts are those of its passes, without the count-in or a pickup. A WAV holds about 6 hours and 45 minutes, and a longer track is refused if `--wav` is given.
 - If `--wav` and `--svg` name one file, the WAV is saved and the picture is refused. Neither can be a pipe or a terminal.
+- The WAV is saved before the picture, so it stays saved if `--svg` is then refused.
+- An interrupted save keeps the old file, and may leave a hidden one beside it until the next save.
 - Only the syllables at the start of a word lead into a number. So the "&" of `4 &5` goes with 5, and the "&" of `4&5` or `4 & 5` goes with 4, unless its step ends later.
-- A plain `hop` has the count of the sound after it, so a step that ends with one goes with that count.
+- A plain `hop` has the count of the sound or `rest` after it, so a step that ends with one goes with that count.
 - A phrase that's only a pickup, at the very end of the routine, goes with the count after the last. If that begins a new bar, no `--bars` takes it.
 - The starting weight is the weight just before the first strike that's shown. It's `air` if an earlier hop is still to land.
 - Without `--bars`, a pass is just the routine's counts, even if they end partway through a bar. The click follows the routine's own counts, so it's high as each pass begins.
 - The count-in is numbered back from the first pass, and is high wherever that gives a count 1.
 - `--alternate` does nothing to a single pass, and `--count-in` and `--click` change only the WAV.
 - In the picture, a name that would run into another goes on the lowest line above it that has room, and the row grows to fit. Phrase names are above step names. The picture widens for a title, a name or a note that would run past its edge.
+- With `--bars`, the picture shades the starting weight from the start of the first row, even if that's a pickup's bar.
 - In the picture, a pickup has its own bar's row, above the pass that it leads into. Passes and their pickups are labeled only if there are several.
 - With `--nonstop`, a pickup that's longer than a round reaches back through more than one, and each of its strikes keeps the tempo of the count that it falls in.
 - With `--nonstop`, every round begins with an unmirrored pass, even after an odd number of passes with `--alternate`.

@@ -35,7 +35,7 @@ routine
   &9: flap x4
 ```
 
-The four settings are optional. Without them, a routine is straight, at 120, in bars of 8. `tempo`, `swing` and `counts` are for the whole routine, and are refused after the first `phrase` or `routine` line. A `title` can go anywhere. Define each step and phrase before you use it, and put `routine` last. A `#` starts a comment, except in a title.
+The four settings are optional. Without them, a routine is straight, at 120, in bars of 8. `tempo`, `swing` and `counts` are for the whole routine, and are refused after the first `phrase` or `routine` line. A `title` can go anywhere. Define each step and phrase before you use it, and put `routine` last. A `#` starts a comment, except in a title. A lone carriage return doesn't end a line or a comment.
 
 **Steps** are made of basic strikes and earlier steps. `!` after a strike takes all the weight onto its foot, and `+` shares it between both feet. `other` gives the next strike or step to the other foot.
 
@@ -46,7 +46,7 @@ The four settings are optional. Without them, a routine is straight, at 120, in 
 | `heel-drop` `toe-drop` | a standing foot lowers its heel or toe | have weight on it | `!` |
 | `hop` | see below | have weight on it | `!` |
 
-A foot is free unless it bears all the weight. `hop!` is an ordinary hop, heard as it lands. A plain `hop` only leaves the floor: it's silent, takes no count, and frees both feet until a strike lands it, within one count. So a pullback is `hop spank ball!`.
+A foot is free unless it bears all the weight. `hop!` is an ordinary hop, heard as it lands. A plain `hop` only leaves the floor: it's silent, and frees both feet until a strike lands it, within one count. It takes no count of its own, and has that of the sound or `rest` after it. So a pullback is `hop spank ball!`.
 
 **Counts** come before a colon, one for each sound or `rest`. A beat divides as `1e&a`, as `1 trip let`, or by any fraction, as in `1(2/5)`. Syllables at the start of a word lead into its number, so `&3` is the "&" of 2, and then 3. Each phrase counts up from 1, and goes on past 8 to 9. For a phrase that starts on the 8 before, write `0`. Give a count twice, as in `1 1`, for two feet together.
 
@@ -56,7 +56,7 @@ A word with no number follows the latest count, and a fraction isn't a number. A
 
 **Swing** moves "e", "&" and "a", and a fraction whose bottom number, as written, is 2, 4, 8 and so on. So `(2/4)` is the "&", but `(3/6)`, `(3/12)` and triplets don't move. Both sheets put a fraction in its lowest terms, except that a swung routine keeps it as written if those would swing, as in `1(3/6)`. A routine is refused if its swing would carry a strike onto or past its neighbor, or would part two neighbors that are equal as written, as in `(3/6) &`.
 
-**Feet** are inferred. A step starts on the free foot, or on the standing one if it starts with a hop or a drop. To choose, write `R shuffle` or `L flap`.
+**Feet** are inferred. A step starts on the free foot, or on the standing one if it starts with a hop or a drop. To choose, write `R shuffle` or `L flap`. From both feet, inferred drops all go to one foot, so a cramp roll needs `L` and `R`, or `other` partway through its step, as in `step cramp-roll = ball! other ball+ heel-drop other heel-drop`.
 
 **Phrases** start with the right foot free, and keep their feet wherever they're used, until you `mirror` them. A phrase lasts through its last numbered count, so end it with `8: rest` if need be. Its count 1 falls on the next unused count. Phrases can use earlier phrases.
 
@@ -98,8 +98,11 @@ The proofs begin once the routine's text and the options have been read. Reading
 
 The reason that's given for each impossible strike is only tested.
 
+**Settings.** It's proved that no line after a `phrase` or `routine` line changes the tempo, the swing or the bar's length. That a late setting is refused, and not just ignored, is only tested.
+
 **Counts and feet.** Proved for every line that's accepted:
 - No number on the line is lower than the last count used before it, even if only a rest used that count.
+- Nothing on the line is more than a count before its first number, so a loose `&` can't fall whole counts early.
 - Each sound goes on the next of its line's counts, and each repeat moves on by the counts that the line numbers. Each step is on the foot that was written, or else on the one that's inferred after all the strikes before it in that phrase or routine.
 - When the routine is danced once, no step in its own lines starts on an inferred foot that can't make the strike, even after another mistake. The same goes for a phrase that's danced alone from both feet, until any plain `hop` less than a count before its last strike. Feet aren't inferred again, so an inferred foot can still be wrong where a phrase is used, in a loop, or in a later nonstop round.
 - A phrase starts on the next unused count, in the routine or in another phrase. Each repeat follows the last, with its pickup before it and the same feet. Strikes that were already placed don't move.

@@ -88,6 +88,17 @@ test "a foot can't sound twice at once in a phrase that isn't used" {
     == "2: the right foot has two sounds on 1"
 }
 
+test "from both feet, inferred drops all go to one foot" {
+  expect danced("routine\n1e&a: ball! ball+ heel-drop heel-drop") == "1R 1eL 1&L 1aL"
+  expect danced("routine\n1e&a: ball! ball+ R heel-drop L heel-drop") == "1R 1eL 1&R 1aL"
+  roll = "step cramp-roll = ball! other ball+ heel-drop other heel-drop"
+  expect danced("{roll}\nroutine\n1e&a: cramp-roll") == "1R 1eL 1&R 1aL"
+}
+
+test "a lone carriage return doesn't end a line or a comment" {
+  expect danced("routine\n1 2: toe\rtoe # a\r3: toe\n4: toe") == "1R 2R 4R"
+}
+
 test "a line with no number follows the last count, even of a phrase" {
   expect danced("routine\ntwo\n&a: shuffle\n4: rest\n&: toe") == "0&R 1R 1&L 2L 2&R 2aR 4&R"
 }
