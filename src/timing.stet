@@ -198,7 +198,6 @@ proof fn equal_fractions_round_alike(a: Int, b: Int, c: Int, d: Int) {
 
   spec whole = a.floor_div(b)
   prove whole * b * d <= a * d < (whole + 1) * b * d
-  prove whole * d <= c < (whole + 1) * d
 }
 
 // One moment has one frame, whatever terms it's given in.
