@@ -3,6 +3,7 @@ import server/scenarios {
   CommandResult, check_all_or_nothing, read_file, read_file_bytes, run_command, start_command,
   write_file,
 }
+import ./command { refusal_of, run_on, with_tool }
 
 const good = """
   title Flaps
@@ -19,11 +20,6 @@ const good = """
   """
 
 const bad = "step shuffle = brush spank\nroutine\n1: ball!\n&2: R shuffle\n3: ball!"
-
-fn with_tool(scene: fn()) {
-  files = [("good", good), ("bad", bad), ("typo", "routine\n1: bal")]
-  scenarios.run(main, autostart: false, files: files.map(x => (x.0, x.1.bytes)), scene)
-}
 
 test "the sheet gives each strike's count, foot and weight" with scenarios {
   expected = """
@@ -44,9 +40,7 @@ test "the sheet gives each strike's count, foot and weight" with scenarios {
     Every strike can be danced.
 
     """
-  with_tool(() => {
-    expect run_command("good") == CommandResult { stdout: expected }
-  })
+  with_tool(() => { expect run_on(good) == CommandResult { stdout: expected } })
 }
 
 test "impossible strikes are marked, and the exit code is 1" with scenarios {
@@ -64,13 +58,13 @@ test "impossible strikes are marked, and the exit code is 1" with scenarios {
     """
   stderr = "tapsteps: the sheet marks 2 impossible strikes\n"
   with_tool(() => {
-    expect run_command("bad") == CommandResult { exit_code: 1, stdout, stderr }
+    expect run_on(bad) == CommandResult { exit_code: 1, stdout, stderr }
   })
 }
 
 test "options change the tempo and the side" with scenarios {
   with_tool(() => {
-    printed = run_command("good --tempo 60 --mirror").stdout
+    printed = run_on(good, "--tempo 60 --mirror").stdout
     expect printed.contains("5 counts at 60 a minute")
     expect printed.contains("4&     mirror travel  flap       L     brush      R")
     expect printed.contains("2&     travel         flap       R     brush      L")
@@ -81,24 +75,16 @@ test "bad input exits with 2" with scenarios {
   with_tool(() => {
     expect run_command("x")
       == CommandResult { exit_code: 2, stderr: "tapsteps: \"x\": no such file or folder\n" }
-    expect run_command("typo") == CommandResult {
-      exit_code: 2,
-      stderr: "tapsteps: line 2: 'bal' isn't a basic strike, or a step that's defined above\n",
-    }
-
-    expect run_command("good --tempo 0").exit_code == 2
+    expect refusal_of("routine\n1: bal")
+      == "line 2: 'bal' isn't a basic strike, or a step that's defined above"
+    expect run_on(good, "--tempo 0").exit_code == 2
   })
 }
 
 test "a line that counts back over a wait is refused, and nothing is saved" with scenarios {
   with_tool(() => {
-    write_file("r.tap", "phrase wait\n  8: rest\nroutine\n  wait\n  1 2: stamp! stamp!\n")
-    expect run_command("r.tap --wav out.wav --svg out.svg") == CommandResult {
-      exit_code: 2,
-      stderr: "tapsteps: line 5: this goes back to 1, but the next unused count is 9\n",
-    }
-
-    expect read_file_bytes("out.wav") is none and read_file("out.svg") is none
+    expect refusal_of("phrase wait\n  8: rest\nroutine\n  wait\n  1 2: stamp! stamp!\n")
+      == "line 5: this goes back to 1, but the next unused count is 9"
   })
 }
 
@@ -116,8 +102,7 @@ test "a pickup can fall on the last count of a wait" with scenarios {
     """
   with_tool(() => {
     wait = "step shuffle = brush spank\nphrase wait\n  8: rest\n"
-    write_file("r.tap", "{wait}routine\n  wait\n  8&9: shuffle ball!\n")
-    expect run_command("r.tap") == CommandResult { stdout }
+    expect run_on("{wait}routine\n  wait\n  8&9: shuffle ball!\n") == CommandResult { stdout }
   })
 }
 
@@ -134,24 +119,22 @@ test "a jump needs no written hop" with scenarios {
 
     """
   with_tool(() => {
-    write_file("r.tap", "routine\n  1 2 2: ball! ball+ ball+\n")
-    expect run_command("r.tap") == CommandResult { stdout }
+    expect run_on("routine\n  1 2 2: ball! ball+ ball+\n") == CommandResult { stdout }
   })
 }
 
 test "a hop's count is measured as it's written, and not as it's swung" with scenarios {
   // At 2:1, an "&" is heard just where a "let" is.
   with_tool(() => {
-    write_file("late", "swing 2:1\nroutine\n&2let: hop spank rest ball!")
-    expect run_command("late").stdout.contains("nothing lands it within a count")
-    write_file("timely", "swing 2:1\nroutine\n&2&: hop spank rest ball!")
-    expect run_command("timely").exit_code == 0
+    expect run_on("swing 2:1\nroutine\n&2let: hop spank rest ball!").stdout
+      .contains("nothing lands it within a count")
+    expect run_on("swing 2:1\nroutine\n&2&: hop spank rest ball!").exit_code == 0
   })
 }
 
 test "the WAV is saved, even if some strikes are impossible" with scenarios {
   with_tool(() => {
-    expect run_command("bad --wav out.wav --tempo 180").exit_code == 1
+    expect run_on(bad, "--wav out.wav --tempo 180").exit_code == 1
     bytes = read_file_bytes("out.wav") else panic("it was saved")
     expect bytes.starts_with("RIFF") and bytes.size == 44 + 4 * 44_100
   })
@@ -159,9 +142,9 @@ test "the WAV is saved, even if some strikes are impossible" with scenarios {
 
 test "the picture is saved, but not over the WAV" with scenarios {
   with_tool(() => {
-    expect run_command("good --svg out.svg --wav out.wav").exit_code == 0
+    expect run_on(good, "--svg out.svg --wav out.wav").exit_code == 0
     expect read_file("out.svg") is some(svg) and svg.contains(">Flaps</text>")
-    expect run_command("good --svg both --wav ./both")
+    expect run_on(good, "--svg both --wav ./both")
       == CommandResult { exit_code: 2, stderr: "tapsteps: an output would overwrite the WAV\n" }
   })
 }
@@ -170,11 +153,9 @@ test "--mirror and --tempo give the files that the routine would, if it said so 
     with scenarios {
   with_tool(() => {
     phrase = "phrase p\n1 &2: ball! R brush heel\nroutine\n"
-    write_file("asked", "tempo 100\n{phrase}p")
-    write_file("written", "tempo 400\n{phrase}mirror p")
-    asked = run_command("asked --mirror --tempo 400 --wav a.wav --svg a.svg")
+    asked = run_on("tempo 100\n{phrase}p", "--mirror --tempo 400 --wav a.wav --svg a.svg")
     expect asked.exit_code == 1
-    expect asked.stdout == run_command("written --wav w.wav --svg w.svg").stdout
+    expect asked.stdout == run_on("tempo 400\n{phrase}mirror p", "--wav w.wav --svg w.svg").stdout
     expect read_file_bytes("a.wav") is some(wav) and read_file_bytes("w.wav") == wav
     expect read_file("a.svg") is some(svg) and read_file("w.svg") == svg
   })
@@ -183,22 +164,17 @@ test "--mirror and --tempo give the files that the routine would, if it said so 
 test "the routine is never overwritten" with scenarios {
   option = each("--wav", "--svg")
   with_tool(() => {
-    expect run_command("good {option} ./good")
+    expect run_on(good, "{option} ./r.tap")
       == CommandResult { exit_code: 2, stderr: "tapsteps: an output would overwrite the routine\n" }
-    expect read_file("good") == good
+    expect read_file("r.tap") == good
   })
 }
 
 test "a WAV that can't be made or saved is reported" with scenarios {
   with_tool(() => {
-    write_file("long", "tempo 1\nroutine\n500: toe")
-    expect run_command("long --wav out.wav") == CommandResult {
-      exit_code: 2,
-      stderr: "tapsteps: at this tempo, the routine is too long for a WAV file\n",
-    }
-
-    expect read_file_bytes("out.wav") is none
-    expect run_command("good --wav missing/out.wav").exit_code == 3
+    expect refusal_of("tempo 1\nroutine\n500: toe")
+      == "at this tempo, the routine is too long for a WAV file"
+    expect run_on(good, "--wav missing/out.wav").exit_code == 3
   })
 }
 
@@ -212,7 +188,8 @@ test "whatever fails, the WAV is the old one or the new one" with scenarios {
 
 test "a reader that goes away ends the tool with 141" with scenarios {
   with_tool(() => {
-    process = start_command("good")
+    write_file("r.tap", good)
+    process = start_command("r.tap")
     process.close_output()
     expect process.wait_for_exit(1m) == 141
   })
@@ -236,20 +213,6 @@ const sham = """
 const waltz =
   "title Waltz\ncounts 6\nstep shuffle = brush spank\nroutine\n1 &2 &3: ball! shuffle ball! ball!"
 
-// Runs the tool on a routine, with some options.
-fn practice_of(text: Str, options: Str) -> CommandResult {
-  write_file("r.tap", text)
-  run_command("r.tap {options}")
-}
-
-// Returns the message, having checked that nothing was printed or saved.
-fn refusal_of(text: Str, options: Str) -> Text {
-  ran = practice_of(text, "{options} --wav drill.wav --svg drill.svg")
-  expect ran.exit_code == 2 and ran.stdout == ""
-  expect read_file_bytes("drill.wav") is none and read_file("drill.svg") is none
-  ran.stderr.trim_prefix("tapsteps: ").trim_end()
-}
-
 test "bars bring their pickup, and leave the next bar's" with scenarios {
   stdout = """
     8 counts at 144 a minute, swing 2:1
@@ -271,7 +234,7 @@ test "bars bring their pickup, and leave the next bar's" with scenarios {
 
     """
   with_tool(() => {
-    expect practice_of(sham, "--bars 2-3 --count-in 4 --wav drill.wav --svg drill.svg")
+    expect run_on(sham, "--bars 2-3 --count-in 4 --wav drill.wav --svg drill.svg")
       == CommandResult { stdout }
   })
 }
@@ -308,7 +271,7 @@ test "bars are taken whole, after mirroring, and no step is cut" with scenarios 
 
     """
   with_tool(() => {
-    expect practice_of(text, "--bars 2-3 --mirror") == CommandResult { stdout }
+    expect run_on(text, "--bars 2-3 --mirror") == CommandResult { stdout }
   })
 }
 
@@ -334,7 +297,7 @@ test "weight carries from pass to pass" with scenarios {
     """
   stderr = "tapsteps: the sheet marks 3 impossible strikes\n"
   with_tool(() => {
-    expect practice_of(sham, "--bars 2 --loop 2 --tempo 80,100")
+    expect run_on(sham, "--bars 2 --loop 2 --tempo 80,100")
       == CommandResult { exit_code: 1, stdout, stderr }
   })
 }
@@ -366,7 +329,7 @@ test "every second pass can be mirrored" with scenarios {
     """
   with_tool(() => {
     sound = "--count-in 4 --click --wav drill.wav --svg drill.svg"
-    expect practice_of(sham, "--bars 2 --loop 3 --alternate --tempo 80,130 {sound}")
+    expect run_on(sham, "--bars 2 --loop 3 --alternate --tempo 80,130 {sound}")
       == CommandResult { stdout }
 
     // The second round's first click follows the empty bar.
@@ -405,7 +368,7 @@ test "a pass's last hop is landed by whatever follows it" with scenarios {
 
     """
   with_tool(() => {
-    expect practice_of(text, "--bars 1 --loop 2") == CommandResult { stdout }
+    expect run_on(text, "--bars 1 --loop 2") == CommandResult { stdout }
   })
 }
 
@@ -430,7 +393,7 @@ test "without bars, a pass is just the routine's counts" with scenarios {
 
     """
   with_tool(() => {
-    expect practice_of(waltz, "--loop 2 --alternate") == CommandResult { stdout }
+    expect run_on(waltz, "--loop 2 --alternate") == CommandResult { stdout }
   })
 }
 
@@ -447,7 +410,7 @@ test "a loop whose passes would overlap is refused" with scenarios {
     expect refusal_of("swing 3:1\nroutine\n&1let: toe toe toe", "--loop 2")
       == "--loop would start the next pass on 1&, but there's already a strike on 1let"
     expect refusal_of("routine\n0: toe", "--loop 2").starts_with("--loop")
-    expect practice_of("routine\n&1&: toe toe toe", "--loop 1").exit_code == 0
+    expect run_on("routine\n&1&: toe toe toe", "--loop 1").exit_code == 0
   })
 }
 
@@ -467,7 +430,7 @@ test "bars that the routine doesn't have are refused" with scenarios {
 
 test "up to 20 tempos are taken, and the WAV's limit is for all their rounds" with scenarios {
   with_tool(() => {
-    expect practice_of(sham, "--tempo {"90,".repeat(19)}90").exit_code == 0
+    expect run_on(sham, "--tempo {"90,".repeat(19)}90").exit_code == 0
     expect refusal_of(sham, "--tempo {"90,".repeat(20)}90").starts_with("--tempo")
     expect refusal_of("routine\n200: toe", "--tempo 1,1")
       == "the track is too long for a WAV file, so change --tempo, --loop or --bars"
@@ -520,7 +483,7 @@ test "a nonstop track says so on both sheets, which show one round" with scenari
 
     """
   with_tool(() => {
-    expect practice_of(
+    expect run_on(
       sham,
       "--bars 2-3 --tempo 80,130 --count-in 4 --click --nonstop --wav drill.wav --svg drill.svg",
     ) == CommandResult { stdout }
@@ -553,7 +516,7 @@ test "a nonstop round has every pass" with scenarios {
 
     """
   with_tool(() => {
-    expect practice_of(text, "--loop 2 --alternate --tempo 90,120,150 --nonstop")
+    expect run_on(text, "--loop 2 --alternate --tempo 90,120,150 --nonstop")
       == CommandResult { stdout }
   })
 }
@@ -577,7 +540,7 @@ test "a nonstop track can be mirrored, and can slow down" with scenarios {
 
     """
   with_tool(() => {
-    expect practice_of(text, "--mirror --tempo 120,100 --nonstop --wav drill.wav")
+    expect run_on(text, "--mirror --tempo 120,100 --nonstop --wav drill.wav")
       == CommandResult { stdout }
     expect read_file_bytes("drill.wav")?.size == 44 + 4 * 216_090
   })
@@ -599,8 +562,7 @@ test "a strike that's impossible in every nonstop round is marked once" with sce
 
     """
   with_tool(() => {
-    expect practice_of(text, "--tempo 60,90 --nonstop")
-      == CommandResult { exit_code: 1, stdout, stderr }
+    expect run_on(text, "--tempo 60,90 --nonstop") == CommandResult { exit_code: 1, stdout, stderr }
   })
 }
 
@@ -623,11 +585,11 @@ test "at one tempo, --nonstop changes nothing" with scenarios {
 
     """
   with_tool(() => {
-    expect practice_of(overlapping, "--tempo 80 --nonstop") == CommandResult { stdout }
+    expect run_on(overlapping, "--tempo 80 --nonstop") == CommandResult { stdout }
 
     options = "--count-in 2 --click"
-    expect practice_of(sham, "{options} --nonstop --wav a.wav --svg a.svg")
-      == practice_of(sham, "{options} --wav b.wav --svg b.svg")
+    expect run_on(sham, "{options} --nonstop --wav a.wav --svg a.svg")
+      == run_on(sham, "{options} --wav b.wav --svg b.svg")
     expect read_file_bytes("a.wav") is some(wav) and read_file_bytes("b.wav") == wav
     expect read_file("a.svg") is some(svg) and read_file("b.svg") == svg
     expect refusal_of("routine\n406: toe", "--tempo 1 --nonstop")
@@ -649,7 +611,7 @@ test "nonstop rounds that would overlap are refused" with scenarios {
     expect refusal_of("routine\n0: toe", options).starts_with("--nonstop")
     expect refusal_of(overlapping, "{options} --loop 2")
       == "--loop would start the next pass on 4&, but there's already a strike on 4&"
-    expect practice_of(overlapping, "--tempo 80,100").exit_code == 0
+    expect run_on(overlapping, "--tempo 80,100").exit_code == 0
   })
 }
 
@@ -662,7 +624,7 @@ test "nonstop rounds are refused if the weight would change their marks" with sc
       == "--nonstop would make the right foot's brush (line 4) possible in round 2, though the sheet marks it"
 
     // Each round begins with an unmirrored pass.
-    expect practice_of(sham, "--bars 2 --loop 2 --alternate {options}").exit_code == 0
+    expect run_on(sham, "--bars 2 --loop 2 --alternate {options}").exit_code == 0
     expect refusal_of(sham, "--bars 2 --loop 3 --alternate {options}").contains("in round 2")
   })
 }
@@ -672,14 +634,14 @@ test "a setting in a phrase, or partway through the routine, is refused" with sc
   swung = "routine\n  1&2: stamp! stamp! stamp!\n  swing 2:1\n  3&4: stamp! stamp! stamp!\n"
   advice = "is for the whole routine, so it goes above the first 'phrase' or 'routine' line"
   with_tool(() => {
-    expect refusal_of(slow, "") == "line 2: 'tempo' {advice}"
-    expect refusal_of(swung, "") == "line 3: 'swing' {advice}"
+    expect refusal_of(slow) == "line 2: 'tempo' {advice}"
+    expect refusal_of(swung) == "line 3: 'swing' {advice}"
   })
 }
 
 test "a loose \"&\" before a later count is refused" with scenarios {
   with_tool(() => {
-    expect refusal_of("routine\n  1 2: stamp! stamp!\n  & 5: brush ball!\n", "")
+    expect refusal_of("routine\n  1 2: stamp! stamp!\n  & 5: brush ball!\n")
       == "line 3: '&' could follow 2 or lead into 5, so join it to its number, or give it its own line"
   })
 }
@@ -717,7 +679,7 @@ test "a late title, a loose \"&\" before the next count and a hop before a rest 
     Every strike can be danced.
 
     """
-  with_tool(() => { expect practice_of(text, "") == CommandResult { stdout } })
+  with_tool(() => { expect run_on(text) == CommandResult { stdout } })
 }
 
 test "six even strikes can be written in a swung beat" with scenarios {
@@ -745,7 +707,7 @@ test "six even strikes can be written in a swung beat" with scenarios {
 
     """
   with_tool(() => {
-    expect practice_of(text, "--wav r.wav") == CommandResult { stdout }
+    expect run_on(text, "--wav r.wav") == CommandResult { stdout }
   })
 }
 
@@ -779,7 +741,7 @@ test "a fraction that doesn't swing keeps its spelling in phrases and passes" wi
 
     """
   with_tool(() => {
-    expect practice_of(text, "--bars 2 --loop 2 --alternate --wav r.wav --svg r.svg")
+    expect run_on(text, "--bars 2 --loop 2 --alternate --wav r.wav --svg r.svg")
       == CommandResult { stdout }
     svg = read_file("r.svg") else panic("it was saved")
     expect svg.count(">(3/6)<") == 2 and svg.count(">(3/12)<") == 2 and svg.count(">&amp;<") == 2
@@ -788,7 +750,7 @@ test "a fraction that doesn't swing keeps its spelling in phrases and passes" wi
 
 test "strikes that are written together but heard apart are refused" with scenarios {
   with_tool(() => {
-    expect refusal_of("swing 2:1\nroutine\n  1 (3/6) &: ball! ball! ball!\n", "")
+    expect refusal_of("swing 2:1\nroutine\n  1 (3/6) &: ball! ball! ball!\n")
       == "line 3: with this swing, '(3/6)' and '&' are written together, but heard apart"
   })
 }
@@ -810,7 +772,7 @@ test "a long title and crowded names are on both sheets" with scenarios {
 
     """
   with_tool(() => {
-    expect practice_of(text, "--svg r.svg") == CommandResult { stdout }
+    expect run_on(text, "--svg r.svg") == CommandResult { stdout }
     expect read_file("r.svg") is some(svg) and svg.contains(">{title}<")
   })
 }
@@ -821,13 +783,12 @@ test "the examples can be danced on both sides, apart from the one with mistakes
   (name, bytes) = examples[each(0..3)]
   side = each("", "--mirror")
   with_tool(() => {
-    write_file("example", bytes)
     verdict = if name == "mistakes.tap" {
       "5 impossible strikes."
     } else {
       "Every strike can be danced."
     }
 
-    expect run_command("example {side}").stdout.lines().last() == verdict
+    expect run_on(bytes.utf8() else panic("it's text"), side).stdout.lines().last() == verdict
   })
 }
