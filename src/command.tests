@@ -2,6 +2,37 @@
 import server/scenarios { CommandResult, read_file, read_file_bytes, run_command, write_file }
 import ./main
 
+pub const good = """
+  title Flaps
+  swing 2:1
+  counts 4
+  step flap = brush ball!
+  step pullback = hop spank ball!
+  phrase travel
+    &1 2: flap heel-drop
+  routine
+    travel
+    mirror travel
+    a5: pullback
+  """
+
+pub const bad = "step shuffle = brush spank\nroutine\n1: ball!\n&2: R shuffle\n3: ball!"
+
+pub const sham = """
+  tempo 144
+  swing 2:1
+  counts 4
+  step shuffle = brush spank
+  phrase sham
+    0&1: shuffle ball!
+    2 3: toe heel-drop
+    4: rest
+  routine
+    sham
+    mirror sham
+    sham
+  """
+
 pub fn with_tool(scene: fn()) { scenarios.run(main.main, autostart: false, scene) }
 
 // Saves a routine as r.tap, and runs the tool on it.
