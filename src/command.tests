@@ -41,11 +41,12 @@ pub fn run_on(text: Str, options: Str = "") -> CommandResult {
   run_command("r.tap {options}")
 }
 
-// Returns the message, having checked that nothing was printed or saved.
+// Returns the message, having checked that nothing was printed, saved or changed.
 pub fn refusal_of(text: Str, options: Str = "") -> Text {
   ran = run_on(text, "{options} --wav drill.wav --svg drill.svg")
   expect ran.exit_code == 2 and ran.stdout == ""
   expect read_file_bytes("drill.wav") is none and read_file("drill.svg") is none
+  expect read_file("r.tap") == text
   expect ran.stderr.starts_with("tapsteps: ") and ran.stderr.ends_with("\n")
   ran.stderr.trim_prefix("tapsteps: ").trim_suffix("\n")
 }

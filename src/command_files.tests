@@ -18,6 +18,12 @@ test "the picture is saved, but not over the WAV" with scenarios {
     expect read_file("out.svg") is some(svg) and svg.contains(">Flaps</text>")
     expect run_on(good, "--svg both --wav ./both")
       == CommandResult { exit_code: 2, stderr: "tapsteps: an output would overwrite the WAV\n" }
+
+    expect run_on("routine\n  1 2: stamp! stamp!\n", "--wav same --svg ./same")
+      == CommandResult { exit_code: 2, stderr: "tapsteps: an output would overwrite the WAV\n" }
+    expect read_file_bytes("same") is some(wav)
+      and wav.starts_with("RIFF")
+      and wav.size == 44 + 4 * 44_100
   })
 }
 
@@ -57,10 +63,11 @@ test "--mirror and --tempo give the files that the routine would, if it said so 
 
 test "the routine is never overwritten" with scenarios {
   option = each("--wav", "--svg")
+  text = each(good, "routine\n  1 2: stamp! stamp!\n")
   with_tool(() => {
-    expect run_on(good, "{option} ./r.tap")
+    expect run_on(text, "{option} ./r.tap")
       == CommandResult { exit_code: 2, stderr: "tapsteps: an output would overwrite the routine\n" }
-    expect read_file("r.tap") == good
+    expect read_file("r.tap") == text
   })
 }
 
@@ -69,6 +76,15 @@ test "a WAV that can't be made or saved is reported" with scenarios {
     expect refusal_of("tempo 1\nroutine\n500: toe")
       == "at this tempo, the routine is too long for a WAV file"
     expect run_on(good, "--wav missing/out.wav").exit_code == 3
+  })
+}
+
+test "a WAV that's too long is blamed on the track if any option adds to the routine"
+    with scenarios {
+  option = each("--click", "--count-in 1", "--bars 1-51", "--loop 2", "--alternate")
+  with_tool(() => {
+    expect refusal_of("routine\n  406: toe\n", "--tempo 1 {option}")
+      == "the track is too long for a WAV file, so change --tempo, --loop or --bars"
   })
 }
 

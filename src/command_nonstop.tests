@@ -89,6 +89,47 @@ test "a nonstop track can be mirrored, and can slow down" with scenarios {
   })
 }
 
+test "a nonstop track can start in the air" with scenarios {
+  text = """
+    tempo 60
+    counts 2
+    routine
+      1 2&: ball! rest hop spank
+      3 4&: ball! rest hop spank
+      5: ball!
+    """
+  stdout = """
+    2 counts at 60, 120 a minute, straight, nonstop
+    bar 2, starting weight air
+
+    bar  count  phrase  step   foot  strike  weight
+      2  1              ball!  L     ball!   L
+         2&             hop    L     hop     air
+         2&             spank  R     spank   air
+
+    Every strike can be danced.
+
+    """
+  with_tool(() => {
+    expect run_on(text, "--bars 2 --tempo 60,120 --nonstop --count-in 2 --wav r.wav")
+      == CommandResult { stdout }
+
+    // Each sound begins out of silence. Only a click is on both sides.
+    wav = read_file_bytes("r.wav") else panic("it was saved")
+    expect wav.size == 44 + 4 * 220_500
+    var starts = List<(Int, Bool)>(), last_sound = -1000
+    for frame in 0..220_500 {
+      (left, right) = (wav.le16(44 + 4 * frame), wav.le16(46 + 4 * frame))
+      if left == 0 and right == 0 { continue }
+      if frame - last_sound >= 1000 { starts.push((frame, left == right)) }
+      last_sound = frame
+    }
+
+    clicks = [0, 44_100].map(frame => (frame, true))
+    expect starts == clicks + [88_200, 154_350, 176_400, 209_475].map(frame => (frame, false))
+  })
+}
+
 test "a strike that's impossible in every nonstop round is marked once" with scenarios {
   text = "counts 4\nroutine\n  1 2 3 4: ball! R brush ball! toe\n"
   stderr = "tapsteps: the sheet marks 1 impossible strike\n"
@@ -162,6 +203,11 @@ test "nonstop rounds are refused if the weight would change their marks" with sc
       == "--nonstop would make the left foot's brush (line 6) impossible in round 2: it bears all the weight"
     expect refusal_of("counts 2\nroutine\n1: ball!\n3 4: R brush L ball!", "--bars 2 {options}")
       == "--nonstop would make the right foot's brush (line 4) possible in round 2, though the sheet marks it"
+    expect refusal_of(
+      "counts 4\nstep flap = brush ball!\nroutine\n  &1: flap x3\n  4: rest\n",
+      options,
+    )
+      == "--nonstop would make the right foot's brush (line 4) impossible in round 2: it bears all the weight"
 
     // Each round begins with an unmirrored pass.
     expect run_on(sham, "--bars 2 --loop 2 --alternate {options}").exit_code == 0

@@ -92,6 +92,51 @@ test "a loose \"&\" before a later count is refused" with scenarios {
   })
 }
 
+test "a phrase within a phrase is named, and is mirrored with it" with scenarios {
+  text = """
+    swing 2:2
+    counts 4
+    step cramp-roll = ball! other ball+ heel-drop other heel-drop
+    phrase roll
+      1 trip let 2: cramp-roll
+    phrase combo  # A phrase within a phrase.
+      1 (3/6): stamp! stamp!
+      roll
+      4 (4/10): toe heel
+    routine
+      combo
+      mirror combo
+    """
+  stdout = """
+    8 counts at 120 a minute, straight
+
+    bar  count   phrase        step        foot  strike     weight
+      1  1       combo         stamp!      R     stamp!     R
+         1&                    stamp!      L     stamp!     L
+         2       roll          cramp-roll  R     ball!      R
+         2trip                             L     ball+      both
+         2let                              R     heel-drop  both
+         3                                 L     heel-drop  both
+         4       combo         toe         R     toe        L
+         4(2/5)                heel        R     heel       L
+      2  1       mirror combo  stamp!      L     stamp!     L       << IMPOSSIBLE: the left foot can't stamp: it bears all the weight (line 7)
+         1&                    stamp!      R     stamp!     R
+         2       mirror roll   cramp-roll  L     ball!      L
+         2trip                             R     ball+      both
+         2let                              L     heel-drop  both
+         3                                 R     heel-drop  both
+         4       mirror combo  toe         L     toe        R
+         4(2/5)                heel        L     heel       R
+
+    1 impossible strike.
+
+    """
+  stderr = "tapsteps: the sheet marks 1 impossible strike\n"
+  with_tool(() => {
+    expect run_on(text) == CommandResult { exit_code: 1, stdout, stderr }
+  })
+}
+
 test "a jump needs no written hop" with scenarios {
   stdout = """
     2 counts at 120 a minute, straight

@@ -43,6 +43,36 @@ test "impossible strikes are marked, and the exit code is 1" with scenarios {
   })
 }
 
+test "each kind of impossible strike has its own reason" with scenarios {
+  text = """
+    routine
+      1 2 3: ball! R scuff L hop!
+      4 5: hop toe-drop ball!
+      6 7 8: hop spank rest ball!
+    """
+  stdout = """
+    8 counts at 120 a minute, straight
+
+    bar  count  phrase  step      foot  strike    weight
+      1  1              ball!     R     ball!     R
+         2              scuff     R     scuff     R       << IMPOSSIBLE: the right foot can't scuff: it bears all the weight (line 2)
+         3              hop!      L     hop!      R       << IMPOSSIBLE: the left foot can't hop: the weight is on the other foot (line 2)
+         4              hop       R     hop       air
+         4              toe-drop  R     toe-drop  air     << IMPOSSIBLE: the right foot can't drop its toe: both feet are in the air (line 3)
+         5              ball!     L     ball!     L
+         6              hop       L     hop       L       << IMPOSSIBLE: the left foot can't hop: nothing lands it within a count (line 4)
+         6              spank     R     spank     L
+         8              ball!     R     ball!     R
+
+    4 impossible strikes.
+
+    """
+  stderr = "tapsteps: the sheet marks 4 impossible strikes\n"
+  with_tool(() => {
+    expect run_on(text) == CommandResult { exit_code: 1, stdout, stderr }
+  })
+}
+
 test "options change the tempo and the side" with scenarios {
   with_tool(() => {
     printed = run_on(good, "--tempo 60 --mirror").stdout
