@@ -1,5 +1,6 @@
 import ./drawn as generated { DrawnRoutine, ticks_per_beat }
 import ./practice { Bars, Plan, Tempos }
+import ./read_back { number_after, symbols_in }
 import ./routine { BarSize }
 import ./weight
 
@@ -42,29 +43,20 @@ test "the picture marks just the impossible strikes" (drawn_routine: DrawnRoutin
   text = "counts {size}\n{written.text}"
   dance = weight.follow(routine.parse(text).dance.strikes)
   svg = drawn(text)
-
-  // Each strike's source, after the bar that it's drawn in.
-  var symbols = List<(Int, Str)>()
-  for row in svg.split_text(">bar ").list()[1..] {
-    bar = row.cut('<').0.to_int() else panic("a bar has a number")
-    for symbol in row.split_text("<g class='strike ").list()[1..] {
-      symbols.push((bar, symbol.cut_text("</g>").0))
-    }
-  }
-
+  symbols = symbols_in(svg)
   expect symbols.size == dance.size
   var notes = List<Text>()
   for at, note in written.score.notes {
-    (bar, symbol) = symbols[at]
-    beats = note.tick.floor_div(ticks_per_beat) - 1 - (bar - 1) * size
+    symbol = symbols[at]
+    beats = note.tick.floor_div(ticks_per_beat) - 1 - (symbol.bar - 1) * size
     x = 70 + 140 * beats + 140 * swung(note.tick.floor_mod(ticks_per_beat)) / ticks_per_beat
     expect 0 <= beats < size
-    expect symbol.contains("translate({x} {if note.is_left { 92 } else { 134 }})")
+    expect symbol.x == x and symbol.lane == if note.is_left { 92 } else { 134 }
 
     is_impossible = dance[at].fault is not none
-    expect symbol.starts_with(if is_impossible { "bad" } else if note.is_left { "L" } else { "R" })
-    expect symbol.contains("l8 8m0 -8l-8 8") == is_impossible
-    if is_impossible { notes.push("{bar}, count {beats + 1}") }
+    expect symbol.color == if is_impossible { "bad" } else if note.is_left { "L" } else { "R" }
+    expect symbol.is_crossed == is_impossible
+    if is_impossible { notes.push("{symbol.bar}, count {beats + 1}") }
   }
 
   shown = svg.split_text(">× Bar ").list()
@@ -139,12 +131,6 @@ const crowded = """
   routine
     1&a2: ball! heel-drop toe-drop heel-drop
   """
-
-// Returns the whole number that follows a marker.
-fn number_after(text: Str, marker: Str) -> Int {
-  rest = text.cut_text(marker).1 else panic("it has the marker")
-  rest[..rest.skip(0, ascii_set("-0123456789"))].to_int() else panic("it has a number")
-}
 
 test "three names that are close together each have a line" {
   names = drawn(crowded).split_text("<text class='step'").list()[2..]
@@ -228,16 +214,6 @@ fn words_in(svg: Str) -> List<Words> {
   found
 }
 
-// Returns where the middle of each strike's symbol is.
-fn symbols_in(svg: Str) -> List<(Int, Int)> {
-  svg.lines().flat_map(line => {
-    line.split_text("<g class='strike ").list()[1..].map(symbol => {
-      x = number_after(symbol, "translate(")
-      (x, number_after(line, "translate(0 ") + number_after(symbol, "translate({x} "))
-    })
-  })
-}
-
 fn Words.is_inside(self, svg: Str) -> Bool {
   0 <= @left
     and @right <= number_after(svg, " width='")
@@ -273,7 +249,7 @@ test "every name is whole, inside the picture, clear of all else and above its s
         sheet.heading(track, at) else ""
       }
 
-      if not name.is_empty() { expected.push((name, symbols[at].0, symbols[at].1)) }
+      if not name.is_empty() { expected.push((name, symbols[at].x, symbols[at].y)) }
     }
 
     names = all.filter(words => words.is_name() and words.class == class)
@@ -285,7 +261,7 @@ test "every name is whole, inside the picture, clear of all else and above its s
 
       // It's above its own strike, and below every strike of the rows before.
       expect name.bottom < y - 21
-      expect symbols.all(((_, other)) => other >= y - 42 or other + 22 < name.top)
+      expect symbols.all(other => other.y >= y - 42 or other.y + 22 < name.top)
     }
   }
 }

@@ -1,5 +1,6 @@
 import ./drawn { DrawnRoutine, Note, Score, ticks_per_beat }
 import ./picture
+import ./read_back { rows_in, symbols_in }
 import ./sheet
 
 fn track_of(text: Str, plan: Plan) -> Track { Track.of(routine.parse(text), plan) }
@@ -191,41 +192,20 @@ fn modeled(score: Score, written: [Strike], size: Int, plan: Plan, rounds: Int =
   :rows(rows)
 }
 
-fn number_at(text: Str) -> Int? { text[..text.skip(0, ascii_set("-0123456789"))].to_int() }
-
 fn printed_rows(track: Track) -> List<Row> {
-  lines = sheet.text(track).split_text("\n\n").list()[1].lines()
-  count_at = lines[0].find_bytes("count") else panic("it's a heading")
-  foot_at = lines[0].find_bytes("foot") else panic("it's a heading")
-  var rows = List<Row>(), pass = 1, bar_number = 0
-  for line in lines[1..] {
-    numbers = line[..count_at].words().filter_map(word => word.to_int())
-    bar_number = numbers.last() else bar_number
-    if numbers.size == 2 { pass = numbers[0] }
-    number = number_at(line[count_at..]) else panic("a count has a number")
-    beat = (bar_number - 1) * track.routine.bar_size + number
-    rows.push(Row { pass, beat, is_left: line[foot_at] == 'L', is_marked: line.contains("<<") })
-  }
-
-  rows
+  rows_in(sheet.text(track)).map(row => {
+    beat = (row.bar - 1) * track.routine.bar_size + row.number
+    Row { pass: row.pass, beat, is_left: row.foot == "L", is_marked: row.line.contains("<<") }
+  })
 }
 
 fn pictured_rows(track: Track) -> List<Row> {
-  var bytes = List<u8>(), rows = List<Row>(), pass = 1
+  var bytes = List<u8>()
   picture.write(track, piece => bytes.extend(piece))
-  for line in bytes.utf8_lossy().lines() {
-    if line.cut_text(">pass ").1 is some(label) { pass = number_at(label) else panic("a pass") }
-    bar_number = number_at(line.cut_text(">bar ").1 else continue) else panic("a bar")
-    for symbol in line.split_text("<g class='strike ").list()[1..] {
-      place = symbol.split_text("translate(").list()[1]
-      x = number_at(place) else panic("a place")
-      beat = (bar_number - 1) * track.routine.bar_size + 1 + (x - 70) / 140
-      is_left = place.starts_with("{x} 92)")
-      rows.push(Row { pass, beat, is_left, is_marked: symbol.starts_with("bad") })
-    }
-  }
-
-  rows
+  symbols_in(bytes.utf8_lossy()).map(symbol => {
+    beat = (symbol.bar - 1) * track.routine.bar_size + 1 + (symbol.x - 70) / 140
+    Row { pass: symbol.pass, beat, is_left: symbol.lane == 92, is_marked: symbol.color == "bad" }
+  })
 }
 
 test "both sheets of a track match a model" (

@@ -1,4 +1,5 @@
 import ./drawn { DrawnRoutine, ticks_per_beat }
+import ./read_back { rows_in }
 
 fn complaints(lines: Str) -> List<Text> {
   weight.follow(routine.parse("routine\n{lines}").dance.strikes).filter_map(each => complaint(each))
@@ -27,36 +28,26 @@ test "a title can't send control characters to the terminal" {
   expect not text(Track.of(read)).contains("\u{1b}")
 }
 
-const digits = ascii_set("0123456789")
-
-// Returns the word of a row that's under a heading.
-fn cell(headings: Str, row: Str, heading: Str) -> Text {
-  at = headings.find_bytes(heading) else panic("it's a heading")
-  row[at..].cut(' ').0
-}
-
 test "the sheet marks just the impossible strikes" (drawn_routine: DrawnRoutine, size: BarSize) {
   written = drawn_routine.written() else return
   read = routine.parse("counts {size}\n{written.text}")
   dance = weight.follow(read.dance.strikes)
-  lines = text(Track.of(read)).lines()
-  headings = lines[2]
-  expect lines.size == dance.size + 5
+  printed = text(Track.of(read))
+  lines = printed.lines()
+  rows = rows_in(printed)
+  expect lines.size == dance.size + 5 and rows.size == dance.size
 
-  var bar = 0, marks = 0
+  var marks = 0
   for at, note in written.score.notes {
-    row = lines[3 + at]
-    bar = row[..headings.find_bytes("count") else panic("it's a heading")].trim().to_int() else bar
-    spoken_count = cell(headings, row, "count")
-    number = spoken_count[..spoken_count.skip(0, digits)].to_int() else panic("it has a number")
-    expect 1 <= number <= size
-    expect (bar - 1) * size + number == note.tick.floor_div(ticks_per_beat)
-    expect spoken_count == "{number}{dance[at].strike.count.syllable()}"
-    expect cell(headings, row, "foot") == if note.is_left { "L" } else { "R" }
-    expect cell(headings, row, "strike") == note.word
-    expect row.contains("IMPOSSIBLE") == (dance[at].fault is not none)
+    row = rows[at]
+    expect row.line == lines[3 + at] and 1 <= row.number <= size
+    expect (row.bar - 1) * size + row.number == note.tick.floor_div(ticks_per_beat)
+    expect row.count == "{row.number}{dance[at].strike.count.syllable()}"
+    expect row.foot == if note.is_left { "L" } else { "R" }
+    expect row.strike == note.word
+    expect row.line.contains("IMPOSSIBLE") == (dance[at].fault is not none)
     if dance[at].fault is some(fault) {
-      expect row.contains(fault.reason)
+      expect row.line.contains(fault.reason)
       marks += 1
     }
   }
