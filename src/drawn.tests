@@ -23,6 +23,19 @@ const definitions = """
 
   """
 
+// Returns where a tick is heard, with the swing of 3:2 that `definitions` sets.
+pub fn swung(tick: Int) -> Int {
+  in_beat = tick.floor_mod(ticks_per_beat)
+  tick - in_beat + swung_in_beat(in_beat)
+}
+
+table swung_in_beat(tick: Int) -> Int {
+  15   => 18
+  30   => 36
+  45   => 48
+  else => tick
+}
+
 // A `~` marks a strike by the step's other foot.
 table Name | word: Str   | strikes: Str {
   brush    | "brush"     | "brush"

@@ -1,18 +1,18 @@
-import ./drawn as generated { DrawnRoutine, ticks_per_beat }
+import ./drawn { DrawnRoutine, swung, ticks_per_beat }
 import ./practice { Bars, Plan, Tempos }
 import ./read_back { number_after, symbols_in }
 import ./routine { BarSize }
+import ./tracks { track_of }
 import ./weight
 
-fn drawn(text: Str, plan: Plan = Plan {}) -> Text {
-  read = routine.parse(text)
+fn svg_of(text: Str, plan: Plan = Plan {}) -> Text {
   var bytes = List<u8>()
-  write(Track.of(read, plan), piece => bytes.extend(piece))
+  write(track_of(text, plan), piece => bytes.extend(piece))
   bytes.into_text() else panic("an SVG is text")
 }
 
 test "strikes are in their foot's lane, where they're heard" {
-  svg = drawn("swing 3:1\nroutine\n1&2: ball! brush ball!")
+  svg = svg_of("swing 3:1\nroutine\n1&2: ball! brush ball!")
   expect svg.contains("class='strike R takes' transform='translate(70 134)'")
   expect svg.contains("class='strike L' transform='translate(175 92)'")
   expect svg.contains("<rect class='R' x='70' y='119' width='140' height='30'/>")
@@ -20,29 +20,21 @@ test "strikes are in their foot's lane, where they're heard" {
 }
 
 test "two feet on one moment have one label, however they're spelled" {
-  svg = drawn("swing 2:1\nroutine\n1 (3/6) (6/12): rest R toe L toe")
+  svg = svg_of("swing 2:1\nroutine\n1 (3/6) (6/12): rest R toe L toe")
   expect svg.count("class='count'") == 1 and svg.contains("x='140' y='62'>(3/6)<")
 }
 
 test "an impossible strike is marked and explained" {
-  svg = drawn("routine\n1 &10: ball! R brush toe")
+  svg = svg_of("routine\n1 &10: ball! R brush toe")
   expect svg.count("class='strike bad") == 1
   expect svg.contains("Bar 2, count 1&amp;: the right foot")
-}
-
-// Where a tick of a beat is heard, with the 3:2 swing that generated routines have.
-table swung(tick: Int) -> Int {
-  15   => 18
-  30   => 36
-  45   => 48
-  else => tick
 }
 
 test "the picture marks just the impossible strikes" (drawn_routine: DrawnRoutine, size: BarSize) {
   written = drawn_routine.written() else return
   text = "counts {size}\n{written.text}"
   dance = weight.follow(routine.parse(text).dance.strikes)
-  svg = drawn(text)
+  svg = svg_of(text)
   symbols = symbols_in(svg)
   expect symbols.size == dance.size
   var notes = List<Text>()
@@ -65,25 +57,25 @@ test "the picture marks just the impossible strikes" (drawn_routine: DrawnRoutin
 }
 
 test "every bar is drawn, from a pickup to a closing rest" {
-  svg = drawn("counts 2\nroutine\n&1: toe toe\n5: rest")
+  svg = svg_of("counts 2\nroutine\n&1: toe toe\n5: rest")
   expect svg.count(">bar ") == 4 and svg.contains(">bar 0<") and svg.contains(">bar 3<")
   expect svg.count("<circle") == 2
 }
 
 test "names can't add markup" {
-  svg = drawn("title <script>\nstep <b> = toe\nphrase <i>\n1: <b>\nroutine\n<i>")
+  svg = svg_of("title <script>\nstep <b> = toe\nphrase <i>\n1: <b>\nroutine\n<i>")
   expect not svg.contains(each("<script", "<b>", "<i>"))
 }
 
 test "a character that XML forbids doesn't spoil the picture" {
   odd = each("\u{fffe}", "\u{ffff}", "\u{1}")
-  svg = drawn("title a{odd}\nstep b{odd} = toe\nphrase c{odd}\n1: b{odd}\nroutine\nc{odd}")
+  svg = svg_of("title a{odd}\nstep b{odd} = toe\nphrase c{odd}\n1: b{odd}\nroutine\nc{odd}")
   expect not svg.contains(odd) and svg.count("\u{fffd}") == 3
 }
 
 test "chosen bars are drawn with their pickup, from the weight that they start on" {
   text = "counts 2\nroutine\n1 &5: ball! toe toe\n7: toe"
-  svg = drawn(text, Plan { bars: Bars { first: 3, last: 3 } })
+  svg = svg_of(text, Plan { bars: Bars { first: 3, last: 3 } })
   expect svg.contains(">2 counts at 120 a minute, straight. Every strike can be danced.<")
   expect svg.contains(">bar 3, starting weight R<")
   expect svg.count("<circle") == 2 and svg.count("<rect class='R' x='70'") == 2
@@ -92,7 +84,7 @@ test "chosen bars are drawn with their pickup, from the weight that they start o
 }
 
 test "each pass is labeled, and drawn on the routine's own counts, below its pickup" {
-  svg = drawn("counts 4\nroutine\n&1 3: brush ball! rest", Plan { passes: 2 })
+  svg = svg_of("counts 4\nroutine\n&1 3: brush ball! rest", Plan { passes: 2 })
   [_, first, second] = svg.split_text(">pass ").list() else panic("there are two passes")
   for (number, pass) in [(1, first), (2, second)] {
     [label, pickup, bar] = pass.split_text(">bar ").list() else panic("there are two bars")
@@ -106,7 +98,7 @@ test "each pass is labeled, and drawn on the routine's own counts, below its pic
 }
 
 test "a pass's weight is shaded until the next one's pickup takes over" {
-  svg = drawn("counts 4\nroutine\n&1 3: ball! ball! rest", Plan { passes: 2 })
+  svg = svg_of("counts 4\nroutine\n&1 3: ball! ball! rest", Plan { passes: 2 })
   (first, some(second)) = svg.cut_text(">pass 2<") else panic("there are two passes")
   expect first.contains("<rect class='L' x='70' y='77' width='350'")
   expect second.cut_text(">bar 1<").0.split_text("<rect ").list()[1..].map(rect => rect.cut('/').0)
@@ -114,12 +106,12 @@ test "a pass's weight is shaded until the next one's pickup takes over" {
 }
 
 test "a mirrored pass says so" {
-  svg = drawn("routine\n1: ball!", Plan { passes: 3, alternates: true })
+  svg = svg_of("routine\n1: ball!", Plan { passes: 3, alternates: true })
   expect svg.contains(">pass 2, mirrored<") and svg.count("mirrored") == 1
 }
 
 test "the picture lists the tempos, and is wide enough for them" {
-  svg = drawn("counts 2\nroutine\n1: toe", Plan { tempos: Tempos { list: List.filled(20, 100) } })
+  svg = svg_of("counts 2\nroutine\n1: toe", Plan { tempos: Tempos { list: List.filled(20, 100) } })
   expect svg.contains(">1 count at {"100, ".repeat(19)}100 a minute")
     and svg.contains("width='1099'")
 }
@@ -133,14 +125,14 @@ const crowded = """
   """
 
 test "three names that are close together each have a line" {
-  names = drawn(crowded).split_text("<text class='step'").list()[2..]
+  names = svg_of(crowded).split_text("<text class='step'").list()[2..]
   expect names.map(name => number_after(name, " x='")) == [153, 176, 200]
   expect Set.of(names.map(name => number_after(name, " y='"))).size == 3
 }
 
 test "the picture is wide enough for a long title" {
   // In DejaVu Sans Bold, this title is 964 pixels wide, and it starts 14 in.
-  expect number_after(drawn(crowded), " width='") >= 14 + 964
+  expect number_after(svg_of(crowded), " width='") >= 14 + 964
 }
 
 // Letters that generated names are made of, with their real widths in DejaVu Sans, which is among
@@ -236,8 +228,8 @@ test "every name is whole, inside the picture, clear of all else and above its s
   plan = Plan { passes: if is_looped { 2 } else { 1 }, alternates: true }
 
   // practice.tests has a model of which loops are refused.
-  track = Track.of(routine.parse(text), plan) catch practice.Refusal(_) { return }
-  svg = drawn(text, plan)
+  track = track_of(text, plan) catch practice.Refusal(_) { return }
+  svg = svg_of(text, plan)
   all = words_in(svg)
   symbols = symbols_in(svg)
   for class in ["step", "phrase"] {
@@ -273,7 +265,7 @@ test "all the words are inside the picture, and the title is whole" (
 ) {
   written = drawn_routine.written() else return
   whole = "No.{title.map(run => run.text()).join("")}"
-  svg = drawn("title {whole}\ncounts {size}\n{written.text}")
+  svg = svg_of("title {whole}\ncounts {size}\n{written.text}")
   all = words_in(svg)
   expect all.filter(words => words.class == "title").map(words => words.text) == [whole]
   for words in all { expect words.is_inside(svg) }

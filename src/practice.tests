@@ -1,9 +1,8 @@
-import ./drawn { DrawnRoutine, Note, Score, ticks_per_beat }
+import ./drawn { DrawnRoutine, Note, Score, swung, ticks_per_beat }
 import ./picture
 import ./read_back { rows_in, symbols_in }
 import ./sheet
-
-fn track_of(text: Str, plan: Plan) -> Track { Track.of(routine.parse(text), plan) }
+import ./tracks { nonstop_at, track_of }
 
 fn bar(number: Int) -> Plan { Plan { bars: Bars { first: number, last: number } } }
 
@@ -36,7 +35,7 @@ test "a strike between a pickup and its count stays in its own bar" {
 
 test "the whole routine has a last pickup that no bar takes" {
   text = "counts 2\nphrase up\n&: toe\nroutine\n1 2: stamp! rest\nmirror up"
-  expect danced(track_of(text, Plan {})) == "1R 2&L" and danced(track_of(text, bar(1))) == "1R"
+  expect danced(track_of(text)) == "1R 2&L" and danced(track_of(text, bar(1))) == "1R"
 }
 
 test "a hop is landed by the next pass, and the last pass's by the rest of the routine" {
@@ -68,22 +67,18 @@ test "bars can be looped however long the rest of the routine is" {
   expect track_of(text, Plan { bars: Bars { first: 1, last: 5000 }, passes: 100 }).dance.size == 300
 }
 
-fn nonstop(rounds: Int, plan: Plan = Plan {}) -> Plan {
-  Plan { ..plan, tempos: Tempos { list: List.filled(rounds, 100) }, nonstop: true }
-}
-
 test "a nonstop round's last hop has to be landed by the next round" {
   text = "counts 2\nroutine\n1 2&: ball! rest hop spank\n3: ball!"
-  expect danced(track_of(text, nonstop(3, bar(1)))) == "1R 2&R 2&L"
+  expect danced(track_of(text, nonstop_at([80, 100, 120], bar(1)))) == "1R 2&R 2&L"
   expect track_of(
     "counts 2\nroutine\n2&: ball! hop spank\n3: ball!",
-    nonstop(2, bar(1)),
+    nonstop_at([80, 100], bar(1)),
   ) fails Refusal {
     message: "--nonstop would make the right foot's hop (line 3) impossible in round 1: nothing lands it within a count",
   }
 
   // Nothing lands the last round's hop, but the first round's is landed.
-  expect track_of("routine\n1 2&: ball! rest hop spank", nonstop(2)) fails Refusal {
+  expect track_of("routine\n1 2&: ball! rest hop spank", nonstop_at([80, 100])) fails Refusal {
     message: "--nonstop would make the right foot's hop (line 2) possible in round 1, though the sheet marks it",
   }
 }
@@ -93,13 +88,14 @@ test "only the last nonstop round has the next bar's pickup in it" {
   text =
     "counts 2\nphrase up\n&: ball!\nroutine\n1 2: R toe R stamp!\nmirror up\na: R brush\n3: rest"
   expect danced(track_of(text, bar(1))) == "1R 2R 2aR"
-  expect track_of(text, nonstop(2, bar(1))) fails Refusal {
+  expect track_of(text, nonstop_at([80, 100], bar(1))) fails Refusal {
     message: "--nonstop would make the right foot's brush (line 7) impossible in round 1: it bears all the weight",
   }
 }
 
 test "nonstop rounds can together have more counts than one may" {
-  expect track_of("routine\n1 1000000: ball! ball!", nonstop(20)).dance.size == 2
+  expect track_of("routine\n1 1000000: ball! ball!", nonstop_at(List.filled(20, 100))).dance.size
+    == 2
 }
 
 // The rest of this file compares generated tracks with a model, which keeps time in ticks.
@@ -118,21 +114,7 @@ fn DrawnPlan.plan(self) -> Plan {
 // What both sheets say of a strike. Its beat is the routine's own.
 data Row { pass: Int, beat: Int, is_left: Bool, is_marked: Bool }
 
-// Generated routines have a swing of 3:2.
-table swung(tick: Int) -> Int {
-  15   => 18
-  30   => 36
-  45   => 48
-  else => tick
-}
-
-fn is_in_order(early: Int, late: Int) -> Bool {
-  heard = [early, late].map(tick => {
-    tick - tick.floor_mod(ticks_per_beat) + swung(tick.floor_mod(ticks_per_beat))
-  })
-
-  early < late and heard[0] < heard[1]
-}
+fn is_in_order(early: Int, late: Int) -> Bool { early < late and swung(early) < swung(late) }
 
 // Returns the rows of a track, or the option that it's refused for.
 type Modeled = rows(List<Row>) | refused(Text)
@@ -236,7 +218,7 @@ test "a nonstop track is taken just when its sheet is true of every round" (
 ) {
   written = drawn_routine.written() else return
   read = routine.parse("counts {size}\n{written.text}")
-  plan = nonstop(rounds, drawn_plan.plan())
+  plan = nonstop_at(List.filled(rounds, 100), drawn_plan.plan())
   once = modeled(written.score, read.dance.strikes, size, plan)
   expected: Modeled = match modeled(written.score, read.dance.strikes, size, plan, rounds) {
     :refused(option) => :refused(option)

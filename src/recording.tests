@@ -1,11 +1,14 @@
-import ./drawn as generated { DrawnRoutine, Score }
+import ./drawn { DrawnRoutine, Score, ticks_per_beat }
 import ./practice { Bars, CountIn, Plan, Tempos }
 import ./routine { Routine }
 import ./strikes { Kind, Transfer, can_transfer }
+import ./tracks { nonstop_at, track_of }
 
-fn record(read: Routine, plan: Plan = Plan {}) -> List<u8> {
+fn recording_of(text: Str, plan: Plan = Plan {}) -> Recording { Recording.of(track_of(text, plan)) }
+
+fn Recording.bytes(self) -> List<u8> {
   var bytes = List<u8>()
-  Recording.of(Track.of(read, plan)).write(piece => bytes.extend(piece))
+  @write(piece => bytes.extend(piece))
   bytes
 }
 
@@ -29,7 +32,7 @@ fn onsets(bytes: [u8], channel: Int) -> List<Int> {
 }
 
 test "each foot is heard on its own side, on its swung count" {
-  bytes = record(routine.parse("tempo 60\nswing 2:1\nroutine\n&1: brush ball! x2"))
+  bytes = recording_of("tempo 60\nswing 2:1\nroutine\n&1: brush ball! x2").bytes()
   expect onsets(bytes, 1) == [29_400, 44_100]
   expect onsets(bytes, 0) == [73_500, 88_200]
   expect bytes.size == 44 + 4 * 3 * 44_100 and bytes.le32(40) == u32(4 * 3 * 44_100)
@@ -41,24 +44,24 @@ test "every basic strike that can be danced is heard, apart from a takeoff" {
   if not can_transfer(kind.motion, transfer) { return }
   word = "{kind.word}{transfer.mark}"
   if word == "hop" { return }
-  bytes = record(routine.parse("tempo 1000\nroutine\n1: R {word}"))
+  bytes = recording_of("tempo 1000\nroutine\n1: R {word}").bytes()
   expect onsets(bytes, 1) == [0] and onsets(bytes, 0) == []
 }
 
 test "an impossible strike and a takeoff are silent" {
-  bytes = record(routine.parse("tempo 60\nroutine\n1 2 3 4: ball! R brush hop rest R ball!"))
+  bytes = recording_of("tempo 60\nroutine\n1 2 3 4: ball! R brush hop rest R ball!").bytes()
   expect onsets(bytes, 1) == [0, 132_300]
   expect samples(bytes, 0).all(sample => sample == 0)
 }
 
 test "a routine with nothing to hear is silence" {
-  bytes = record(routine.parse("routine\n1: hop rest"))
+  bytes = recording_of("routine\n1: hop rest").bytes()
   expect bytes.size == 44 + 4 * 22_050 and bytes[44..].all(byte => byte == 0)
 }
 
 test "a sound that crosses a block or the last count is whole" {
-  on_beat = samples(record(routine.parse("tempo 1000\nroutine\n1: stamp")), 1)
-  late = samples(record(routine.parse("tempo 1000\nroutine\n1&: rest stamp")), 1)
+  on_beat = samples(recording_of("tempo 1000\nroutine\n1: stamp").bytes(), 1)
+  late = samples(recording_of("tempo 1000\nroutine\n1&: rest stamp").bytes(), 1)
   expect on_beat.size == sounds.length and late[1323..] == on_beat
 }
 
@@ -78,14 +81,12 @@ fn plain_mix(recording: Recording, foot: Foot) -> List<F64> {
 }
 
 fn is_mixed_plainly(recording: Recording) -> Bool {
-  var bytes = List<u8>()
-  recording.write(piece => bytes.extend(piece))
-  bytes[44..] == wav.encode(plain_mix(recording, :left), plain_mix(recording, :right))
+  recording.bytes()[44..] == wav.encode(plain_mix(recording, :left), plain_mix(recording, :right))
 }
 
 test "one foot's sounds ring on under its next ones" {
-  read = routine.parse("tempo 180\nroutine\n1e&a: heel spank ball! heel-drop x3")
-  expect is_mixed_plainly(Recording.of(Track.of(read)))
+  text = "tempo 180\nroutine\n1e&a: heel spank ball! heel-drop x3"
+  expect is_mixed_plainly(recording_of(text))
 }
 
 // A hit comes some thirds of a block after the one before it, or a frame more.
@@ -93,9 +94,12 @@ type Thirds = Int where 0 <= it <= 7
 data DrawnHit { thirds: Thirds, is_late: Bool, foot: Foot, move: Move }
 type DrawnHits = List<DrawnHit> where it.size <= 5
 
-test "mixing in blocks gives what mixing all at once does" (drawn: DrawnHits, starts_early: Bool) {
+test "mixing in blocks gives what mixing all at once does" (
+  drawn_hits: DrawnHits,
+  starts_early: Bool,
+) {
   var hits = List<Hit>(), frame = if starts_early { sounds.length - 1 } else { 0 }
-  for hit in drawn {
+  for hit in drawn_hits {
     frame += hit.thirds * sounds.length / 3 + if hit.is_late { 1 } else { 0 }
     hits.push(Hit { frame, foot: hit.foot, move: hit.move })
   }
@@ -105,33 +109,33 @@ test "mixing in blocks gives what mixing all at once does" (drawn: DrawnHits, st
 
 test "the mirror image swaps the channels exactly" {
   plain = routine.parse("routine\n&a1 2: brush spank ball! heel-drop x3\n7 7: hop ball+ ball+")
-  bytes = record(plain)
-  mirrored = record(Routine { ..plain, dance: plain.dance.mirrored() })
+  bytes = Recording.of(Track.of(plain)).bytes()
+  mirrored = Recording.of(Track.of(Routine { ..plain, dance: plain.dance.mirrored() })).bytes()
   expect samples(bytes, 0) == samples(mirrored, 1) and samples(bytes, 1) == samples(mirrored, 0)
   expect samples(bytes, 0) != samples(bytes, 1)
 }
 
 test "a routine that a WAV can't hold is refused" {
-  expect record(routine.parse("tempo 1\nroutine\n406: toe")) fails TooLong {}
+  expect recording_of("tempo 1\nroutine\n406: toe") fails TooLong {}
 }
 
 test "a recording of some bars starts on their pickup's beat, and ends with the last bar" {
-  read = routine.parse("tempo 60\ncounts 4\nroutine\n1 &5 6: ball! brush ball! toe")
-  bytes = record(read, Plan { bars: Bars { first: 2, last: 2 } })
+  text = "tempo 60\ncounts 4\nroutine\n1 &5 6: ball! brush ball! toe"
+  bytes = recording_of(text, Plan { bars: Bars { first: 2, last: 2 } }).bytes()
   expect onsets(bytes, 0) == [22_050, 44_100] and onsets(bytes, 1) == [88_200]
   expect bytes.size == 44 + 4 * 5 * 44_100
 }
 
 test "a pass's pickup is heard in the end of the pass before" {
-  read = routine.parse("tempo 60\nroutine\n&1 2: brush ball! rest")
-  bytes = record(read, Plan { passes: 2, alternates: true })
+  text = "tempo 60\nroutine\n&1 2: brush ball! rest"
+  bytes = recording_of(text, Plan { passes: 2, alternates: true }).bytes()
   expect onsets(bytes, 1) == [22_050, 44_100] and onsets(bytes, 0) == [110_250, 132_300]
   expect bytes.size == 44 + 4 * 5 * 44_100
 }
 
 test "each tempo has a round, and an empty bar at that tempo comes before the next" {
-  read = routine.parse("counts 3\nroutine\n&1 2: R toe rest R toe")
-  bytes = record(read, Plan { tempos: Tempos { list: [60, 130, 90] } })
+  text = "counts 3\nroutine\n&1 2: R toe rest R toe"
+  bytes = recording_of(text, Plan { tempos: Tempos { list: [60, 130, 90] } }).bytes()
 
   // A round and its empty bar are 6 beats, which at 130 are 122,123.08 frames.
   expect onsets(bytes, 1) == [22_050, 88_200, 274_777, 305_308, 401_423, 445_523]
@@ -139,15 +143,15 @@ test "each tempo has a round, and an empty bar at that tempo comes before the ne
 }
 
 test "a sound rings on into the next round" {
-  read = routine.parse("counts 1\nroutine\n1: stamp")
-  recording = Recording.of(Track.of(read, Plan { tempos: Tempos { list: [1000, 1000] } }))
+  text = "counts 1\nroutine\n1: stamp"
+  recording = recording_of(text, Plan { tempos: Tempos { list: [1000, 1000] } })
   expect recording.hits.map(hit => hit.frame) == [0, 5292] and is_mixed_plainly(recording)
   expect recording.frames == 5292 + sounds.length
 }
 
 // Each click's beat of the recording, at 60 a minute, with a "!" if it's high.
 fn clicks_in(text: Str, plan: Plan) -> Text {
-  Recording.of(Track.of(routine.parse("tempo 60\n{text}"), plan)).clicks
+  recording_of("tempo 60\n{text}", plan).clicks
     .map(click => "{F64(click.frame) / 44_100.0}{if click.is_high { "!" } else { "" }}")
     .join(" ")
 }
@@ -173,27 +177,25 @@ test "the click is high on the routine's own count 1, and stops between rounds" 
 }
 
 test "a click is the same on both sides, and never makes the recording longer" {
-  bytes = record(routine.parse("tempo 1000\nroutine\n4: hop rest"), Plan { clicks: true })
+  bytes = recording_of("tempo 1000\nroutine\n4: hop rest", Plan { clicks: true }).bytes()
   expect onsets(bytes, 0) == [0, 2646, 5292, 7938] and samples(bytes, 0) == samples(bytes, 1)
   expect bytes.size == 44 + 4 * 4 * 2646
 }
 
 test "clicks are mixed whole, under the strikes and across blocks" {
-  read = routine.parse("tempo {each(301, 317, 1000)}\nroutine\n1e&a: heel spank ball! heel-drop x4")
-  expect is_mixed_plainly(Recording.of(Track.of(read, Plan { count_in: 2, clicks: true })))
+  text = "tempo {each(301, 317, 1000)}\nroutine\n1e&a: heel spank ball! heel-drop x4"
+  expect is_mixed_plainly(recording_of(text, Plan { count_in: 2, clicks: true }))
 }
 
 test "a second round at one tempo is the first again, a bar later" (
-  drawn: DrawnRoutine,
+  drawn_routine: DrawnRoutine,
   count_in: CountIn?,
 ) {
-  written = drawn.written() else return
-  read = routine.parse(written.text)
+  written = drawn_routine.written() else return
   plan = Plan { count_in, clicks: true }
-  once = Recording.of(Track.of(read, plan))
-  twice = Recording.of(Track.of(read, Plan { ..plan, tempos: Tempos { list: [120, 120] } }))
-  start =
-    min(written.score.notes[0].tick.floor_div(generated.ticks_per_beat), 1 - (count_in else 0))
+  once = recording_of(written.text, plan)
+  twice = recording_of(written.text, Plan { ..plan, tempos: Tempos { list: [120, 120] } })
+  start = min(written.score.notes[0].tick.floor_div(ticks_per_beat), 1 - (count_in else 0))
   gap = (written.score.beats + 1 - start + 8) * 22_050
   expect twice.hits == once.hits + once.hits.map(hit => Hit { ..hit, frame: hit.frame + gap })
   expect twice.clicks
@@ -201,22 +203,14 @@ test "a second round at one tempo is the first again, a bar later" (
   expect twice.frames == once.frames + gap
 }
 
-fn nonstop(tempos: [timing.Tempo], plan: Plan = Plan {}) -> Plan {
-  Plan { ..plan, tempos: Tempos { list: copy tempos }, nonstop: true }
-}
-
-fn recorded(text: Str, plan: Plan) -> Recording {
-  Recording.of(Track.of(routine.parse(text), plan))
-}
-
 test "sixths and twelfths are heard where they're written, under a swing" {
   sixths = "1 (1/6) (2/6) (3/6) (4/6) (5/6): ball! ball! ball! ball! ball! ball!"
-  even = recorded("tempo 60\nswing 2:1\nroutine\n{sixths}\n2 (2/4): ball! ball!", Plan {})
+  even = recording_of("tempo 60\nswing 2:1\nroutine\n{sixths}\n2 (2/4): ball! ball!")
   expect even.hits.map(hit => hit.frame)
     == [0, 7350, 14_700, 22_050, 29_400, 36_750, 44_100, 73_500]
 
   phrase = "phrase p\n(3/6)1 (3/12) &: brush ball! toe heel\n2: rest"
-  looped = recorded("tempo 60\nswing 3:2\ncounts 2\n{phrase}\nroutine\np\nmirror p", Plan {
+  looped = recording_of("tempo 60\nswing 3:2\ncounts 2\n{phrase}\nroutine\np\nmirror p", Plan {
     bars: Bars { first: 2, last: 2 },
     passes: 2,
     alternates: true,
@@ -228,21 +222,21 @@ test "sixths and twelfths are heard where they're written, under a swing" {
 
 test "a nonstop round's pickup keeps the tempo of the round before" {
   sham = "phrase sham\n0&1: brush spank ball!\n2 3: toe heel-drop\n4: rest"
-  drill = recorded(
+  drill = recording_of(
     "swing 2:1\ncounts 4\n{sham}\nroutine\nsham\nmirror sham\nsham",
-    nonstop([80, 130], Plan { bars: Bars { first: 2, last: 3 }, count_in: 4, clicks: true }),
+    nonstop_at([80, 130], Plan { bars: Bars { first: 2, last: 3 }, count_in: 4, clicks: true }),
   )
   expect drill.hits[10..14].map(hit => hit.frame) == [363_825, 385_875, 396_900, 417_254]
   expect drill.hits.size == 20 and drill.frames == 559_731
   expect drill.clicks.size == 20 and drill.clicks[12] == Click { frame: 396_900, is_high: true }
 
-  flaps = recorded("counts 4\nroutine\n&1: brush ball! x4", nonstop([120, 100]))
+  flaps = recording_of("counts 4\nroutine\n&1: brush ball! x4", nonstop_at([120, 100]))
   expect flaps.hits[8..11].map(hit => hit.frame) == [99_225, 110_250, 123_480]
   expect flaps.frames == 216_090 and is_mixed_plainly(flaps)
 }
 
 test "a pickup can reach back through more than one round" {
-  drill = recorded("routine\n&0 1: R toe R toe rest", nonstop([60, 120, 30, 60]))
+  drill = recording_of("routine\n&0 1: R toe R toe rest", nonstop_at([60, 120, 30, 60]))
 
   // The rounds' only counts begin 2, 3, 3.5 and 5.5 seconds in.
   expect drill.hits.map(hit => F64(hit.frame) / 44_100.0)
@@ -252,14 +246,14 @@ test "a pickup can reach back through more than one round" {
 
 test "a nonstop track has one count-in, and the click carries on" {
   text = "counts 2\nroutine\n3: toe"
-  expect clicks_in(text, nonstop([60, 120, 30], Plan { count_in: 2 })) == "0! 1"
-  expect clicks_in(text, nonstop([60, 120, 30], Plan { count_in: 1, clicks: true }))
+  expect clicks_in(text, nonstop_at([60, 120, 30], Plan { count_in: 2 })) == "0! 1"
+  expect clicks_in(text, nonstop_at([60, 120, 30], Plan { count_in: 1, clicks: true }))
     == "0 1! 2 3! 4! 4.5 5! 5.5! 7.5 9.5!"
 }
 
 test "the WAV's limit is for all the nonstop rounds, with no bar between them" {
-  expect recorded("routine\n202: toe", nonstop([1, 1])).frames == 404 * 60 * 44_100
-  expect recorded("routine\n203: toe", nonstop([1, 1])) fails TooLong {}
+  expect recording_of("routine\n202: toe", nonstop_at([1, 1])).frames == 404 * 60 * 44_100
+  expect recording_of("routine\n203: toe", nonstop_at([1, 1])) fails TooLong {}
 }
 
 type SeveralTempos = List<timing.Tempo> where 2 <= it.size <= 4
@@ -270,17 +264,17 @@ fn frames_for(part: Int, parts: Int, tempo: Int) -> Int {
 }
 
 test "a nonstop track is danced to one unbroken run of counts" (
-  drawn: DrawnRoutine,
+  drawn_routine: DrawnRoutine,
   count_in: CountIn?,
   tempos: SeveralTempos,
 ) {
-  written = drawn.written() else return
+  written = drawn_routine.written() else return
   read = routine.parse(written.text)
 
   // practice.tests has a model of which tracks are refused.
-  track = Track.of(read, nonstop(tempos, Plan { count_in, clicks: true })) catch _ { return }
+  track = Track.of(read, nonstop_at(tempos, Plan { count_in, clicks: true })) catch _ { return }
   Score { notes, beats, .. } = written.score
-  start = min(notes[0].tick.floor_div(generated.ticks_per_beat), 1 - (count_in else 0))
+  start = min(notes[0].tick.floor_div(ticks_per_beat), 1 - (count_in else 0))
 
   // Each beat from `start` on: its round's first frame and tempo, and its place in that round.
   var run = List<(Int, Int, Int)>(), origin = 0
