@@ -3,7 +3,8 @@ import cli
 import io
 import system
 import ./picture
-import ./practice { Bars, CountIn, Passes, Plan, Tempos, Track }
+import ./plans { Bars, CountIn, Passes, Plan, Tempos }
+import ./practice { Track }
 import ./recording { Recording }
 import ./routine { Routine }
 import ./sheet

@@ -3,8 +3,9 @@ import markup
 import printf
 import ./counts { Count }
 import ./lettering { Font, Names }
-import ./practice { Track, bar_of }
+import ./practice { Track }
 import ./routine { Routine }
+import ./sections { bar_of }
 import ./sheet
 import ./strikes { Foot, Kind }
 import ./weight { Judged, Weight }

@@ -1,5 +1,5 @@
 import ./drawn { DrawnRoutine, swung, ticks_per_beat }
-import ./practice { Bars, Plan, Tempos }
+import ./plans { Bars, Plan, Refusal, Tempos }
 import ./read_back { number_after, symbols_in }
 import ./routine { BarSize }
 import ./tracks { track_of }
@@ -228,7 +228,7 @@ test "every name is whole, inside the picture, clear of all else and above its s
   plan = Plan { passes: if is_looped { 2 } else { 1 }, alternates: true }
 
   // practice.tests has a model of which loops are refused.
-  track = track_of(text, plan) catch practice.Refusal(_) { return }
+  track = track_of(text, plan) catch Refusal(_) { return }
   svg = svg_of(text, plan)
   all = words_in(svg)
   symbols = symbols_in(svg)

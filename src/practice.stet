@@ -1,80 +1,12 @@
 // Chooses the part of a routine that's practiced, loops it, and judges it as part of the whole.
 import ./counts { Count, max_counts }
-import ./routine { BarSize, Routine, is_heard_in_order }
+import ./plans { Passes, Plan, Refusal, Tempos }
+import ./routine { Routine, is_heard_in_order }
+import ./sections { Section, number_of, section_of }
 import ./steps { max_strikes }
 import ./strikes { Strike }
-import ./timing { Swing, Tempo, is_earlier }
+import ./timing { Swing, is_earlier }
 import ./weight { Fault, Judged, Weight }
-
-// Bars as they were asked for. The routine may not have them.
-pub data Bars { first: Int, last: Int }
-
-pub Bars is Shown {
-  fn text(self) -> Text {
-    if @first == @last { "{@first}" } else { "{@first}-{@last}" }
-  }
-}
-
-pub Bars is FromText {
-  misfit = "must be a bar or a range of bars, as in 3 or 3-4"
-
-  fn read(text: Str) -> Bars? {
-    (first, last) = text.cut('-')
-    Bars { first: try first.to_int(), last: try (last else first).to_int() }
-  }
-}
-
-pub type Passes = Int where 1 <= it <= 100
-pub type CountIn = Int where 1 <= it <= 16
-
-const max_tempos = 20
-pub data Tempos { list: List<Tempo> } where 1 <= list.size <= max_tempos
-
-pub Tempos is Shown {
-  fn text(self) -> Text { @list.map(tempo => "{tempo}").join(",") }
-}
-
-pub Tempos is FromText {
-  misfit = "must be 1 to 1000, or up to 20 such tempos with commas between them"
-
-  fn read(text: Str) -> Tempos? {
-    var list = List<Tempo>()
-    for word in text.split(',') { list.push(try Tempo.of(try word.to_int())) }
-    if 1 <= list.size <= max_tempos { Tempos { list } } else { none }
-  }
-}
-
-// How to practice a routine. By default, it's danced whole, once, at its own tempo.
-pub data Plan {
-  bars: Bars? = none,
-  passes: Passes = 1,
-  alternates: Bool = false,
-  tempos: Tempos? = none,
-  count_in: CountIn? = none,
-  clicks: Bool = false,
-  nonstop: Bool = false,
-}
-
-fn Plan.rounds(self) -> Passes { @tempos?.list.size else 1 }
-
-// Whether there are several rounds, and each runs straight into the next.
-pub fn Plan.joins_rounds(self) -> Bool { @nonstop and @rounds() > 1 }
-
-// Passes are numbered from 0 here, and from 1 on the sheets.
-pub fn Plan.mirrors(self, pass: Int) -> Bool { @alternates and pass % 2 == 1 }
-
-// Why a plan doesn't fit a routine. The message names the option that's at fault.
-pub data Refusal { message: Text }
-
-// A run of counts. The whole routine has every strike, even a pickup to a count that never comes.
-pub data Section { first: Int, beats: Size, is_whole: Bool }
-
-// Returns the beat after the last.
-pub fn Section.end(self) -> Int { @first + @beats }
-
-fn Section.has(self, strike: Strike) -> Bool { @is_whole or @first <= strike.home() < @end() }
-
-fn Section.times(self, passes: Passes) -> Section { Section { ..self, beats: passes * @beats } }
 
 // What's shown and heard of a routine. `section` is one pass, and `dance` has all the passes, with
 // counts that run on from each to the next.
@@ -84,49 +16,6 @@ pub type Track {
   pub readonly section: Section,
   pub readonly starting_weight: Weight,
   pub readonly dance: List<Judged>,
-}
-
-// Bars are numbered from 1, so a pickup to the routine is in bar 0.
-pub fn bar_of(beat: Int, size: BarSize) -> Int { (beat - 1).floor_div(size) + 1 }
-
-// Returns the number that the dancer says on a beat.
-pub fn number_of(beat: Int, size: BarSize) -> Int { (beat - 1).floor_mod(size) + 1 }
-
-fn section_of(routine: Routine, chosen: Bars?) -> Section {
-  // Bars are taken whole, and are refused unless the routine has them and they have a strike.
-  claim if succeeds { result.is_whole == (chosen is none) }
-  claim if chosen is some(bars) {
-    first = (bars.first - 1) * routine.bar_size + 1
-    last = bars.last * routine.bar_size
-    succeeds
-        == (1 <= bars.first <= bars.last
-          and last - routine.bar_size < routine.dance.beats
-          and last - first < 1_000_000
-          and any strike in routine.dance.strikes { first <= strike.home() <= last })
-      and if succeeds { result.first == first and result.end() == last + 1 }
-  } else {
-    succeeds and result.first == 1 and result.beats == routine.dance.beats
-  }
-
-  bars = chosen else return Section { first: 1, beats: routine.dance.beats, is_whole: true }
-  size = routine.bar_size
-  last_bar = bar_of(routine.dance.beats, size)
-  if bars.first > bars.last { fail Refusal { message: "--bars {bars} runs backwards" } }
-  if bars.first < 1 or bars.last > last_bar {
-    fail Refusal { message: "--bars {bars} isn't between 1 and the routine's last bar, {last_bar}" }
-  }
-
-  beats = (bars.last - bars.first + 1) * size
-  section = Section { first: (bars.first - 1) * size + 1, beats, is_whole: false }
-  if beats > max_counts {
-    fail Refusal { message: "--bars {bars} makes more than {max_counts.with_commas()} counts" }
-  }
-
-  if not routine.dance.strikes.any(strike => section.has(strike)) {
-    fail Refusal { message: "--bars {bars} has no strike" }
-  }
-
-  section
 }
 
 pub fn later(count: Count, beats: Size) -> Count {

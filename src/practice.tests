@@ -1,5 +1,6 @@
 import ./drawn { DrawnRoutine, Note, Score, swung, ticks_per_beat }
 import ./picture
+import ./plans { Bars }
 import ./read_back { rows_in, symbols_in }
 import ./sheet
 import ./tracks { nonstop_at, track_of }

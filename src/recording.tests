@@ -1,5 +1,5 @@
 import ./drawn { DrawnRoutine, Score, ticks_per_beat }
-import ./practice { Bars, CountIn, Plan, Tempos }
+import ./plans { Bars, CountIn, Plan, Tempos }
 import ./routine { Routine }
 import ./strikes { Kind, Transfer, can_transfer }
 import ./tracks { nonstop_at, track_of }

@@ -2,8 +2,9 @@
 import printf
 import unicode
 import ./counts { Count }
-import ./practice { Track, bar_of, number_of }
+import ./practice { Track }
 import ./routine { BarSize }
+import ./sections { bar_of, number_of }
 import ./strikes { Kind, Strike }
 import ./weight { Judged, Weight }
 

@@ -1,5 +1,6 @@
 // Makes tracks for the tests.
-import ./practice { Plan, Tempos, Track }
+import ./plans { Plan, Tempos }
+import ./practice { Track }
 import ./routine
 import ./timing { Tempo }
 
