@@ -1,8 +1,9 @@
 import ./drawn { DrawnRoutine, Note, Score, swung, ticks_per_beat }
 import ./picture
-import ./plans { Bars }
+import ./plans { Bars, Refusal }
 import ./read_back { rows_in, symbols_in }
 import ./sheet
+import ./strikes { Strike }
 import ./tracks { nonstop_at, track_of }
 
 fn bar(number: Int) -> Plan { Plan { bars: Bars { first: number, last: number } } }

@@ -1,6 +1,8 @@
 // Turns a track into sound, with each foot on its own channel, and clicks on both.
 import ./counts { Count }
-import ./practice { Track, later }
+import ./loops { later }
+import ./nonstop { can_run_on }
+import ./practice { Track }
 import ./sounds { Sound }
 import ./strikes { Foot, Move }
 import ./timing {
@@ -143,11 +145,7 @@ fn rounds_of(track: Track) -> List<Round> {
 pub fn Recording.of(track: Track) -> Recording {
   proved require keeps_order(track.dance, track.routine.timing.swing)
   proved require not track.plan.joins_rounds()
-    or practice.can_run_on(
-      track.dance,
-      track.plan.passes * track.section.beats,
-      track.routine.timing.swing,
-    )
+    or can_run_on(track.dance, track.plan.passes * track.section.beats, track.routine.timing.swing)
   require not track.dance.is_empty()
   require every judged in track.dance { judged.strike.count.beat < track.all_passes().end() }
 
