@@ -52,15 +52,13 @@ fn check_loop(chosen: [Strike], beats: Size, passes: Passes, swing: Swing) {
   check_join(chosen[0].count, chosen[chosen.size - 1].count, beats, swing, "--loop", "pass")
 }
 
-// What's before the section is danced along with the first pass, and what's after it with the last.
-// Going by each strike, and not by slices, allows for one that's between a pickup and its count.
-pub fn is_danced_with(strike: Strike, section: Section, passes: Passes, pass: Int) -> Bool {
+fn is_in_pass(strike: Strike, section: Section, passes: Passes, pass: Int) -> Bool {
   claim result == belongs(strike, section, passes, pass)
 
-  section.has(strike) or pass == if strike.home() < section.first { 0 } else { passes - 1 }
+  section.place_of(strike, passes: 1).is_danced(pass, passes)
 }
 
-fn in_pass(strike: Strike, section: Section, plan: Plan, pass: Size) -> Strike {
+fn moved_to_pass(strike: Strike, section: Section, plan: Plan, pass: Size) -> Strike {
   claim result == moved(strike, section, plan, pass)
 
   shifted = Strike { ..strike, count: later(strike.count, pass * section.beats) }
@@ -80,8 +78,8 @@ fn with_passes(dance: [Strike], section: Section, plan: Plan) -> List<Strike> {
       invariant whole
         == spliced(dance, section, plan, pass) + stretch(dance[..at], section, plan, pass)
 
-      if is_danced_with(strike, section, plan.passes, pass) {
-        whole.push(in_pass(strike, section, plan, pass))
+      if is_in_pass(strike, section, plan.passes, pass) {
+        whole.push(moved_to_pass(strike, section, plan, pass))
       }
     }
   }

@@ -1,20 +1,26 @@
-// Checks that each round of a nonstop track can run straight into the next.
-import ./loops { can_repeat, check_join, is_danced_with }
-import ./plans { Passes, Refusal }
+// Checks that each round of a nonstop track can run straight into the next. Throughout, `whole` is
+// the whole routine, with one round's passes in place of the section.
+import ./loops { can_repeat, check_join, is_within }
+import ./plans { Plan, Refusal }
 import ./sections { Section }
 import ./strikes { Strike }
 import ./timing { Swing }
 import ./weight { Fault, Judged, Weight }
 
-// Returns the next strike after a nonstop round that could land a hop, on that round's own counts.
-// One that's past the last count that can be danced is too late for any.
-fn landing_after(whole: [Judged], shown: Section, rounds: Passes, round: Int) -> Strike? {
-  for next in round + 1..rounds {
+fn is_in_round(strike: Strike, section: Section, plan: Plan, round: Int) -> Bool {
+  section.place_of(strike, plan.passes).is_danced(round, plan.rounds())
+}
+
+// Returns the next strike after a round that could land a hop, on that round's own counts. One
+// that's past the last count that can be danced is too late for any.
+fn landing_after(whole: [Judged], section: Section, plan: Plan, round: Int) -> Strike? {
+  beats = section.span(plan.passes).beats
+  for next in round + 1..plan.rounds() {
     Judged { strike, .. } = whole.first_where(judged => {
-      weight.is_landing(judged.strike.move) and is_danced_with(judged.strike, shown, rounds, next)
+      weight.is_landing(judged.strike.move) and is_in_round(judged.strike, section, plan, next)
     }) else continue
 
-    return Strike { ..strike, count: try strike.count.later_by((next - round) * shown.beats) }
+    return Strike { ..strike, count: try strike.count.later_by((next - round) * beats) }
   }
 
   none
@@ -33,16 +39,16 @@ fn changed_mark(strike: Strike, fault: Fault?, round: Int) -> Refusal {
 // Nonstop rounds leave no time to return to the starting weight, so it's followed through them as
 // through passes. One round's marks stand for them all, so each has to have those of `whole`.
 // Twenty rounds can be too long to hold at once, so they're judged one at a time.
-fn check_marks(whole: [Judged], shown: Section, rounds: Passes) {
+fn check_marks(whole: [Judged], section: Section, plan: Plan) {
   var carried = Weight.both
-  for round in 0..rounds {
-    danced = whole.filter(judged => is_danced_with(judged.strike, shown, rounds, round))
+  for round in 0..plan.rounds() {
+    danced = whole.filter(judged => is_in_round(judged.strike, section, plan, round))
     var strikes = danced.map(judged => judged.strike)
-    if landing_after(whole, shown, rounds, round) is some(landing) { strikes.push(landing) }
+    if landing_after(whole, section, plan, round) is some(landing) { strikes.push(landing) }
     timely = weight.timely_landings(strikes)
     for at, on_sheet in danced {
       Judged { strike, fault, weight_after } = weight.judge(carried, on_sheet.strike, timely[at])
-      if shown.has(strike) and (fault is none) != (on_sheet.fault is none) {
+      if section.shows(strike, plan.passes) and (fault is none) != (on_sheet.fault is none) {
         fail changed_mark(strike, fault, round)
       }
 
@@ -51,17 +57,22 @@ fn check_marks(whole: [Judged], shown: Section, rounds: Passes) {
   }
 }
 
-pub fn check_rounds(whole: [Judged], shown: Section, rounds: Passes, swing: Swing) {
-  spec dance = whole.filter(judged => shown.has(judged.strike))
+pub fn check_rounds(whole: [Judged], section: Section, plan: Plan, swing: Swing) {
+  spec dance = whole.filter(judged => is_within(judged.strike, section, plan.passes))
   claim if succeeds {
-    can_run_on(dance, shown.beats, Swing {}) and can_run_on(dance, shown.beats, swing)
+    beats = plan.passes * section.beats
+    can_run_on(dance, beats, Swing {}) and can_run_on(dance, beats, swing)
   }
 
-  first = whole.first_where(judged => shown.has(judged.strike)) else panic("there's a strike")
-  last = whole.last_where(judged => shown.has(judged.strike)) else panic("there's a strike")
+  first = whole.first_where(judged => section.shows(judged.strike, plan.passes))
+    else panic("there's a strike")
+  last = whole.last_where(judged => section.shows(judged.strike, plan.passes))
+    else panic("there's a strike")
+  prove dance == whole.filter(judged => section.shows(judged.strike, plan.passes))
   prove dance.first() == first and dance.last() == last
-  check_join(first.strike.count, last.strike.count, shown.beats, swing, "--nonstop", "round")
-  check_marks(whole, shown, rounds)
+  round = section.span(plan.passes)
+  check_join(first.strike.count, last.strike.count, round.beats, swing, "--nonstop", "round")
+  check_marks(whole, section, plan)
 }
 
 // Whether a round's last strike is heard before the first of one that follows with no break.

@@ -4,7 +4,7 @@ import ./loops { chosen_from, is_within, judge_whole, repeated, spliced }
 import ./nonstop { can_run_on, check_rounds }
 import ./plans { Plan, Tempos }
 import ./routine { Routine, is_heard_in_order }
-import ./sections { Section, number_of, section_of }
+import ./sections { Section, Span, number_of, section_of }
 import ./timing { Swing }
 import ./weight { Judged, Weight }
 
@@ -61,14 +61,11 @@ pub fn Track.of(take routine: Routine, plan: Plan = Plan {}) -> Track {
   )
   proof loops.just_the_passes_show(written, section, plan, plan.passes)
   spec whole = dance
-  shown = section.times(plan.passes)
-  from = dance.find_where(judged => shown.has(judged.strike)) else panic("there's a strike")
-  if plan.joins_rounds() {
-    check_rounds(dance, shown, plan.rounds(), routine.timing.swing)
-  }
-
+  from = dance.find_where(judged => section.shows(judged.strike, plan.passes))
+    else panic("there's a strike")
+  if plan.joins_rounds() { check_rounds(dance, section, plan, routine.timing.swing) }
   starting_weight = if from == 0 { Weight.both } else { dance[from - 1].weight_after }
-  dance.retain(judged => shown.has(judged.strike))
+  dance.retain(judged => section.shows(judged.strike, plan.passes))
   prove dance == whole.filter(judged => is_within(judged.strike, section, plan.passes))
   proof if is_heard_in_order(written, swing) {
     loops.chosen_keep_order(written, section, swing)
@@ -85,10 +82,10 @@ pub fn Track.first_beat(self) -> Int { min(@dance[0].strike.count.beat, @section
 fn Track.is_run_into(self, round: Int) -> Bool { @plan.nonstop and round > 0 }
 
 // Returns the beats that are clicked: any count-in's, and then the passes' if they were asked for.
-pub fn Track.clicked(self, round: Int) -> Section {
+pub fn Track.clicked(self, round: Int) -> Span {
   count_in = if @is_run_into(round) { 0 } else { @plan.count_in else 0 }
   beats = count_in + if @plan.clicks { @all_passes().beats } else { 0 }
-  Section { first: @section.first - count_in, beats, is_whole: false }
+  Span { first: @section.first - count_in, beats }
 }
 
 // Whether a beat of the count-in or of a pass is a bar's count 1, as the routine counts it.
@@ -111,7 +108,7 @@ pub fn Track.round_start(self, round: Int) -> Int {
 pub fn Track.tempos(self) -> Tempos { @plan.tempos else Tempos { list: [@routine.timing.tempo] } }
 
 // Returns the counts of all the passes.
-pub fn Track.all_passes(self) -> Section { @section.times(@plan.passes) }
+pub fn Track.all_passes(self) -> Span { @section.span(@plan.passes) }
 
 pub fn Track.strikes_per_pass(self) -> Int { @dance.size / @plan.passes }
 
