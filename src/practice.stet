@@ -78,16 +78,6 @@ pub fn Track.of(take routine: Routine, plan: Plan = Plan {}) -> Track {
 // Returns the first count, or the beat that a pickup starts in.
 pub fn Track.first_beat(self) -> Int { min(@dance[0].strike.count.beat, @section.first) }
 
-// Whether the round before runs straight into this one. Rounds are numbered from 0.
-fn Track.is_run_into(self, round: Int) -> Bool { @plan.nonstop and round > 0 }
-
-// Returns the beats that are clicked: any count-in's, and then the passes' if they were asked for.
-pub fn Track.clicked(self, round: Int) -> Span {
-  count_in = if @is_run_into(round) { 0 } else { @plan.count_in else 0 }
-  beats = count_in + if @plan.clicks { @all_passes().beats } else { 0 }
-  Span { first: @section.first - count_in, beats }
-}
-
 // Whether a beat of the count-in or of a pass is a bar's count 1, as the routine counts it.
 pub fn Track.is_count_one(self, beat: Int) -> Bool {
   own = if beat < @section.first {
@@ -97,11 +87,6 @@ pub fn Track.is_count_one(self, beat: Int) -> Bool {
   }
 
   number_of(own, @routine.bar_size) == 1
-}
-
-// Returns the beat that a round begins on. One that's run into leaves its pickup to the one before.
-pub fn Track.round_start(self, round: Int) -> Int {
-  if @is_run_into(round) { @section.first } else { min(@first_beat(), @clicked(round).first) }
 }
 
 // Each tempo gets a round of all the passes.

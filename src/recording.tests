@@ -2,6 +2,7 @@ import ./drawn { DrawnRoutine, Score, ticks_per_beat }
 import ./plans { Bars, CountIn, Plan, Tempos }
 import ./routine { Routine }
 import ./strikes { Kind, Transfer, can_transfer }
+import ./timing { Offset, Tempo }
 import ./tracks { nonstop_at, track_of }
 
 fn recording_of(text: Str, plan: Plan = Plan {}) -> Recording { Recording.of(track_of(text, plan)) }
@@ -256,7 +257,7 @@ test "the WAV's limit is for all the nonstop rounds, with no bar between them" {
   expect recording_of("routine\n203: toe", nonstop_at([1, 1])) fails TooLong {}
 }
 
-type SeveralTempos = List<timing.Tempo> where 2 <= it.size <= 4
+type SeveralTempos = List<Tempo> where 2 <= it.size <= 4
 
 // The length of `part / parts` beats, to the nearest frame.
 fn frames_for(part: Int, parts: Int, tempo: Int) -> Int {
