@@ -40,9 +40,7 @@ pub fn Track.of(take routine: Routine, plan: Plan = Plan {}) -> Track {
 
   // No pass is heard out of order with another.
   claim if succeeds and is_heard_in_order(written, swing) {
-    every at in 1..result.dance.size {
-      swing.keeps_order(result.dance[at - 1].strike.count, result.dance[at].strike.count)
-    }
+    is_heard_in_order(result.dance.map(judged => judged.strike), swing)
   }
 
   // Each nonstop round starts after the last strike of the one before, as written and as swung.

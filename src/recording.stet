@@ -5,6 +5,7 @@ import ./rounds {
   Round, are_laid_out, end_of, frame_in, frame_of, have_swing, moments_keep_order,
   moments_stay_together, rounds_keep_order, rounds_of,
 }
+import ./routine { is_heard_in_order }
 import ./sounds { Sound }
 import ./strikes { Foot, Move }
 import ./timing { Swing, is_on_beat }
@@ -18,8 +19,8 @@ data Click { frame: Int, is_high: Bool }
 
 // The hits and the clicks are each in the order that they're heard.
 pub type Recording { hits: List<Hit>, clicks: List<Click> = [], frames: wav.Frames }
-  claim is_in_order(@hits)
-  claim are_in_order(@clicks)
+  claim are_in_order(@hits.map(hit => hit.frame))
+  claim are_in_order(@clicks.map(click => click.frame))
 
 pub data TooLong {}
 
@@ -81,7 +82,10 @@ fn schedule_clicks(track: Track, round: Round) -> List<Click> {
 // A recording begins with its first round. It lasts to the end of the last count, so that it can be
 // looped, or longer if a sound is still ringing then.
 pub fn Recording.of(track: Track) -> Recording {
-  proved require keeps_order(track.dance, track.routine.timing.swing)
+  proved require is_heard_in_order(
+    track.dance.map(judged => judged.strike),
+    track.routine.timing.swing,
+  )
   proved require not track.plan.joins_rounds()
     or can_run_on(track.dance, track.plan.passes * track.section.beats, track.routine.timing.swing)
   require not track.dance.is_empty()
@@ -112,8 +116,9 @@ pub fn Recording.of(track: Track) -> Recording {
   spec last_count = track.dance[track.dance.size - 1].strike.count
   spec var done = 0
   for at, round in rounds {
-    invariant hits == hits_of(track, rounds[..at]) and is_in_order(hits)
-    invariant clicks == clicks_of(track, rounds[..at]) and are_in_order(clicks)
+    invariant hits == hits_of(track, rounds[..at]) and are_in_order(hits.map(hit => hit.frame))
+    invariant clicks == clicks_of(track, rounds[..at])
+      and are_in_order(clicks.map(click => click.frame))
     invariant every hit in hits {
       at > 0
         and hit.frame <= strike_frame(track.dance[track.dance.size - 1], rounds[..at], swing, beats)
@@ -168,25 +173,28 @@ fn fitted(frames: Int) -> wav.Frames { wav.Frames.of(frames) else fail TooLong {
 // this block ends in the next.
 type Channel { levels: List<F64> = List.filled(2 * sounds.length, 0.0) }
 
-fn Channel.play(edit self, sound: [F64], at: Int) {
-  // The sound is added to whatever is still ringing, and nothing outside it changes.
-  claim @levels.size == (old @levels).size
-  claim every i, level in old @levels {
-    identical(@levels[i], if at <= i < at + sound.size { level + sound[i - at] } else { level })
-  }
-
-  edit levels = @levels[at..at + sound.size]
-  for i, level in sound { levels[i] += level }
-}
-
 fn Channel.next_block(edit self) {
   @levels.remove_range(0, sounds.length)
   @levels.grow_by(sounds.length, 0.0)
 }
 
+// Adds the part of a sound that's within the levels. It may have begun before them.
+fn add_sound(edit levels: [F64], sound: [F64], at: Int) {
+  // The sound is added to whatever is still ringing, and nothing outside it changes.
+  claim every i, level in old levels {
+    identical(levels[i], if at <= i < at + sound.size { level + sound[i - at] } else { level })
+  }
+
+  from = max(at, 0)
+  to = min(at + sound.size, levels.size)
+  if to <= from { return }
+  edit overlap = levels[from..to]
+  for i, level in sound[from - at..to - at] { overlap[i] += level }
+}
+
 // Adds whatever parts of the clicks fall in a block, which begins on the frame `from`.
 fn add_clicks(edit levels: [F64], clicks: [Click], from: Int) {
-  proved require are_in_order(clicks)
+  proved require are_in_order(clicks.map(click => click.frame))
   claim every i, level in old levels { identical(levels[i], with_clicks(level, clicks, from + i)) }
 
   end = from + levels.size
@@ -204,17 +212,8 @@ fn add_clicks(edit levels: [F64], clicks: [Click], from: Int) {
       identical(levels[i], with_clicks(before[i], clicks[..at], from + i))
     }
 
-    add_part(edit levels, sounds.click(clicks[at].is_high), clicks[at].frame - from)
+    add_sound(edit levels, sounds.click(clicks[at].is_high), clicks[at].frame - from)
   }
-}
-
-// Adds the part of a sound that's within the levels. It may have begun before them.
-fn add_part(edit levels: [F64], sound: [F64], at: Int) {
-  claim every i, level in old levels {
-    identical(levels[i], if at <= i < at + sound.size { level + sound[i - at] } else { level })
-  }
-
-  for i in max(at, 0)..min(at + sound.size, levels.size) { levels[i] += sound[i - at] }
 }
 
 pub fn Recording.write<E>(self, add: fn([u8]) fails E) {
@@ -250,7 +249,7 @@ pub fn Recording.write<E>(self, add: fn([u8]) fails E) {
       sound =
         bank.get_or_insert_by((hit.move, variation), () => sounds.of_move(hit.move, variation))
       edit channel = if hit.foot == :left { left } else { right }
-      channel.play(sound, hit.frame - block)
+      add_sound(edit channel.levels, sound, hit.frame - block)
       next += 1
     }
 
@@ -277,15 +276,10 @@ spec fn clicks_of(track: Track, rounds: [Round]) -> [Click] {
   clicks_of(track, rounds[..rounds.size - 1]) + schedule_clicks(track, last)
 }
 
-spec fn are_in_order(clicks: [Click]) -> Bool {
-  every i in 0..clicks.size {
-    every j in i..clicks.size { clicks[i].frame <= clicks[j].frame }
-  }
-}
-
-spec fn is_in_order(hits: [Hit]) -> Bool {
-  every i in 0..hits.size {
-    every j in i..hits.size { hits[i].frame <= hits[j].frame }
+// Whether the frames of some hits, or of some clicks, never go back.
+spec fn are_in_order(frames: [Int]) -> Bool {
+  every i in 0..frames.size {
+    every j in i..frames.size { frames[i] <= frames[j] }
   }
 }
 
@@ -334,7 +328,7 @@ proof fn block_is_complete(hits: [Hit], played: Int, block: Int) {
   spec end = block + sounds.length
 
   require 0 <= played <= hits.size, every i in 0..played { hits[i].frame < end }
-  require is_in_order(hits), played == hits.size or hits[played].frame >= end
+  require are_in_order(hits.map(hit => hit.frame)), played == hits.size or hits[played].frame >= end
 
   claim every foot: Foot {
     every frame in block..end {
@@ -346,12 +340,6 @@ proof fn block_is_complete(hits: [Hit], played: Int, block: Int) {
     every frame in end + sounds.length..end + 2 * sounds.length {
       identical(level_at(hits[..played], foot, frame), 0.0)
     }
-  }
-}
-
-spec fn keeps_order(dance: [Judged], swing: Swing) -> Bool {
-  every at in 1..dance.size {
-    swing.keeps_order(dance[at - 1].strike.count, dance[at].strike.count)
   }
 }
 
@@ -368,7 +356,9 @@ proof fn strikes_keep_order(
   i: Int,
   j: Int,
 ) {
-  require are_laid_out(rounds, end, beats), keeps_order(dance, swing), 0 <= i <= j < dance.size
+  require are_laid_out(rounds, end, beats),
+    is_heard_in_order(dance.map(judged => judged.strike), swing),
+    0 <= i <= j < dance.size
   claim strike_frame(dance[i], rounds, swing, beats) <= strike_frame(dance[j], rounds, swing, beats)
 
   if i < j {
@@ -402,12 +392,14 @@ proof fn hits_are_in_order(
 ) {
   spec heard = dance.filter(judged => is_heard(judged))
 
-  require are_laid_out(rounds, end, beats), keeps_order(dance, swing), hits.size == heard.size
+  require are_laid_out(rounds, end, beats),
+    is_heard_in_order(dance.map(judged => judged.strike), swing),
+    hits.size == heard.size
   require every i in 0..heard.size {
     hits[i].frame == strike_frame(heard[i], rounds, swing, beats)
   }
 
-  claim is_in_order(hits)
+  claim are_in_order(hits.map(hit => hit.frame))
   claim every hit in hits {
     strike_frame(dance[0], rounds, swing, beats)
       <= hit.frame
@@ -434,5 +426,5 @@ proof fn clicks_end_in_time(clicks: [Click], round: Round, first: Int, beats: In
     clicks[i].frame + sounds.click_length <= round.origin + length
   }
 
-  claim are_in_order(clicks)
+  claim are_in_order(clicks.map(click => click.frame))
 }
