@@ -4,7 +4,7 @@ import ./loops { chosen_from, is_within, judge_whole, repeated, spliced }
 import ./nonstop { can_run_on, check_rounds }
 import ./plans { Plan, Tempos }
 import ./routine { Routine, is_heard_in_order }
-import ./sections { Section, Span, number_of, section_of }
+import ./sections { Section, Span, section_of }
 import ./timing { Swing }
 import ./weight { Judged, Weight }
 
@@ -75,17 +75,6 @@ pub fn Track.of(take routine: Routine, plan: Plan = Plan {}) -> Track {
 
 // Returns the first count, or the beat that a pickup starts in.
 pub fn Track.first_beat(self) -> Int { min(@dance[0].strike.count.beat, @section.first) }
-
-// Whether a beat of the count-in or of a pass is a bar's count 1, as the routine counts it.
-pub fn Track.is_count_one(self, beat: Int) -> Bool {
-  own = if beat < @section.first {
-    beat
-  } else {
-    @section.first + (beat - @section.first) % @section.beats
-  }
-
-  number_of(own, @routine.bar_size) == 1
-}
 
 // Each tempo gets a round of all the passes.
 pub fn Track.tempos(self) -> Tempos { @plan.tempos else Tempos { list: [@routine.timing.tempo] } }

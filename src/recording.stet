@@ -1,21 +1,15 @@
-// Turns a track into sound, with each foot on its own channel, and clicks on both.
+// Mixes a track's hits and clicks into sound, with each foot on its own channel, and clicks on
+// both.
 import ./nonstop { can_run_on }
 import ./practice { Track }
-import ./rounds {
-  Round, are_laid_out, end_of, frame_in, frame_of, have_swing, moments_keep_order,
-  moments_stay_together, rounds_keep_order, rounds_of,
-}
+import ./rounds { rounds_of }
 import ./routine { is_heard_in_order }
+import ./schedule { Click, Hit, all_clicks, all_hits, are_in_order, clicks_of, hits_of }
 import ./sounds { Sound }
 import ./strikes { Foot, Move }
-import ./timing { Swing, is_on_beat }
 import ./wav
-import ./weight { Judged }
 
 const variations = 3
-
-data Hit { frame: Int, foot: Foot, move: Move }
-data Click { frame: Int, is_high: Bool }
 
 // The hits and the clicks are each in the order that they're heard.
 pub type Recording { hits: List<Hit>, clicks: List<Click> = [], frames: wav.Frames }
@@ -23,61 +17,6 @@ pub type Recording { hits: List<Hit>, clicks: List<Click> = [], frames: wav.Fram
   claim are_in_order(@clicks.map(click => click.frame))
 
 pub data TooLong {}
-
-fn is_heard(judged: Judged) -> Bool {
-  claim if judged.fault is not none { not result }
-  claim if judged.fault is none and judged.strike.move.kind != :hop { result }
-
-  // `hop!` is heard as it lands, and a plain `hop` only leaves the floor.
-  claim if judged.fault is none and judged.strike.move.kind == :hop {
-    result == (judged.strike.move.transfer == :whole)
-  }
-
-  judged.fault is none and not judged.strike.move.is_takeoff()
-}
-
-// Returns the hits of the last of some rounds.
-fn schedule(dance: [Judged], rounds: [Round], beats: Size) -> List<Hit> {
-  require not rounds.is_empty()
-  spec swing = rounds[0].timing.swing
-
-  // There's one hit for each strike that's heard, on its own foot and its nearest frame.
-  spec heard = dance.filter(judged => is_heard(judged))
-  claim result.size == heard.size
-  claim every i in 0..heard.size {
-    strike = heard[i].strike
-    result[i].foot == strike.foot
-      and result[i].move == strike.move
-      and if have_swing(rounds, swing) {
-        result[i].frame == frame_of(rounds, strike.count.beat, swing.offset(strike.count), beats)
-      }
-  }
-
-  dance.filter(judged => is_heard(judged)).map(judged => {
-    strike = judged.strike
-    Hit { frame: frame_in(rounds, strike.count, beats), foot: strike.foot, move: strike.move }
-  })
-}
-
-fn schedule_clicks(track: Track, round: Round) -> List<Click> {
-  // There's one click for each count of the count-in, and of the passes if that was asked for. Each
-  // is on its nearest frame.
-  claim result.size
-    == round.count_in + if track.plan.clicks { track.plan.passes * track.section.beats } else { 0 }
-  claim every i in 0..result.size {
-    beat = track.section.first - round.count_in + i
-    result[i].is_high == track.is_count_one(beat)
-      and is_on_beat(result[i].frame - round.origin, beat - round.start, round.timing.tempo)
-  }
-
-  claim every click in result { click.frame >= round.origin }
-
-  passes = track.all_passes()
-  List.filled_by(round.count_in + if track.plan.clicks { passes.beats } else { 0 }, i => {
-    beat = passes.first - round.count_in + i
-    Click { frame: round.beat_frame(beat), is_high: track.is_count_one(beat) }
-  })
-}
 
 // A recording begins with its first round. It lasts to the end of the last count, so that it can be
 // looped, or longer if a sound is still ringing then.
@@ -104,65 +43,11 @@ pub fn Recording.of(track: Track) -> Recording {
       and every click in result.clicks { click.frame + sounds.click_length <= result.frames }
   }
 
+  // A track that's too long is refused before any of it is scheduled.
   rounds = rounds_of(track)
-  end = track.all_passes().end()
-  var frames = fitted(rounds[rounds.size - 1].beat_frame(end))
-  var hits = List<Hit>(), clicks = List<Click>()
-
-  // No round's sounds start after its last count, and the next round begins no sooner than that.
-  spec swing = track.routine.timing.swing
-  spec beats = track.all_passes().beats
-  spec first_count = track.dance[0].strike.count
-  spec last_count = track.dance[track.dance.size - 1].strike.count
-  spec var done = 0
-  for at, round in rounds {
-    invariant hits == hits_of(track, rounds[..at]) and are_in_order(hits.map(hit => hit.frame))
-    invariant clicks == clicks_of(track, rounds[..at])
-      and are_in_order(clicks.map(click => click.frame))
-    invariant every hit in hits {
-      at > 0
-        and hit.frame <= strike_frame(track.dance[track.dance.size - 1], rounds[..at], swing, beats)
-    }
-
-    invariant every click in clicks { click.frame + sounds.click_length <= done }
-    invariant done <= if at < rounds.size { rounds[at].origin } else { frames }
-
-    next_hits = schedule(track.dance, rounds[..at + 1], track.all_passes().beats)
-    next_clicks = schedule_clicks(track, round)
-    proof hits_are_in_order(next_hits, track.dance, rounds[..at + 1], swing, end, beats)
-    proof if at > 0 {
-      rounds_keep_order(
-        rounds[..at + 1],
-        first_count.beat,
-        swing.offset(first_count),
-        last_count.beat,
-        swing.offset(last_count),
-        end,
-        beats,
-      )
-    }
-
-    proof clicks_end_in_time(
-      next_clicks,
-      round,
-      track.section.first - round.count_in - round.start,
-      end - round.start,
-      end_of(round, end) - round.origin,
-    )
-    spec done = end_of(round, end)
-    proof strikes_keep_order(
-      track.dance,
-      rounds[..at + 1],
-      swing,
-      end,
-      beats,
-      0,
-      track.dance.size - 1,
-    )
-    hits.append(next_hits)
-    clicks.append(next_clicks)
-  }
-
+  var frames = fitted(rounds[rounds.size - 1].beat_frame(track.all_passes().end()))
+  hits = all_hits(track, rounds)
+  clicks = all_clicks(track, rounds)
   if hits.last() is some(last) { frames = fitted(max(frames, last.frame + sounds.length)) }
   Recording { hits, clicks, frames }
 }
@@ -263,25 +148,7 @@ pub fn Recording.write<E>(self, add: fn([u8]) fails E) {
   }
 }
 
-// The rest of this file says what the mix should be, without blocks, and why the hits are in order.
-
-spec fn hits_of(track: Track, rounds: [Round]) -> [Hit] {
-  if rounds.is_empty() { return [] }
-  hits_of(track, rounds[..rounds.size - 1])
-    + schedule(track.dance, rounds, track.all_passes().beats)
-}
-
-spec fn clicks_of(track: Track, rounds: [Round]) -> [Click] {
-  last = rounds.last() else return []
-  clicks_of(track, rounds[..rounds.size - 1]) + schedule_clicks(track, last)
-}
-
-// Whether the frames of some hits, or of some clicks, never go back.
-spec fn are_in_order(frames: [Int]) -> Bool {
-  every i in 0..frames.size {
-    every j in i..frames.size { frames[i] <= frames[j] }
-  }
-}
+// The rest of this file says what the mix should be, without blocks.
 
 // The sum of one foot's sounds that are ringing on a frame.
 spec fn level_at(hits: [Hit], foot: Foot, frame: Int) -> F64 {
@@ -341,90 +208,4 @@ proof fn block_is_complete(hits: [Hit], played: Int, block: Int) {
       identical(level_at(hits[..played], foot, frame), 0.0)
     }
   }
-}
-
-spec fn strike_frame(judged: Judged, rounds: [Round], swing: Swing, beats: Int) -> Int {
-  frame_of(rounds, judged.strike.count.beat, swing.offset(judged.strike.count), beats)
-}
-
-proof fn strikes_keep_order(
-  dance: [Judged],
-  rounds: [Round],
-  swing: Swing,
-  end: Int,
-  beats: Int,
-  i: Int,
-  j: Int,
-) {
-  require are_laid_out(rounds, end, beats),
-    is_heard_in_order(dance.map(judged => judged.strike), swing),
-    0 <= i <= j < dance.size
-  claim strike_frame(dance[i], rounds, swing, beats) <= strike_frame(dance[j], rounds, swing, beats)
-
-  if i < j {
-    strikes_keep_order(dance, rounds, swing, end, beats, i, j - 1)
-    spec early = dance[j - 1].strike.count
-    spec late = dance[j].strike.count
-    if early.is_with(late) and swing.is_heard_with(early, late) {
-      moments_stay_together(rounds, early.beat, swing.offset(early), swing.offset(late), beats)
-    } else {
-      moments_keep_order(
-        rounds,
-        early.beat,
-        swing.offset(early),
-        late.beat,
-        swing.offset(late),
-        end,
-        beats,
-      )
-    }
-  }
-}
-
-// A round's hits are in order, from its first strike's frame to its last's.
-proof fn hits_are_in_order(
-  hits: [Hit],
-  dance: [Judged],
-  rounds: [Round],
-  swing: Swing,
-  end: Int,
-  beats: Int,
-) {
-  spec heard = dance.filter(judged => is_heard(judged))
-
-  require are_laid_out(rounds, end, beats),
-    is_heard_in_order(dance.map(judged => judged.strike), swing),
-    hits.size == heard.size
-  require every i in 0..heard.size {
-    hits[i].frame == strike_frame(heard[i], rounds, swing, beats)
-  }
-
-  claim are_in_order(hits.map(hit => hit.frame))
-  claim every hit in hits {
-    strike_frame(dance[0], rounds, swing, beats)
-      <= hit.frame
-      <= strike_frame(dance[dance.size - 1], rounds, swing, beats)
-  }
-
-  prove every i in 0..dance.size {
-    every j in i..dance.size {
-      strike_frame(dance[i], rounds, swing, beats) <= strike_frame(dance[j], rounds, swing, beats)
-    }
-  } by {
-    strikes_keep_order(dance, rounds, swing, end, beats, i, j)
-  }
-}
-
-// The first click is `first` beats into the round.
-proof fn clicks_end_in_time(clicks: [Click], round: Round, first: Int, beats: Int, length: Int) {
-  spec tempo = round.timing.tempo
-
-  require is_on_beat(length, beats, tempo), first + clicks.size <= beats
-  require every i in 0..clicks.size { is_on_beat(clicks[i].frame - round.origin, first + i, tempo) }
-
-  claim every i in 0..clicks.size {
-    clicks[i].frame + sounds.click_length <= round.origin + length
-  }
-
-  claim are_in_order(clicks.map(click => click.frame))
 }

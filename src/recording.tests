@@ -1,6 +1,7 @@
 import ./drawn { DrawnRoutine, Score, ticks_per_beat }
 import ./plans { Bars, CountIn, Plan, Tempos }
 import ./routine { Routine }
+import ./schedule { is_heard }
 import ./strikes { Kind, Transfer, can_transfer }
 import ./timing { Offset, Tempo }
 import ./tracks { nonstop_at, track_of }
