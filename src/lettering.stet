@@ -44,6 +44,13 @@ pub fn Font.width(self, words: Str) -> Int {
   width
 }
 
+// The summary is mostly digits, commas and small letters, whose widths average out, and a long list
+// of tempos is what makes it wide. So it gets an average for each, which is tighter than
+// `Font.width` and includes its margins.
+const summary_char_width = 7
+
+pub fn summary_width(summary: Str) -> Int { summary_char_width * summary.size }
+
 const gap = 6  // between two names on a line
 
 // Lines are numbered upward from 0.

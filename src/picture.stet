@@ -1,24 +1,44 @@
-// The count sheet, as an SVG picture. Each bar is a row, with a lane for each foot.
+// Draws the count sheet, as an SVG picture. Each bar is a row, with a lane for each foot.
 import markup
 import printf
 import ./counts { Count }
-import ./lettering { Font, Names }
+import ./layout {
+  Captions, Layout, PlacedRow, Row, bars_line_height, beat_width, line_height, margin, name_height,
+  position, right_edge, step_y, text_x,
+}
+import ./lettering { Names }
 import ./practice { Track }
-import ./routine { Routine }
 import ./sections { bar_of }
 import ./sheet
 import ./strikes { Foot, Kind }
 import ./weight { Judged, Weight }
 
-const beat_width = 140
-const margin = 70
-const header_height = 130
-const line_height = 20
-const pass_label_height = 40
-const bar_height = 180
-const name_height = 16
-const step_y = 40    // the lowest line of step names
-const phrase_y = 10  // the lowest line of phrase names, unless the steps' lines push it up
+// These place things within the parts that layout.stet measures.
+
+// Down from the top of the picture.
+const title_y = 36
+const summary_y = 58
+const key_y = 82  // This line and the next are lower if one above them names the bars.
+const legend_y = 100
+
+// Down from the top of a pass's label, and of a note.
+const pass_rule_y = 4
+const pass_name_y = 24
+const note_y = 10
+
+// Down from the top of a bar.
+const counts_y = 62
+const grid_top = 70
+const left_lane_y = 92
+const right_lane_y = 134
+const grid_bottom = 156
+const pickup_label_y = 172
+
+// In a lane.
+const foot_letter_x = 26
+const foot_letter_drop = 4  // This centers the letter on the lane's line.
+const whole_band_height = 30
+const shared_band_height = 14
 
 const style: Html = embed "picture-style.html"
 
@@ -37,14 +57,7 @@ table initials(kind: Kind) -> Str {
 
 // The distance from the top of a bar to the middle of a foot's lane.
 fn lane(foot: Foot) -> Int {
-  if foot == :left { 92 } else { 134 }
-}
-
-// Strikes are placed where they're heard, so swing shows. A count in another bar is off the row.
-fn position(routine: Routine, count: Count, bar: Int) -> Int {
-  offset = routine.timing.swing.offset(count)
-  beats = count.beat - 1 - (bar - 1) * routine.bar_size
-  margin + beats * beat_width + beat_width * offset.part / offset.parts
+  if foot == :left { left_lane_y } else { right_lane_y }
 }
 
 // XML forbids control characters, and U+FFFE and U+FFFF as well. All of the routine's own words
@@ -63,7 +76,7 @@ fn weight_bands(weight: Weight, from: Int, to: Int) -> List<Html> {
   var bands = List<Html>()
   for foot in Foot.all {
     if to <= from or (weight != :on(foot) and weight != :both) { continue }
-    height = if weight == :both { 14 } else { 30 }
+    height = if weight == :both { shared_band_height } else { whole_band_height }
     y = lane(foot) - height / 2
     bands.push(
       "<rect class='{foot.letter}' x='{from}' y='{y}' width='{to - from}' height='{height}'/>"
@@ -94,7 +107,7 @@ fn symbol(judged: Judged, x: Int) -> Html {
 // one before at its first count or its pickup, so no moment's weight is shown twice.
 fn shaded_span(track: Track, pass: Int, bar: Int) -> (Int, Int) {
   Track { routine, section, .. } = track
-  end = margin + routine.bar_size * beat_width
+  end = right_edge(routine)
   takeover = min(
     position(routine, track.own_count(0), bar),
     position(routine, Count { beat: section.first }, bar),
@@ -109,75 +122,34 @@ fn shaded_span(track: Track, pass: Int, bar: Int) -> (Int, Int) {
   )
 }
 
-// The bar of a pass that holds `track.dance[from..to]`.
-data Row { pass: Int, bar: Int, from: Int, to: Int }
-
-fn rows_of(track: Track) -> List<Row> {
-  size = track.routine.bar_size
-  var rows = List<Row>(), from = 0
-  for pass in 0..track.plan.passes {
-    pass_end = (pass + 1) * track.strikes_per_pass()
-    for bar in bar_of(track.first_beat(), size)..=bar_of(track.section.end() - 1, size) {
-      var to = from
-      while to < pass_end and bar_of(track.own_count(to).beat, size) <= bar { to += 1 }
-      rows.push(Row { pass, bar, from, to })
-      from = to
-    }
-  }
-
-  rows
-}
-
-// The names above a row's strikes. Those of the phrases are above those of the steps.
-type Captions { steps: Names, phrases: Names }
-
-fn Captions.of(track: Track, row: Row) -> Captions {
-  var steps = Names.new(:plain), phrases = Names.new(:bold)
-  for at in row.from..row.to {
-    x = position(track.routine, track.own_count(at), row.bar) - 10
-    step = track.dance[at].strike.source.step
-    if not step.is_empty() { steps.add(step, x) }
-    if sheet.heading(track, at) is some(name) { phrases.add(name, x) }
-  }
-
-  Captions { steps, phrases }
-}
-
-fn Captions.phrases_y(self) -> Int { min(phrase_y, step_y - @steps.lines * name_height) }
-
-// Returns how much the row has to grow at its top.
-fn Captions.headroom(self) -> Int {
-  highest = @phrases_y() - (@phrases.lines - 1) * name_height
-  max(phrase_y - highest, 0)
-}
-
 fn draw_names(names: Names, class: Str, y: Int) -> List<Html> {
   names.placed.map(name => label(class, name.x, y - name.line * name_height, name.words))
 }
 
-fn Captions.draw(self) -> List<Html> {
-  draw_names(@phrases, "phrase", @phrases_y()) + draw_names(@steps, "step", step_y)
+fn draw_captions(captions: Captions) -> List<Html> {
+  draw_names(captions.phrases, "phrase", captions.phrases_y())
+    + draw_names(captions.steps, "step", step_y)
 }
 
 fn draw_bar(track: Track, row: Row) -> List<Html> {
   Track { routine, dance, .. } = track
   Row { pass, bar, from, to } = row
-  end = margin + routine.bar_size * beat_width
+  end = right_edge(routine)
   var grid = List<Html>(), marks = List<Html>()
-  grid.push(label("quiet", 14, 62, "bar {bar}"))
+  grid.push(label("quiet", text_x, counts_y, "bar {bar}"))
   for foot in Foot.all {
-    grid.push(label("phrase", 26, lane(foot) + 4, foot.letter))
+    grid.push(label("phrase", foot_letter_x, lane(foot) + foot_letter_drop, foot.letter))
     grid.push("<line x1='{margin}' x2='{end}' y1='{lane(foot)}' y2='{lane(foot)}'/>")
   }
 
   for beat in 0..routine.bar_size {
     x = margin + beat * beat_width
-    grid.push(label("beat", x, 62, "{beat + 1}"))
-    grid.push("<line x1='{x}' x2='{x}' y1='70' y2='156'/>")
+    grid.push(label("beat", x, counts_y, "{beat + 1}"))
+    grid.push("<line x1='{x}' x2='{x}' y1='{grid_top}' y2='{grid_bottom}'/>")
   }
 
   if track.plan.passes > 1 and bar < bar_of(track.section.first, routine.bar_size) {
-    grid.push(label("quiet", margin, 172, "pickup into pass {pass + 1}"))
+    grid.push(label("quiet", margin, pickup_label_y, "pickup into pass {pass + 1}"))
   }
 
   (shade_from, shade_to) = shaded_span(track, pass, bar)
@@ -195,7 +167,7 @@ fn draw_bar(track: Track, row: Row) -> List<Html> {
 
     is_new_count = at == from or not dance[at - 1].strike.count.is_with(strike.count)
     if is_new_count and strike.count.part != 0 {
-      marks.push(label("count", x, 62, strike.count.syllable()))
+      marks.push(label("count", x, counts_y, strike.count.syllable()))
     }
 
     marks.push(symbol(judged, x))
@@ -204,39 +176,34 @@ fn draw_bar(track: Track, row: Row) -> List<Html> {
   grid + weight_bands(weight, band_start, shade_to) + marks
 }
 
-fn draw_pass_label(track: Track, pass: Int, y: Int) -> Html {
-  end = margin + track.routine.bar_size * beat_width
+fn draw_pass_label(track: Track, pass: Int, top: Int) -> Html {
   name = "pass {pass + 1}{if track.plan.mirrors(pass) { ", mirrored" } else { "" }}"
-  "<line x1='14' x2='{end}' y1='{y + 4}' y2='{y + 4}'/>{label("phrase", 14, y + 24, name)}\n"
+  y = top + pass_rule_y
+  rule: Html = "<line x1='{text_x}' x2='{right_edge(track.routine)}' y1='{y}' y2='{y}'/>"
+  "{rule}{label("phrase", text_x, top + pass_name_y, name)}\n"
 }
 
-// The line that names the bars moves everything below it down.
-fn bars_line_height(track: Track) -> Int {
-  if track.plan.bars is none { 0 } else { line_height }
-}
-
-fn summary(track: Track) -> Text { "{sheet.subtitle(track)}. {sheet.verdict(track.dance)}" }
-
-fn draw_header(track: Track) -> List<Html> {
+fn draw_header(track: Track, summary: Str) -> List<Html> {
   routine = track.routine
   key = Kind.all.map(kind => "{initials(kind)} {kind.word}").join(" · ")
   var labels: List<Html> = [
-    label("title", 14, 36, if routine.title.is_empty() { "Count sheet" } else { routine.title }),
-    label("summary", 14, 58, summary(track)),
+    label(
+      "title",
+      text_x,
+      title_y,
+      if routine.title.is_empty() { "Count sheet" } else { routine.title },
+    ),
+    label("summary", text_x, summary_y, summary),
   ]
 
   if sheet.bars_line(track) is some(line) {
-    labels.push(label("summary", 14, 58 + line_height, line))
+    labels.push(label("summary", text_x, summary_y + line_height, line))
   }
 
+  legend = "A filled strike takes weight, a shaded foot bears it, ^ leaves the floor, and × can't be danced."
   labels + [
-    label("quiet", 14, 82 + bars_line_height(track), key),
-    label(
-      "quiet",
-      14,
-      100 + bars_line_height(track),
-      "A filled strike takes weight, a shaded foot bears it, ^ leaves the floor, and × can't be danced.",
-    ),
+    label("quiet", text_x, key_y + bars_line_height(track), key),
+    label("quiet", text_x, legend_y + bars_line_height(track), legend),
   ]
 }
 
@@ -256,47 +223,26 @@ fn notes_of(track: Track) -> List<Text> {
 }
 
 pub fn write<E>(track: Track, add: fn([u8]) fails E) {
-  routine = track.routine
-  rows = rows_of(track)
+  summary = "{sheet.subtitle(track)}. {sheet.verdict(track.dance)}"
   notes = notes_of(track)
-  bars_top = header_height + bars_line_height(track)
-  has_passes = track.plan.passes > 1
-  var height = bars_top + notes.size * line_height + 10
-  if has_passes { height += track.plan.passes * pass_label_height }
-
-  // A long list of tempos can be wider than a bar, and so can the title, a note or a name.
-  var width = max(max(2 * margin + routine.bar_size * beat_width, 720), 7 * summary(track).size)
-  width = max(width, 2 * 14 + Font.title.width(routine.title))
-  for note in notes { width = max(width, 14 + Font.plain.width(note)) }
-  for row in rows {
-    captions = Captions.of(track, row)
-    width = max(width, max(captions.steps.right, captions.phrases.right))
-    height += captions.headroom() + bar_height
-  }
-
+  Layout { width, height, rows, notes_top } = Layout.of(track, summary, notes)
   add(
     "<svg xmlns='http://www.w3.org/2000/svg' width='{width}' height='{height}' viewBox='0 0 {width} {height}'>\n"
   )
-  top: Html = "{style}<rect width='100%' height='100%' fill='#fffdf8'/>{draw_header(track)}\n"
-  add(top.text())
+  header: Html =
+    "{style}<rect width='100%' height='100%' fill='#fffdf8'/>{draw_header(track, summary)}\n"
+  add(header.text())
 
-  var y = bars_top
-  for row in rows {
-    if has_passes and row.bar == rows[0].bar {
-      add(draw_pass_label(track, row.pass, y).text())
-      y += pass_label_height
-    }
-
-    captions = Captions.of(track, row)
-    y += captions.headroom()
-    group: Html = "<g transform='translate(0 {y})'>{draw_bar(track, row)}{captions.draw()}</g>\n"
+  for placed in rows {
+    PlacedRow { row, top, label_top } = placed
+    if label_top is some(y) { add(draw_pass_label(track, row.pass, y).text()) }
+    captions = draw_captions(Captions.of(track, row))
+    group: Html = "<g transform='translate(0 {top})'>{draw_bar(track, row)}{captions}</g>\n"
     add(group.text())
-    y += bar_height
   }
 
-  for note in notes {
-    add(label("bad", 14, y + 10, note).text())
-    y += line_height
+  for at, note in notes {
+    add(label("bad", text_x, notes_top + at * line_height + note_y, note).text())
   }
 
   add("</svg>\n")
