@@ -99,6 +99,59 @@ fn Arrangement.place(edit self, items: [Item], slots: [Count], leads: [Bool], li
   }
 }
 
+// The last count that's been used can be numbered again, since a pickup falls there.
+fn check_start(counted: Counted, last_used: Beat) {
+  if counted.first_number < last_used {
+    fail Mistake {
+      message: "this goes back to {counted.first_number}, but the next unused count is {last_used + 1}",
+    }
+  }
+}
+
+// A first word with no number follows the last count used, but may have been meant as a pickup.
+fn check_loose_opening(opening: Count, first_number: Beat) {
+  if opening.beat + 1 < first_number {
+    fail Mistake {
+      message: "'{opening.syllable()}' could follow {opening.beat} or lead into {first_number}, so join it to its number, or give it its own line",
+    }
+  }
+}
+
+fn check_one_count_each(given: [Count], items: [Item]) {
+  needed = items.sum(item => item.counts_needed())
+  if needed != given.size {
+    fail Mistake {
+      message: "this line has {given.size.with_noun("count")}, but its steps take {needed}",
+    }
+  }
+}
+
+fn check_order(given: [Count]) {
+  claim if succeeds {
+    every j in 0..given.size {
+      every i in 0..j { given[i].beat <= given[j].beat }
+    }
+  }
+
+  for at in 1..given.size {
+    if given[at].is_before(given[at - 1]) {
+      fail Mistake {
+        message: "the counts go back from {given[at - 1].spelling()} to {given[at].spelling()}",
+      }
+    }
+  }
+}
+
+// Only a line's first mistake is reported, so the order of these checks matters. Where the line
+// starts comes before what's in it, and counting back comes ahead of all else, as NOTES.md says.
+fn check_line(counted: Counted, items: [Item], last_used: Beat) {
+  check_start(counted, last_used)
+  [opening, ..] = counted.counts else fail Mistake { message: "expected counts before the ':'" }
+  check_loose_opening(opening, counted.first_number)
+  check_one_count_each(counted.counts, items)
+  check_order(counted.counts)
+}
+
 // Adds a line of steps. Each repeat moves on by as many beats as the line numbers.
 pub fn Arrangement.add_steps(edit self, counted: Counted, items: [Item], times: Times, line: Int) {
   claim if succeeds {
@@ -116,65 +169,26 @@ pub fn Arrangement.add_steps(edit self, counted: Counted, items: [Item], times: 
 
   // Whatever comes before the line's first number is less than a count before it.
   claim if succeeds {
-    every count in counted.counts { count.beat >= counted.first - 1 }
+    every count in counted.counts { count.beat >= counted.first_number - 1 }
   }
 
   // The phrase lasts through the last count that it numbers.
-  claim if succeeds { @beats == counted.first - 1 + times * span_of(counted) }
-
-  // The last count that's been used can be numbered again, since a pickup falls there.
-  if counted.first < @beats {
-    fail Mistake {
-      message: "this goes back to {counted.first}, but the next unused count is {@beats + 1}",
-    }
+  claim if succeeds {
+    @beats == counted.first_number - 1 + times * span_of(counted)
   }
 
-  [first, ..] = counted.counts else fail Mistake { message: "expected counts before the ':'" }
-
-  // A first word with no number follows the last count used, but may have been meant as a pickup.
-  if first.beat + 1 < counted.first {
-    fail Mistake {
-      message: "'{first.syllable()}' could follow {first.beat} or lead into {counted.first}, so join it to its number, or give it its own line",
-    }
-  }
-
-  needed = items.sum(item => item.counts_needed())
-  if needed != counted.counts.size {
-    given = counted.counts.size.with_noun("count")
-    fail Mistake { message: "this line has {given}, but its steps take {needed}" }
-  }
-
-  var previous = first
-  for at, count in counted.counts {
-    invariant previous == counted.counts[max(at - 1, 0)]
-    invariant every j in 0..at {
-      every i in 0..j { counted.counts[i].beat <= counted.counts[j].beat }
-    }
-
-    if count.is_before(previous) {
-      fail Mistake {
-        message: "the counts go back from {previous.spelling()} to {count.spelling()}",
-      }
-    }
-
-    previous = count
-  }
-
-  prove every count in counted.counts {
-    if count.part == 0 { counted.first <= count.beat <= counted.last }
-  }
-
-  span = counted.last - counted.first + 1
+  check_line(counted, items, @beats)
+  span = counted.last_number - counted.first_number + 1
   for repeat in 0..times {
     invariant @laid() == with_repeats((old self).laid(), items, counted, repeat)
-    invariant if repeat > 0 { @beats == counted.first - 1 + repeat * span }
+    invariant if repeat > 0 { @beats == counted.first_number - 1 + repeat * span }
 
     shift = repeat * span
     slots = counted.counts.map(count => shifted(count, shift))
     prove slots.map(count => slot(count, 0)) == counted.counts.map(count => slot(count, shift))
     @check_follows(slots[0])
     @place(items, slots, counted.leads, line)
-    @beats = Beat.of(counted.last + shift) else fail too_long()
+    @beats = Beat.of(counted.last_number + shift) else fail too_long()
   }
 }
 
@@ -302,7 +316,7 @@ spec fn with_items(done: [Laid], items: [Item], slots: [Slot], leads: [Bool]) ->
   before + step_laid(parts, written, slots, first, home)
 }
 
-spec fn span_of(counted: Counted) -> Int { counted.last - counted.first + 1 }
+spec fn span_of(counted: Counted) -> Int { counted.last_number - counted.first_number + 1 }
 
 spec fn with_repeats(done: [Laid], items: [Item], counted: Counted, times: Int) -> [Laid] {
   if times <= 0 { return done }

@@ -7,7 +7,7 @@ fn Arrangement.add(edit self, counted: Str, words: Str, times: Times = 1) {
   known.define("jump", ["hop", "ball+", "other", "ball+"])
   items = words.words()
     .map(word => if word == "rest" { Item.rest } else { Item.step(word, known.find(word), none) })
-  @add_steps(counts.parse(counted, @beats), items, times, 1)
+  @add_steps(counts.parse(counted, @beats, is_swung: false), items, times, 1)
 }
 
 fn danced(phrase: Phrase) -> Text {
@@ -40,6 +40,30 @@ test "counts have to match the sounds, and go forward" {
   expect arranged("&1&", "flap toe", 2) fails Mistake {
     message: "this starts on 1&, but there's already a strike on 1&",
   }
+}
+
+test "a line with several mistakes is refused for where it starts, and then for its size" {
+  // The first three lines go back within themselves too, and have too many counts.
+  (counted, words, message) = each(
+    ("1 5 4", "toe", "this goes back to 1, but the next unused count is 3"),
+    (
+      "& 5 4",
+      "toe",
+      "'&' could follow 2 or lead into 5, so join it to its number, or give it its own line",
+    ),
+    ("5 4", "toe", "this line has 2 counts, but its steps take 1"),
+    ("5 4", "toe toe", "the counts go back from 5 to 4"),
+  )
+  var routine = Arrangement.new("")
+  routine.add("2", "rest")
+  refusal = {
+    routine.add(counted, words)
+    "accepted"
+  } catch Mistake(e) {
+    e.message
+  }
+
+  expect refusal == message
 }
 
 test "a phrase keeps its feet, and the steps after it follow its weight" {

@@ -23,12 +23,12 @@ pub data Count { beat: DancedBeat, part: Int = 0, parts: Parts = 1 } where 0 <= 
 pub type Counted {
   pub readonly counts: List<Count>,
   pub readonly leads: List<Bool>,  // whether each count is a syllable that leads into a number
-  pub readonly first: Beat,
-  pub readonly last: Beat,
+  pub readonly first_number: Beat,
+  pub readonly last_number: Beat,
 }
   claim @leads.size == @counts.size
-  claim @first == (@counts.first_where(count => count.part == 0)?.beat else @last)
-  claim @last == (@counts.last_where(count => count.part == 0)?.beat else @first)
+  claim @first_number == (@counts.first_where(count => count.part == 0)?.beat else @last_number)
+  claim @last_number == (@counts.last_where(count => count.part == 0)?.beat else @first_number)
 
 pub data BadCount { word: Text }
 
@@ -140,14 +140,14 @@ fn read_word(word: Str, current: Beat, is_swung: Bool) -> List<Count>? {
 }
 
 // Reads the counts of a line that comes after the beat `current`.
-pub fn parse(text: Str, current: Beat, is_swung: Bool = false) -> Counted {
+pub fn parse(text: Str, current: Beat, is_swung: Bool) -> Counted {
   var counts = List<Count>(), leads = List<Bool>(), first: Beat? = none, last = current
   for word in text.words() {
     spoken = read_word(word, last, is_swung) else fail BadCount { word }
-    first_number = spoken.find_where(count => count.part == 0)
+    number_at = spoken.find_where(count => count.part == 0)
     for at, count in spoken {
       counts.push(count)
-      leads.push(first_number is some(number) and at < number)
+      leads.push(number_at is some(number) and at < number)
       if count.part == 0 {
         first = first else count.beat
         last = count.beat
@@ -155,5 +155,5 @@ pub fn parse(text: Str, current: Beat, is_swung: Bool = false) -> Counted {
     }
   }
 
-  Counted { counts, leads, first: first else last, last }
+  Counted { counts, leads, first_number: first else last, last_number: last }
 }

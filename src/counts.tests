@@ -1,5 +1,7 @@
+fn read_straight(text: Str, current: Beat = 0) -> Counted { parse(text, current, is_swung: false) }
+
 fn spelled(text: Str, current: Beat = 0) -> Text {
-  parse(text, current).counts.map(count => "{count.beat}{count.syllable()}").join(" ")
+  read_straight(text, current).counts.map(count => "{count.beat}{count.syllable()}").join(" ")
 }
 
 test "syllables lead into a word's first number, and follow the others" {
@@ -15,7 +17,7 @@ test "a word with no number follows the latest beat" {
 }
 
 test "each syllable is its fraction of a beat" {
-  fractions = parse("e & a trip let", 0).counts.map(count => (count.part, count.parts))
+  fractions = read_straight("e & a trip let").counts.map(count => (count.part, count.parts))
   expect fractions == [(1, 4), (1, 2), (3, 4), (1, 3), (2, 3)]
 }
 
@@ -24,17 +26,18 @@ test "any fraction can be written out" {
 }
 
 test "a line knows the beats that it numbers" {
-  expect parse("&3 &4&", 0) is Counted { first: 3, last: 4, .. }
-  expect parse("&a", 6) is Counted { first: 6, last: 6, .. }
+  expect read_straight("&3 &4&") is Counted { first_number: 3, last_number: 4, .. }
+  expect read_straight("&a", 6) is Counted { first_number: 6, last_number: 6, .. }
 }
 
 test "other words are refused" {
   word = each("x", "1+", "-1", "(0/4)", "(4/4)", "(1/0)", "(1/1001)", "(1/2", "1000001", "é")
-  expect parse(word, 0) fails BadCount { .. }
-  expect parse("&99999999999999999999", 0) fails BadCount { .. }
+  expect read_straight(word) fails BadCount { .. }
+  expect read_straight("&99999999999999999999") fails BadCount { .. }
 }
 
 test "a count reads back as it's spelled" (count: Count) {
-  [back] = parse(if count.part == 0 { "1" } else { count.syllable() }, 1).counts else panic("one")
+  [back] =
+    read_straight(if count.part == 0 { "1" } else { count.syllable() }, 1).counts else panic("one")
   expect back.part * count.parts == count.part * back.parts
 }
