@@ -53,7 +53,10 @@ fn load(options: Options) -> Routine {
   loaded
 }
 
+// Refuses an output that's a file which has to be kept. `what` names that file.
 fn check_differs(kept: Path, output: Path, what: Str) {
+  claim if succeeds { io.is_same_file(kept, output) returned false }
+
   is_same = io.is_same_file(kept, output) catch e { fail Failure.write_failed("{e}") }
   if is_same { fail Failure.bad_input("an output would overwrite {what}") }
 }
@@ -62,17 +65,13 @@ fn save(input: Path, output: Path, fill: fn(fn([u8]) fails io.Error) fails io.Er
   // The routine's own file is never written over.
   claim before io.save_with(path, _, _) { io.is_same_file(input, path) returned false }
 
-  is_input = io.is_same_file(input, output) catch e { fail Failure.write_failed("{e}") }
-  if is_input {
-    fail Failure.bad_input("an output would overwrite the routine")
-  }
-
+  check_differs(input, output, "the routine")
   io.save_with(output, add => fill(add)) catch e { fail Failure.write_failed("{e}") }
 }
 
-fn too_long(track: Track) -> Str {
-  if track.tempos().list.size == 1
-      and Plan { ..track.plan, tempos: none, nonstop: false } == Plan {} {
+// Without practice options, only the tempo can be at fault, so the message names no others.
+fn too_long(plan: Plan) -> Str {
+  if plan.is_plain() {
     "at this tempo, the routine is too long for a WAV file"
   } else {
     "the track is too long for a WAV file, so change --tempo, --loop or --bars"
@@ -105,7 +104,7 @@ fn run(options: Options) -> Int {
 
   track = Track.of(loaded, plan) catch e { fail Failure.bad_input(e.message) }
   if options.wav is some(file) {
-    sound = Recording.of(track) catch _ { fail Failure.bad_input(too_long(track)) }
+    sound = Recording.of(track) catch _ { fail Failure.bad_input(too_long(plan)) }
 
     save(options.file.path(), file.path(), add => sound.write(add))
   }

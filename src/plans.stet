@@ -57,6 +57,17 @@ pub fn Plan.rounds(self) -> Rounds { @tempos?.list.size else 1 }
 // Whether there are several rounds, and each runs straight into the next.
 pub fn Plan.joins_rounds(self) -> Bool { @nonstop and @rounds() > 1 }
 
+// Whether this asks for no more than the whole routine, once, at one tempo. `nonstop` isn't asked
+// about, since it does nothing to one round.
+pub fn Plan.is_plain(self) -> Bool {
+  @rounds() == 1
+    and @bars is none
+    and @passes == 1
+    and not @alternates
+    and @count_in is none
+    and not @clicks
+}
+
 // Passes are numbered from 0 here, and from 1 on the sheets.
 pub fn Plan.mirrors(self, pass: Int) -> Bool { @alternates and pass % 2 == 1 }
 
