@@ -1,18 +1,54 @@
 # tapsteps
 
-Turns a written tap routine into sound, with each foot on its own side. It follows the dancer's weight, and its count sheet marks the strikes that can't be made.
+tapsteps lets tap students hear a routine that their teacher has written down. It turns the routine into sound, with each foot on its own side. It also follows the dancer's weight, and prints a count sheet that marks any strike that can't be made.
 
-    stet build
-    tmp/main examples/shim-sham.tap --wav /tmp/shim-sham.wav --svg /tmp/shim-sham.svg
-    tmp/main examples/waltz-clog.tap --tempo 70 --mirror
-    tmp/main examples/mistakes.tap
-    tmp/main examples/shim-sham.tap --bars 2 --loop 4 --alternate --count-in 4 --tempo 80,100,120 --wav /tmp/drill.wav
+This short routine is in examples/flaps.tap:
 
-It prints the count sheet, once any files have been saved. `--wav` saves the sound, and `--svg` saves the sheet as a picture. `--tempo` replaces the routine's tempo, and `--mirror` puts the whole routine on the other side.
+```
+title First flaps
+counts 4
 
-It exits with 0 if every strike can be danced, 1 if some are marked (the files are still saved), 2 for a mistake in the routine's text or the options, and 3 if output couldn't be written. If the sheet's reader goes away, as `head` does, it's 141.
+step flap = brush ball!
+
+routine
+  1:     stamp!
+  &2 &3: flap flap
+  4:     heel-drop
+```
+
+Build the program, and then run it on the routine:
+
+```
+stet build
+tmp/main examples/flaps.tap --wav /tmp/flaps.wav --svg /tmp/flaps.svg
+```
+
+It saves the sound as a WAV file and the sheet as a picture, and then it prints the sheet:
+
+```
+First flaps
+4 counts at 120 a minute, straight
+
+bar  count  phrase  step       foot  strike     weight
+  1  1              stamp!     R     stamp!     R
+     1&             flap       L     brush      R
+     2                         L     ball!      L
+     2&             flap       R     brush      L
+     3                         R     ball!      R
+     4              heel-drop  R     heel-drop  R
+
+Every strike can be danced.
+```
+
+Each row is one strike, and the last column says where the weight is after it. If you change `heel-drop` to `R brush`, that row is marked as impossible, because the right foot bears all the weight. There are longer routines in examples/, and examples/mistakes.tap has several such marks.
+
+You can leave out `--wav` or `--svg`. `--tempo 70` replaces the routine's tempo, and `--mirror` puts the whole routine on the other side. The program refuses to save over the routine's file, but it can't tell which file that is if you pipe the routine in.
+
+It exits with 0 if every strike can be danced, and with 1 if some are marked, in which case the files are still saved. It exits with 2 for a mistake in the routine's text or the options, and with 3 if output couldn't be written. If the sheet's reader goes away, as `head` does, it exits with 141.
 
 ## Writing a routine
+
+A routine's file has its settings, its steps, its phrases and then the routine itself.
 
 ```
 title Shuffles and flaps
@@ -58,13 +94,19 @@ A word with no number follows the latest count, and a fraction isn't a number. A
 
 **Feet** are inferred. A step starts on the free foot, or on the standing one if it starts with a hop or a drop. To choose, write `R shuffle` or `L flap`. From both feet, inferred drops all go to one foot, so a cramp roll needs `L` and `R`, or `other` partway through its step, as in `step cramp-roll = ball! other ball+ heel-drop other heel-drop`.
 
-**Phrases** start with the right foot free, and keep their feet wherever they're used, until you `mirror` them. A phrase lasts through its last numbered count, so end it with `8: rest` if need be. Its count 1 falls on the next unused count. Phrases can use earlier phrases.
+**Phrases** start with the right foot free, and keep their feet wherever they're used, until you `mirror` them. A phrase lasts through its last numbered count, so end it with `8: rest` if need be. Its count 1 falls on the next unused count. Phrases can use earlier phrases. A phrase's feet aren't inferred again, so they can be wrong where it's used, and are then marked.
 
 **Repeats** end a line, as in `mirror basic x2` or `&1: flap x4`. A line of steps moves on by the counts that it numbers, and its feet are inferred again each time.
 
 ## Practice tracks
 
-These options work alone or together, after any `--mirror`.
+A practice track drills part of a routine. This one dances bar 2 four times, on alternate sides, at each of three tempos:
+
+```
+tmp/main examples/shim-sham.tap --bars 2 --loop 4 --alternate --count-in 4 --tempo 80,100,120 --wav /tmp/drill.wav
+```
+
+Each time through the bars is a pass, and all the passes at one tempo are a round. These options work alone or together, after any `--mirror`.
 
 | Option | What it does |
 |-|-|
@@ -90,55 +132,48 @@ A nonstop track is refused, as a loop is, if the next round wouldn't start after
 
 ## What's proved, and what's only tested
 
-The proofs begin once the routine's text and the options have been read. Reading them and passing them on is only tested, as is the wording of the messages. No proof says that every good routine and track is accepted, so that's only tested too.
+`stet prove --thorough` checks the proofs, and `stet test --thorough --scripts` runs the tests.
 
-**Weight.** Proved for every list of strikes:
-- A foot comes to bear all the weight in just three ways: by a `!`, by landing a hop with a `+`, or when the other lifts from a stance on both. From then on, its every brush, spank or scuff is found impossible, until there's a hop into the air or a transfer onto the other foot. Meanwhile, the other foot's are all allowed.
-- A strike is found impossible exactly when its foot doesn't meet the table above, or it's a plain `hop` that doesn't land in time. To land in time, it needs a toe, ball, heel or stamp that takes weight at most one count later, as written and before any swing. So once the dancer leaves the floor, a strike that can be danced brings them down within a count.
+### Proved
 
-The reason that's given for each impossible strike is only tested.
+These hold for every routine and track that's accepted, once its text and options have been read.
 
-**Settings.** It's proved that no line after a `phrase` or `routine` line changes the tempo, the swing or the bar's length. That a late setting is refused, and not just ignored, is only tested.
+- A strike is found impossible exactly when its foot doesn't meet the table above, or it's a plain `hop` that isn't landed within a count. So a foot that bears all the weight never brushes until a hop or a transfer frees it.
+- Each sound goes on the next of its line's counts, and each repeat or phrase follows on from the counts before it. No line counts back, or changes the tempo, swing or bar length of the counts above it.
+- When the routine is danced once, no step in its own lines is marked for starting on the wrong inferred foot.
+- Mirroring a phrase changes every strike's foot and none of its counts or sounds, and mirroring it twice restores it exactly.
+- Every pass has just the strikes that go with the chosen bars, judged in their place in the whole routine. Passes and nonstop rounds never overlap.
+- Swing puts the "&" at just the ratio given, and never moves a beat, a triplet or any other fraction that isn't written in halves, quarters and so on.
+- In each round, every strike on the sheet is scheduled once, on the audio frame nearest its exact time, unless it's a plain `hop` or impossible. Every click is on its nearest frame too. A nonstop change of tempo adds and loses no count.
+- Each side of the mix has just its own foot's sounds and the clicks, and none is cut short.
+- The printed sheet's table has a row for each strike, marked just if it's impossible. The verdict is "Every strike can be danced" just when no row is marked.
 
-**Counts and feet.** Proved for every line that's accepted:
-- No number on the line is lower than the last count used before it, even if only a rest used that count.
-- Nothing on the line is more than a count before its first number, so a loose `&` can't fall whole counts early.
-- Each sound goes on the next of its line's counts, and each repeat moves on by the counts that the line numbers. Each step is on the foot that was written, or else on the one that's inferred after all the strikes before it in that phrase or routine.
-- When the routine is danced once, no step in its own lines starts on an inferred foot that can't make the strike, even after another mistake. The same goes for a phrase that's danced alone from both feet, until any plain `hop` less than a count before its last strike. Feet aren't inferred again, so an inferred foot can still be wrong where a phrase is used, in a loop, or in a later nonstop round.
-- A phrase starts on the next unused count, in the routine or in another phrase. Each repeat follows the last, with its pickup before it and the same feet. Strikes that were already placed don't move.
-- Mirroring a phrase changes every strike's foot, and none of its counts or sounds. Mirroring it twice restores it exactly.
+### Checked on each run
 
-That one foot doesn't make two sounds at once is checked on every run. It's proved that the routine and every phrase, used or not, have passed this check. It's proved too that the check fails just when one foot sounds twice among neighboring strikes on one count.
+The program refuses to go on unless these hold.
 
-These are only tested: reading `mirror`, `x4` and step definitions, that strikes on one count are always neighbors, which other lines are refused, and which foot counts as the free one when the weight is on both or neither. Besides examples, generated routines with pickups, repeats, mirrors and phrases within phrases are compared with a model.
+- One foot doesn't make two sounds at once.
+- Swing keeps the strikes in their written order, and keeps those on one moment together.
+- Every nonstop round has just the impossible strikes that the sheet marks. Nothing is proved about weight from one round into the next, so this check is itself only tested.
+- The system says that an output isn't the routine's file. It's proved that nothing is saved without that answer.
 
-**Bars and passes.** Proved:
-- Every strike of a step goes with the count of the step's last strike, or with the next count if that's on a syllable that leads into it. Nothing goes with a count before its phrase's or the routine's count 1.
-- Bars are taken whole. They're refused just when they run backwards, aren't in the routine, have no strike or make more than a million counts.
-- Every pass has just the strikes that go with those bars, on the same counts and feet, apart from mirroring. They're judged by the rules of weight above, in the whole routine with the passes in place of the bars. Danced once, they have just the marks that they have on the whole sheet.
-- The check on a loop fails just when its passes overlap, as written or as swung, or make more than a million strikes or counts. In a loop that's accepted, no strike is heard before the one that it follows.
-- In a nonstop track that's accepted, each round starts after the last strike of the one before, as written and as swung.
+### Only tested
 
-Nothing is proved about weight from one nonstop round into the next. On every run, the program checks that each round has just the impossible strikes that the sheet marks. That check is only tested, against a model that judges all the rounds as one routine. These are only tested too: which syllables lead into a number, and the starting weight.
+Take everything else as only tested, by examples and by comparing generated routines with simple models. That includes these jobs:
 
-**Sound.** Proved for every routine and track that's accepted:
-- Swing puts the "&" at just the ratio given, and the "e" and "a" halfway to it and from it. Finer halves keep their place in proportion. Beats, triplets, fifths, sixths and all other fractions don't move, whatever their lowest terms are. That the reader knows whether the routine is swung, and how fractions are spelled, are only tested.
-- Every strike on the sheet is scheduled once in each round, including `hop!`. Only a plain `hop` and the marked strikes are left out. Each is scheduled on the audio frame nearest to its exact swung time, however late in the round it comes. A nonstop round's pickup is timed as part of the round that it falls in.
-- Each count of the count-in has one click, on its nearest frame, and so does each count of the passes with `--click`. With `--nonstop`, only the first round has the count-in. There are no other clicks.
-- Each round after the first is timed from the frame nearest to the end of the empty bar before it. With `--nonstop`, its first count is on the frame nearest to the end of the last count before it.
-- No count of a nonstop track is added or lost: from each count of a round to the next, even across a change of tempo, there's one beat at that round's tempo, to within a frame.
-- On every frame, the mix's left side is the sum of the left foot's sounds that are ringing then, and its right side is the sum of the right foot's. Any click is added to both. No sound or click is cut short, by another or by the end of the recording.
-- Each frame is encoded with its left sample first, and silence stays silent.
+- It reads the text and the options, and accepts every good routine and track.
+- It decides which syllables lead into a number, which foot is free when the weight is on both or neither, and which beat a round begins on.
+- It makes the sounds, chooses the high clicks, and writes them to the WAV file.
+- It prints the sheet's text, with its bars, counts, names and reasons, and gives the right messages and exit codes.
+- It draws the picture, with the title and every name whole. The viewer chooses the font, so the picture leaves room for ones as wide as DejaVu Sans.
 
-These are only tested: the beat that each round begins on (apart from later nonstop rounds), which clicks are high, the sounds themselves, how loud levels are limited, the WAV's header, and that the encoded frames reach the file. One test checks every strike of a ten-minute recording against exact fractions, and another checks every strike and click of some practice tracks. That swing keeps the strikes in their written order, and those on one moment together, is checked on every run.
+## Finding your way in the code
 
-**The sheets.** Proved:
-- The sound and both sheets start from the same strikes and marks: those of one round's passes. Without `--bars` or `--loop`, that's the whole routine.
-- The printed sheet's table has one row for each strike, with its foot, and with a mark just if it's impossible. The verdict is "Every strike can be danced" just when none of those strikes is impossible. With `--bars`, it says nothing about the other bars.
-- The picture's symbol for a strike is given the style for impossible ones just if it's impossible.
+A routine goes through the modules of src/ in this order. NOTES.md has the rules that they must keep.
 
-These are only tested, by reading both sheets back for generated routines and tracks: turning the table into text, the passes, bars and counts, the number of impossible strikes, that each symbol is drawn once and in the right place, and the picture's crosses and notes. The exit code, the headings, the phrase and step names, the pickups' labels, and the weight's column and shading are only tested by examples.
+1. `routine` reads the text, with the help of `counts`, `steps`, `arrange` and `feet`.
+2. `practice` makes the track that `plans` describes. `sections` chooses its bars, `loops` repeats them, `weight` judges the strikes, and `nonstop` checks the joins between rounds.
+3. `rounds` and `timing` time the track, `schedule` lists what's heard, and `recording` mixes `sounds` into a `wav`.
+4. `sheet` prints the count sheet. `layout` and `lettering` measure its picture, and `picture` draws it.
 
-That the picture's title and names are whole, inside it and clear of other words is only tested, on generated routines and in Chromium if it's installed. The viewer chooses the font, so the picture leaves room for ones as wide as DejaVu Sans.
-
-**Your routine's file.** Before each output is saved, the system is asked whether it's the routine's file, so this rule is checked on every run. It's proved that nothing is saved unless the answer was no, and that the program changes files in no other way. That links to the routine are recognized is only tested. If you pipe the routine in, the program can't tell which file it came from, and doesn't protect that file.
+Most modules have their tests beside them. The tests of the whole command are in main.tests and command_*.tests, and the scripts in test/ run the built program.

@@ -127,7 +127,7 @@ test "a reader that goes away ends the tool with 141" with scenarios {
 const examples = embed "../examples/"
 
 test "the examples can be danced on both sides, apart from the one with mistakes" with scenarios {
-  (name, bytes) = examples[each(0..3)]
+  (name, bytes) = examples[each(0..examples.size)]
   side = each("", "--mirror")
   with_tool(() => {
     verdict = if name == "mistakes.tap" {
@@ -137,5 +137,18 @@ test "the examples can be danced on both sides, apart from the one with mistakes
     }
 
     expect run_on(bytes.utf8() else panic("it's text"), side).stdout.lines().last() == verdict
+  })
+}
+
+const readme: Str = embed "../README.md"
+const flaps: Str = embed "../examples/flaps.tap"
+
+test "README.md begins with a routine, its command and the sheet that it prints" with scenarios {
+  [_, text, _, commands, _, stdout, ..] =
+    readme.split_text("```\n").list() else panic("it has three blocks")
+  options = commands.cut_text("tmp/main examples/flaps.tap ").1 else panic("it runs the routine")
+  expect text == flaps
+  with_tool(() => {
+    expect run_on(text, options.trim().replace("/tmp/", "")) == CommandResult { stdout }
   })
 }
