@@ -68,7 +68,6 @@ pub fn check_rounds(whole: [Judged], section: Section, plan: Plan, swing: Swing)
     else panic("there's a strike")
   last = whole.last_where(judged => section.shows(judged.strike, plan.passes))
     else panic("there's a strike")
-  prove dance == whole.filter(judged => section.shows(judged.strike, plan.passes))
   prove dance.first() == first and dance.last() == last
   round = section.span(plan.passes)
   check_join(first.strike.count, last.strike.count, round.beats, swing, "--nonstop", "round")

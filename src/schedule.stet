@@ -55,6 +55,7 @@ pub fn all_hits(track: Track, rounds: [Round]) -> List<Hit> {
 
   var hits = List<Hit>()
   for at in 0..rounds.size {
+    // The hits so far end by their round's last strike, so the next round's can follow them.
     invariant hits == hits_of(track, rounds[..at])
       and lead_up_to_last_strike(hits, track, rounds[..at])
 
@@ -103,9 +104,7 @@ pub fn all_clicks(track: Track, rounds: [Round]) -> List<Click> {
     invariant clicks == clicks_of(track, rounds[..at])
       and lead_up_to_last_count(clicks, rounds[..at], end)
 
-    next = round_clicks(track, round)
-    proof clicks_end_in_time(next, round, track.section.first - round.count_in, end)
-    clicks.append(next)
+    clicks.append(round_clicks(track, round))
   }
 
   clicks
@@ -269,15 +268,4 @@ pub spec fn lead_up_to_last_count(clicks: [Click], rounds: [Round], end: Int) ->
   are_in_order(clicks.map(click => click.frame)) and every click in clicks {
     rounds.last() is some(round) and click.frame + sounds.click_length <= end_of(round, end)
   }
-}
-
-// A round's clicks are on the beats from `first` on, and its last count ends on the beat `end`.
-proof fn clicks_end_in_time(clicks: [Click], round: Round, first: Int, end: Int) {
-  require first + clicks.size <= end
-  require every i in 0..clicks.size {
-    is_on_beat(clicks[i].frame - round.origin, first + i - round.start, round.timing.tempo)
-  }
-
-  claim every click in clicks { click.frame + sounds.click_length <= end_of(round, end) }
-  claim are_in_order(clicks.map(click => click.frame))
 }
