@@ -8,6 +8,7 @@ import ./layout {
 }
 import ./lettering { Names }
 import ./practice { Track }
+import ./routine { Routine }
 import ./sections { bar_of }
 import ./sheet
 import ./strikes { Foot, Kind }
@@ -131,12 +132,10 @@ fn draw_captions(captions: Captions) -> List<Html> {
     + draw_names(captions.steps, "step", step_y)
 }
 
-fn draw_bar(track: Track, row: Row) -> List<Html> {
-  Track { routine, dance, .. } = track
-  Row { pass, bar, from, to } = row
+// Returns the lanes and the numbered counts, which are the same in every row.
+fn draw_grid(routine: Routine) -> Html {
   end = right_edge(routine)
-  var grid = List<Html>(), marks = List<Html>()
-  grid.push(label("quiet", text_x, counts_y, "bar {bar}"))
+  var grid = List<Html>()
   for foot in Foot.all {
     grid.push(label("phrase", foot_letter_x, lane(foot) + foot_letter_drop, foot.letter))
     grid.push("<line x1='{margin}' x2='{end}' y1='{lane(foot)}' y2='{lane(foot)}'/>")
@@ -148,8 +147,16 @@ fn draw_bar(track: Track, row: Row) -> List<Html> {
     grid.push("<line x1='{x}' x2='{x}' y1='{grid_top}' y2='{grid_bottom}'/>")
   }
 
+  "{grid}"
+}
+
+fn draw_bar(track: Track, row: Row, grid: Html) -> List<Html> {
+  Track { routine, dance, .. } = track
+  Row { pass, bar, from, to } = row
+  var background: List<Html> = [label("quiet", text_x, counts_y, "bar {bar}"), grid]
+  var marks = List<Html>()
   if track.plan.passes > 1 and bar < bar_of(track.section.first, routine.bar_size) {
-    grid.push(label("quiet", margin, pickup_label_y, "pickup into pass {pass + 1}"))
+    background.push(label("quiet", margin, pickup_label_y, "pickup into pass {pass + 1}"))
   }
 
   (shade_from, shade_to) = shaded_span(track, pass, bar)
@@ -160,7 +167,7 @@ fn draw_bar(track: Track, row: Row) -> List<Html> {
     strike = judged.strike
     x = position(routine, track.own_count(at), bar)
     if judged.weight_after != weight {
-      grid.append(weight_bands(weight, band_start, x))
+      background.append(weight_bands(weight, band_start, x))
       weight = judged.weight_after
       band_start = x
     }
@@ -173,7 +180,7 @@ fn draw_bar(track: Track, row: Row) -> List<Html> {
     marks.push(symbol(judged, x))
   }
 
-  grid + weight_bands(weight, band_start, shade_to) + marks
+  background + weight_bands(weight, band_start, shade_to) + marks
 }
 
 fn draw_pass_label(track: Track, pass: Int, top: Int) -> Html {
@@ -233,11 +240,12 @@ pub fn write<E>(track: Track, add: fn([u8]) fails E) {
     "{style}<rect width='100%' height='100%' fill='#fffdf8'/>{draw_header(track, summary)}\n"
   add(header.text())
 
+  grid = draw_grid(track.routine)
   for placed in rows {
     PlacedRow { row, top, label_top } = placed
     if label_top is some(y) { add(draw_pass_label(track, row.pass, y).text()) }
     captions = draw_captions(Captions.of(track, row))
-    group: Html = "<g transform='translate(0 {top})'>{draw_bar(track, row)}{captions}</g>\n"
+    group: Html = "<g transform='translate(0 {top})'>{draw_bar(track, row, grid)}{captions}</g>\n"
     add(group.text())
   }
 
