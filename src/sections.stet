@@ -33,7 +33,7 @@ pub type Place = before | within | after
 pub fn Section.place_of(self, strike: Strike, passes: Passes) -> Place {
   if @is_whole { return :within }
   if strike.home() < @first { return :before }
-  if strike.home() < @span(passes).end() { :within } else { :after }
+  if strike.home() < @first + passes * @beats { :within } else { :after }
 }
 
 // Whether a strike is in any of some passes, and so is shown and heard.
